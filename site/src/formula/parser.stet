@@ -1,0 +1,125 @@
+// Reads a formula by R's grammar, and explains what it can't read.
+import ./syntax { Formula, Function, Node, Operator, Shape }
+import ./tokens { Mistake, Span, Token }
+
+// This keeps the tree shallow enough for every function that walks it.
+const max_tokens = 600
+
+type Parser { tokens: List<Token>, at: Int = 0 }
+
+pub fn parse(text: Str) -> Formula fails Mistake {
+  var parser = Parser { tokens: tokens.split(text) }
+  if parser.tokens.get(max_tokens) is some(extra) {
+    fail extra.span.mistake("This formula is too long for the page to unpack.")
+  }
+
+  parser.formula() catch TooDeep(_) {
+    fail parser.peek().span.mistake("This is nested too deeply for the page to unpack.")
+  }
+}
+
+fn Parser.peek(self) -> Token { @tokens[@at] }
+
+fn Parser.next(edit self) -> Token {
+  token = @peek()
+  if token.kind != :end { @at += 1 }
+  token
+}
+
+fn Parser.eat(edit self, symbol: Str) -> Bool {
+  token = @peek()
+  is_there = token.kind == :symbol and token.text == symbol
+  if is_there { @at += 1 }
+  is_there
+}
+
+// The outcome and its ~ may be left out, since the columns don't depend on them.
+fn Parser.formula(edit self) -> Formula {
+  is_one_sided = @eat("~")
+  first = @expression()
+  formula = if not is_one_sided and @eat("~") {
+    Formula { response: first, predictors: @expression() }
+  } else {
+    Formula { response: none, predictors: first }
+  }
+
+  if @peek().kind != :end { fail out_of_place(@peek()) }
+  formula
+}
+
+fn Parser.expression(edit self, least_precedence: Int = 1) -> Node fails Mistake | TooDeep {
+  max_depth 60
+
+  var left = @operand()
+  while @operator() is some(operator) and operator.precedence >= least_precedence {
+    @at += 1
+
+    // Only powers group from the right.
+    step = if operator == :power { 0 } else { 1 }
+    right = @expression(least_precedence: operator.precedence + step)
+    left = Node { span: left.span.through(right.span), shape: :binary(operator, left, right) }
+  }
+
+  left
+}
+
+fn Parser.operator(self) -> Operator? {
+  token = @peek()
+  Operator.all.first_where(operator => token.kind == :symbol and operator.symbol == token.text)
+}
+
+fn Parser.operand(edit self) -> Node fails Mistake | TooDeep {
+  token = @next()
+  shape: Shape = match (token.kind, token.text[..]) {
+    (:name, name) => if @eat("(") { :call(function_named(token), @inside()) } else { :name(name) }
+    (:number, digits) => :number(digits)
+    (:quoted, text) => :quoted(text)
+    (:symbol, ".") => :dot
+    (:symbol, "(") => :group(@inside())
+    (:symbol, "-") => :negative(@expression(least_precedence: Operator.power.precedence))
+    (:symbol, "+") => return @expression(least_precedence: Operator.power.precedence)
+    (:symbol, symbol) => fail token.span.mistake("A variable is missing before this {symbol}")
+    (:end, _) => fail token.span.mistake("The formula stops where a variable should come next.")
+  }
+
+  Node { shape, span: token.span.through(@tokens[@at - 1].span) }
+}
+
+// Reads from just after an opening parenthesis through its closing one.
+fn Parser.inside(edit self) -> Node fails Mistake | TooDeep {
+  opening = @tokens[@at - 1].span
+  inner = @expression()
+  if @eat(")") { return inner }
+  if @peek().kind == :end { fail opening.mistake("This parenthesis is never closed.") }
+  fail out_of_place(@peek())
+}
+
+fn function_named(token: Token) -> Function {
+  name = token.text.trim_prefix("np.")
+  Function.all.first_where(function => function.written == name)
+    else fail token.span.mistake("This page doesn't unpack {name}(). {instead_of(name)}")
+}
+
+table instead_of(function: Str) -> Str {
+  "poly"              => "Write the powers out, as in price + I(price^2)."
+  "offset"            => "An offset makes no column, so leave it out here."
+  "relevel"           => "Write the plain name, and choose its baseline below."
+  "scale" or "center" => "To center a variable, write something like I(price - 10)."
+  "ln"                => "The natural logarithm is log()."
+  else                => "It knows I, factor, C, log, log2, log10, log1p, sqrt, exp and abs."
+}
+
+// Explains a token that follows a whole expression, and isn't an operator.
+fn out_of_place(token: Token) -> Mistake {
+  token.span.mistake(match (token.kind, token.text[..]) {
+    (:symbol, ")") => "This parenthesis was never opened."
+    (:symbol, "~") => "A formula has one ~, between the outcome and what explains it."
+    (:symbol, "=") => "Write ~ between the outcome and what explains it, or == to compare."
+    (:symbol, "|") => "This page doesn't unpack |. For fixed effects, write + factor(city)."
+    (:symbol, ",") =>
+      "Commas aren't read here. Join terms with +, and give a function one argument."
+    (:symbol, "(") | (:name, _) | (:number, _) | (:quoted, _) =>
+      "A +, * or : is missing before this. A name with spaces goes in `backticks`."
+    else => "This symbol has no meaning in a formula."
+  })
+}

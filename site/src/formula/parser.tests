@@ -1,0 +1,64 @@
+// Puts brackets round each operation, to show how the tree is grouped.
+fn bracketed(node: Node) -> Text {
+  match node.shape {
+    :binary(operator, left, right) => "[{bracketed(left)}{operator.symbol}{bracketed(right)}]"
+    :negative(inner) => "[-{bracketed(inner)}]"
+    else => node.label()
+  }
+}
+
+fn grouping(text: Str) -> Text { bracketed(parse(text).predictors) }
+
+// The part of the text that's blamed, and then the message.
+fn complaint(text: Str) -> Text {
+  _ = parse(text) catch mistake {
+    return "[{text[mistake.span.start..mistake.span.end]}] {mistake.message}"
+  }
+
+  "no mistake"
+}
+
+test "operators bind as they do in R" {
+  expect grouping("y ~ a + b * c:d - 1") == "[[a+[b*[c:d]]]-1]"
+  expect grouping("y ~ -1 + a / b %in% c") == "[[-1]+[a/[b%in%c]]]"
+  expect grouping("y ~ -a^2^3") == "[-[a^[2^3]]]"
+}
+
+test "the outcome is optional" {
+  expect parse("log( trips )~a").response?.label() == "log(trips)"
+  expect parse("~ a").response is none
+  expect parse("a * b").response is none
+}
+
+test "labels have standard spacing, and backticks only where they're needed" {
+  expect grouping("I( (price-1.5e2) ** 2/.5 )") == "I((price - 1.5e2)^2/.5)"
+  expect grouping("`base fare` + `wait.time` + città") == "[[`base fare`+wait.time]+città]"
+  expect grouping("np.log(a):I(city=='Austin')") == `[log(a):I(city == "Austin")]`
+}
+
+test "a formula can be pasted from a typeset paper" {
+  expect grouping("y\u{a0}∼ a ∗ b −\n 1") == "[[a*b]-1]"
+}
+
+test "a mistake points at its cause" {
+  expect complaint("y ~ a +") == "[] The formula stops where a variable should come next."
+  expect complaint("y ~ (a + b") == "[(] This parenthesis is never closed."
+  expect complaint("y ~ a)") == "[)] This parenthesis was never opened."
+  expect complaint("y ~ a + * b") == "[*] A variable is missing before this *"
+  expect complaint("y ~ `a") == "[`] This quote is never closed."
+  expect complaint("y ~ a € b") == "[€] This symbol has no meaning in a formula."
+  expect complaint("y ~ base fare").starts_with("[fare] A +, * or : is missing")
+  expect complaint("y = a").starts_with("[=] Write ~")
+  expect complaint("y ~ a ~ b").starts_with("[~] A formula has one ~")
+  expect complaint("y ~ a | city").starts_with("[|] This page doesn't unpack |")
+  expect complaint("y ~ poly(a, 2)").starts_with("[poly] This page doesn't unpack poly(). Write")
+}
+
+test "a huge formula is refused" {
+  expect complaint("(".repeat(200) + "a").contains("nested too deeply")
+  expect complaint("a + ".repeat(400) + "a").contains("too long")
+}
+
+test "any text is read or explained, without a panic" (text: Text) {
+  expect not complaint(text).is_empty()
+}
