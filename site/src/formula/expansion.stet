@@ -1,0 +1,177 @@
+// Expands a formula's shorthand into its terms, and keeps a record of how each one came about.
+import ./calls
+import ./parser
+import ./syntax { Node, Operator }
+import ./terms { Term, Terms }
+import ./tokens { Mistake, Span }
+
+// Each star doubles the terms, so without a limit a short formula could hang the page.
+pub const max_terms = 200
+
+pub data Expansion {
+  response: Node?,
+  // In the order that they're first written. A Term refers to them by position.
+  variables: List<Node> = [],
+  terms: Terms,
+  steps: List<Step> = [],
+}
+
+// One of the pieces between a formula's plus and minus signs, and what it did.
+pub data Step { written: Text, operator: Operator?, changes: List<Change> }
+pub data Change { term: Term, effect: Effect }
+pub type Effect = added | repeated | removed | absent
+
+type Expander { expansion: Expansion, fields: [Text] }
+
+// `fields` are the names in the sample's header, which is what a dot stands for.
+pub fn expand(text: Str, fields: [Text]) -> Expansion fails Mistake {
+  formula = parser.parse(text)
+  start = Expansion { response: formula.response, terms: Terms.of([Term.intercept()]) }
+  var expander = Expander { expansion: start, fields }
+  expander.add_pieces(formula.predictors)
+  Expansion { ..expander.expansion, terms: expander.expansion.terms.simplest_first() }
+}
+
+pub fn Expansion.label(self, term: Term) -> Text {
+  if term.is_intercept() { return "(Intercept)" }
+  term.variables.map(variable => @variables[variable].label()).join(":")
+}
+
+fn Expander.add_pieces(edit self, node: Node) fails Mistake {
+  match node.shape {
+    :group(inner) => @add_pieces(inner)
+    :binary(:plus, left, right) => {
+      @add_pieces(left)
+      @add_pieces(right)
+    }
+    :binary(:minus, left, right) => {
+      @add_pieces(left)
+      @apply(right, is_subtracted: true)
+    }
+    :negative(inner) if inner.shape is :number(_) => @apply(inner, is_subtracted: true)
+    else => @apply(node)
+  }
+}
+
+fn Expander.apply(edit self, piece: Node, is_subtracted: Bool = false) {
+  // Adding 0 is another way to subtract 1.
+  (named, is_removal) = match piece.shape {
+    :number("1") => (Terms.of([Term.intercept()]), is_subtracted)
+    :number("0") => (Terms.of([Term.intercept()]), not is_subtracted)
+    else => (@terms_of(piece).simplest_first(), is_subtracted)
+  }
+
+  var changes = List<Change>()
+  for term in named.list {
+    changes.push(Change { term, effect: effect_of(is_removal, @expansion.terms.list.has(term)) })
+    if is_removal { @expansion.terms.remove(term) } else { @expansion.terms.add(term) }
+  }
+
+  check_size(@expansion.terms, piece.span)
+  sign = if is_subtracted { "- " } else { "" }
+  operator = if piece.shape is :binary(outermost, _, _) { some(outermost) } else { none }
+  @expansion.steps.push(Step { written: "{sign}{piece.label()}", operator, changes })
+}
+
+table effect_of(is_removal: Bool, is_present: Bool) -> Effect {
+  false | false => :added
+  false | true  => :repeated
+  true  | true  => :removed
+  true  | false => :absent
+}
+
+fn Expander.terms_of(edit self, node: Node) -> Terms fails Mistake {
+  found = match node.shape {
+    :name(_) | :call(_, _) => Terms.of([@term_for(node)])
+    :group(inner) => @terms_of(inner)
+    :dot => @other_fields(node.span)
+    :binary(:power, base, exponent) => power(@terms_of(base), exponent)
+    :binary(operator, _, _) if operator.is_comparison() =>
+      fail node.span.mistake("A comparison goes inside I(), as in I(hour >= 17).")
+    :binary(operator, left, right) => {
+      left_terms = @terms_of(left)
+      combine(operator, left_terms, @terms_of(right))
+    }
+    :number(_) => fail node.span.mistake(
+      "Only 0 or 1 can stand alone, for the intercept. Arithmetic goes inside I()."
+    )
+    :negative(_) => fail node.span.mistake("There's nothing here to subtract this from.")
+    :quoted(_) => fail node.span.mistake("A name goes in `backticks`, and not in quotes.")
+  }
+
+  check_size(found, node.span)
+  found
+}
+
+fn Expander.term_for(edit self, variable: Node) -> Term {
+  calls.check_variable(variable)
+  label = variable.label()
+  if @expansion.response?.label() == label {
+    fail variable.span.mistake("{label} is the outcome, so it can't also explain itself.")
+  }
+
+  known = @expansion.variables.find_where(other => other.label() == label)
+  if known is none { @expansion.variables.push(variable) }
+  Term.single(known else (@expansion.variables.size - 1))
+}
+
+fn Expander.other_fields(edit self, span: Span) -> Terms {
+  if @fields.is_empty() {
+    fail span.mistake("A dot means every other variable in the sample, so it needs sample rows.")
+  }
+
+  outcome = @expansion.response?.sources() else []
+  others = @fields.filter(field => not outcome.has(field))
+  Terms.of(others.map(field => @term_for(Node { shape: :name(field), span })))
+}
+
+fn combine(operator: Operator, left: Terms, right: Terms) -> Terms {
+  match operator {
+    :plus => Terms.of(left.list + right.list)
+    :minus => Terms.of(left.list.filter(term => not right.list.has(term)))
+    :colon => interactions(left, right)
+    :star => Terms.of(left.list + right.list + interactions(left, right).list)
+    :slash => Terms.of(left.list + interactions(as_one_term(left), right).list)
+    :within => interactions(left, as_one_term(right))
+    else => panic("{operator.symbol} doesn't combine terms")
+  }
+}
+
+fn interactions(left: Terms, right: Terms) -> Terms {
+  var products = Terms()
+  for term in left.list {
+    // The formula is about to be refused, so the rest would be wasted work.
+    if products.list.size > max_terms { break }
+    for other in right.list { products.add(term.times(other)) }
+  }
+
+  products
+}
+
+fn as_one_term(parts: Terms) -> Terms {
+  var whole = Term.intercept()
+  for term in parts.list { whole = whole.times(term) }
+  Terms.of([whole])
+}
+
+// Every interaction of up to `exponent` of the terms.
+fn power(base: Terms, exponent: Node) -> Terms {
+  count = exponent.label().to_int() else 0
+  if count < 1 {
+    fail exponent.span.mistake("Outside I(), ^ takes a whole number: how many terms may interact.")
+  }
+
+  var found = base
+  for _ in 1..min(count, base.list.size) {
+    found = interactions(base, found)
+    check_size(found, exponent.span)
+  }
+
+  found
+}
+
+fn check_size(found: Terms, span: Span) {
+  if found.list.size > max_terms {
+    fail span.mistake("This makes more than {max_terms} terms, which is too many to show.")
+  }
+}
