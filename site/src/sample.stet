@@ -1,0 +1,102 @@
+// Reads the sample rows, as they're pasted from a spreadsheet, a CSV file or a console.
+import csv
+import unicode
+import ./numbers/number { Number }
+
+pub const max_rows = 500
+
+const missing_marks: List<Text> = ["", "NA", "<NA>", "NaN", "nan", "N/A", "#N/A", "NULL", "."]
+
+pub data Sample { fields: List<Text> = [], rows: List<Row> = [] }
+
+// A row has a cell for each field, and is known to people by its line in the text.
+pub data Row { line: Int, cells: List<Cell> }
+
+pub data Cell { text: Text, number: Number? }
+pub data Unreadable { line: Int, message: Text }
+
+data Record { line: Int, texts: List<Text> }
+
+pub fn Cell.is_missing(self) -> Bool { missing_marks.has(@text) }
+
+pub fn Sample.cell(self, row: Row, field: Str) -> read Cell? { row.cells[try @fields.find(field)] }
+
+pub fn read(text: Str) -> Sample fails Unreadable {
+  separator = csv.guess_separator(text)
+  records = split_at_spaces(text, separator) else split_at(text, separator)
+  header = records.first() else return Sample {}
+  if records.get(max_rows + 1) is some(extra) {
+    fail Unreadable { line: extra.line, message: "The page checks up to {max_rows} rows." }
+  }
+
+  check_names(header)
+
+  // Where cells are separated by semicolons, a comma is the decimal mark.
+  rows = records[1..].map(record => read_row(record, header, separator == ';'))
+  Sample { fields: header.texts.filter(name => not name.is_empty()), rows }
+}
+
+fn split_at(text: Str, separator: csv.Separator) -> List<Record> {
+  repaired =
+    csv.repair(text, separator, csv.Leniency { quotes: :allow_bare, trim_around_quotes: true })
+  var reader = csv.reader(repaired, separator), records = List<Record>()
+  while records.size <= max_rows + 1 {
+    has_row = reader.next() catch error {
+      fail Unreadable { line: error.line, message: "A quote or a line break is out of place." }
+    }
+
+    if not has_row { break }
+    texts: List<Text> = reader.row.map(cell => "{unicode.trim(cell)}")
+    if texts.any(cell => not cell.is_empty()) { records.push(Record { line: reader.line, texts }) }
+  }
+
+  records
+}
+
+// R and pandas print a table with spaces between its cells, and a label before each row. This is
+// none if the text isn't laid out that way.
+fn split_at_spaces(text: Str, separator: csv.Separator) -> List<Record>? {
+  if text.has(separator) { return none }
+
+  var records = List<Record>()
+  for index, line in text.lines() {
+    if line.is_blank() { continue }
+    records.push(Record { line: index + 1, texts: line.words().list().map(word => "{word}") })
+  }
+
+  width = (try records.first()).texts.size
+  first_row_width = records.get(1)?.texts.size else width
+  if width < 2 or first_row_width < width { return none }
+  if records.size > 1 and records[1..].all(record => record.texts.size == width + 1) {
+    records[0].texts.insert(0, "")
+  }
+
+  records
+}
+
+fn check_names(header: Record) {
+  var seen = Set<Text>()
+  for name in header.texts {
+    if not name.is_empty() and not seen.add(name) {
+      fail Unreadable { line: header.line, message: "The header names {name} twice." }
+    }
+  }
+}
+
+// A field with no name holds the labels that R and pandas give to rows, so it's left out.
+fn read_row(record: Record, header: Record, has_decimal_commas: Bool) -> Row {
+  if record.texts.size != header.texts.size {
+    found = record.texts.size.with_noun("value", "values")
+    message = "It has {found}, but the header has {header.texts.size}."
+    fail Unreadable { line: record.line, message }
+  }
+
+  var cells = List<Cell>()
+  for index, text in record.texts {
+    if header.texts[index].is_empty() { continue }
+    digits: Text = if has_decimal_commas { text.replace(",", ".") } else { text }
+    cells.push(Cell { text, number: number.read(digits) })
+  }
+
+  Row { line: record.line, cells }
+}
