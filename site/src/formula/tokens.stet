@@ -99,7 +99,7 @@ fn starts_with_number(text: Str) -> Bool {
   text.trim_prefix(".").get(0) is some(byte) and byte.is_digit()
 }
 
-fn is_name_char(char: Char) -> Bool { char == '.' or unicode.is_word_char(char) }
+fn is_name_char(char: Char) -> Bool { char is '.' | '_' or unicode.is_word_char(char) }
 
 // Writes a name as a formula needs it, which may be between backticks.
 pub fn write_name(name: Str) -> Text {

@@ -1,0 +1,67 @@
+// Works out something like log(price) or I(km / minutes) for one sample row.
+import ../formula/calls
+import ../formula/syntax { Function, Node, Operator }
+import ../numbers/number { Number }
+import ../sample { Cell, Row, Sample }
+
+// This is none if a cell is missing or isn't a number, or if there's no answer, as for log(0).
+pub fn evaluate(node: Node, table: Sample, row: Row) -> Number? {
+  if calls.text_test(node) is some((field, text)) {
+    cell = try table.cell(row, field)
+    if cell.is_missing() { return none }
+    return truth((cell.text == text) == (node.shape is :binary(:equal, _, _)))
+  }
+
+  match node.shape {
+    :name(field) => amount_in(try table.cell(row, field))
+    :number(digits) => number.read(digits)
+    :group(inner) => evaluate(inner, table, row)
+    :negative(inner) => evaluate(inner, table, row)?.negated()
+    :call(function, argument) => call(function, try evaluate(argument, table, row))
+    :binary(operator, left, right) =>
+      operate(operator, try evaluate(left, table, row), try evaluate(right, table, row))
+    :quoted(_) | :dot => none
+  }
+}
+
+fn amount_in(cell: Cell) -> Number? {
+  match cell.text[..] {
+    "TRUE" | "True" | "true" => truth(true)
+    "FALSE" | "False" | "false" => truth(false)
+    else => cell.number
+  }
+}
+
+fn truth(is_true: Bool) -> Number {
+  number.whole(if is_true { 1 } else { 0 })
+}
+
+fn call(function: Function, argument: Number) -> Number? {
+  match function {
+    :as_is | :factor | :as_factor | :categorical => argument
+    :abs => argument.abs()
+    :log => number.from_float(argument.to_float().ln())
+    :log2 => number.from_float(argument.to_float().log2())
+    :log10 => number.from_float(argument.to_float().log10())
+    :log1p => number.from_float(argument.to_float().log1p())
+    :sqrt => number.from_float(argument.to_float().sqrt())
+    :exp => number.from_float(argument.to_float().exp())
+  }
+}
+
+fn operate(operator: Operator, left: Number, right: Number) -> Number? {
+  match operator {
+    :plus => left.plus(right)
+    :minus => left.plus(right.negated())
+    :star => left.times(right)
+    :slash => left.times(try right.inverse())
+    :power => left.power(right)
+    :less => truth(left.is_less_than(right))
+    :greater => truth(right.is_less_than(left))
+    :at_most => truth(not right.is_less_than(left))
+    :at_least => truth(not left.is_less_than(right))
+    :equal => truth(not left.is_less_than(right) and not right.is_less_than(left))
+    :unequal => truth(left.is_less_than(right) or right.is_less_than(left))
+    :colon | :within => none
+  }
+}

@@ -1,0 +1,123 @@
+// Decides whether each variable is a number or a category, from the formula, the sample and what
+// the person has chosen.
+import json { Json }
+import unicode
+import ./arithmetic
+import ./category { Category }
+import ./guesses
+import ../formula/syntax { Node }
+import ../numbers/number { Number }
+import ../sample { Cell, Row, Sample }
+
+// What the person has said about a variable. `levels` has commas between them, as it was typed.
+pub data Choice { is_category: Bool? = none, levels: Text = "", baseline: Text = "" }
+pub Choice is Json
+
+pub data Variable {
+  key label: Text,
+  node: Node,
+  // This is none for a number.
+  category: Category?,
+  // False if the formula, or text in the sample, leaves no choice between number and category.
+  can_switch: Bool,
+  // False if the levels are typed or made up.
+  has_known_levels: Bool,
+  // One for each sample row, which is none if it can't be worked out there.
+  cells: List<Cell?>,
+}
+
+pub fn describe(node: Node, table: Sample, choice: Choice) -> Variable {
+  cells = with_standard_numbers(table.rows.map(row => cell_for(node, table, row)))
+  present = cells.filter_map(cell => cell)
+  fixed_kind = is_bound_to_be_category(node, present)
+  guess = if present.is_empty() { guesses.levels_for(subject_of(node).label()) } else { none }
+  is_category = fixed_kind else choice.is_category else (guess is not none)
+  known_levels = levels_of(node, present)
+  levels = known_levels else typed_levels(choice.levels) else guess else guesses.placeholders
+  Variable {
+    label: node.label(),
+    node,
+    category: if is_category { Category(levels, choice.baseline) } else { none },
+    can_switch: fixed_kind is none,
+    has_known_levels: known_levels is not none,
+    cells,
+  }
+}
+
+// What a sentence calls the variable: hour for factor(hour), and price - 10 for I(price - 10).
+pub fn Variable.subject(self) -> Node { subject_of(@node) }
+
+fn subject_of(node: Node) -> Node {
+  match node.shape {
+    :call(function, inner) if function == :as_is or function.makes_category() => subject_of(inner)
+    :group(inner) => subject_of(inner)
+    else => node
+  }
+}
+
+// The least and the greatest of the variable's numbers in the sample.
+pub fn Variable.range(self) -> (Number, Number)? {
+  amounts = @cells.filter_map(cell => (try cell).number)
+  (try amounts.min_by(amount => amount.to_float()), try amounts.max_by(amount => amount.to_float()))
+}
+
+// A bit of text among numbers makes them all a category, and is probably a typo.
+pub fn Variable.stray_text(self) -> Text? {
+  present = @cells.filter_map(cell => cell)
+  words = present.filter(cell => cell.number is none)
+  if words.size * 2 < present.size { words.first()?.text } else { none }
+}
+
+fn is_comparison(node: Node) -> Bool {
+  subject_of(node).shape is :binary(operator, _, _) and operator.is_comparison()
+}
+
+// This is none if the variable could be either a category or a number.
+fn is_bound_to_be_category(node: Node, present: [Cell]) -> Bool? {
+  if node.shape is :call(function, _) and function != :as_is { return function.makes_category() }
+  if is_comparison(node) or present.any(cell => cell.number is none) { return true }
+  if node.shape is :name(_) { none } else { false }
+}
+
+fn cell_for(node: Node, table: Sample, row: Row) -> Cell? {
+  if subject_of(node).shape is :name(field) {
+    cell = try table.cell(row, field)
+    return if cell.is_missing() { none } else { cell }
+  }
+
+  amount = try arithmetic.evaluate(node, table, row)
+  if not is_comparison(node) { return Cell { text: "", number: amount } }
+  Cell { text: if amount.is_exactly(1) { "TRUE" } else { "FALSE" }, number: none }
+}
+
+// Among numbers, 8 and 8.0 are the same level.
+fn with_standard_numbers(take cells: List<Cell?>) -> List<Cell?> {
+  if cells.any(cell => cell is some(present) and present.number is none) { return cells }
+  cells.map(cell => {
+    amount = try (try cell).number
+    some(Cell {
+      text: if amount is :rounded(value) { "{value}" } else { amount.full_text() },
+      number: amount,
+    })
+  })
+}
+
+// Numbers go in order of size, and text in order of the alphabet.
+fn levels_of(node: Node, present: [Cell]) -> List<Text>? {
+  if is_comparison(node) { return ["FALSE", "TRUE"] }
+  if present.is_empty() { return none }
+  Map
+    .of(present, cell => (cell.text, cell))
+    .values()
+    .sorted_by(cell => (cell.number?.to_float() else 0.0, unicode.lower(cell.text)))
+    .map(cell => cell.text)
+}
+
+fn typed_levels(text: Str) -> List<Text>? {
+  var levels = List<Text>()
+  for level in text.split(',') {
+    if not level.is_blank() { levels.push_unique(level.trim()) }
+  }
+
+  if levels.is_empty() { none } else { levels }
+}
