@@ -1,0 +1,40 @@
+import ./helpers { design_of }
+
+fn names(model: Design) -> Text {
+  List.filled_by(model.columns.size, column => model.name(column)).join(" ")
+}
+
+test "a category gets a column for each level but its baseline" {
+  expect names(design_of("trips ~ price * city + hour"))
+    == "(Intercept) price city[Boston] city[Chicago] hour price:city[Boston] price:city[Chicago]"
+  expect names(design_of("trips ~ price * city", city: "Boston"))
+    == "(Intercept) price city[Austin] city[Chicago] price:city[Austin] price:city[Chicago]"
+}
+
+test "without an intercept, only the first category keeps its baseline" {
+  expect names(design_of("0 + price + service + city"))
+    == "price service[Pool] service[Solo] city[Boston] city[Chicago]"
+}
+
+test "an interaction keeps the baseline if the term under it is missing" {
+  expect names(design_of("price:service")) == "(Intercept) price:service[Pool] price:service[Solo]"
+  expect names(design_of("service / city"))
+    == "(Intercept) service[Solo] service[Pool]:city[Boston] service[Solo]:city[Boston] "
+      + "service[Pool]:city[Chicago] service[Solo]:city[Chicago]"
+  expect design_of("service:city").columns.size == 7
+  expect design_of("service * city").columns.size == 6
+}
+
+test "a category with one level has nothing to compare" {
+  expect names(design_of("price * city", rows: "price,city\n1,Austin")) == "(Intercept) price"
+}
+
+test "a subtracted variable isn't in the model" {
+  expect design_of("price + city + hour - city").used_variables() == [0, 2]
+}
+
+test "too many columns are refused, and the term is named" {
+  expect design_of("city:zone:state:region:market") fails TooManyColumns {
+    term: "city:zone:state:region:market",
+  }
+}
