@@ -1,0 +1,102 @@
+// Works out which comparison of predictions each coefficient is equal to.
+import ../model/design { Column, Design, Part }
+
+pub type Reading =
+  | comparison(Comparison)
+  // The two halves of price + I(price^2). Each holds the variable that's squared.
+  | slope_at_zero(variable: Int)
+  | curvature(variable: Int)
+  // The variable can't change by itself, since another is worked out from the same data.
+  | linked(variable: Int, other: Int)
+  // No comparison was found that leaves out this other column's coefficient.
+  | overlapping(column: Int)
+
+// Fix `groups`, `pinned` and `held`, and take the difference that each move makes to the
+// prediction, one inside another. What's left is the coefficient.
+pub data Comparison {
+  // A number rises by one, or a category goes from its baseline to the level. Numbers come first.
+  moves: List<Part>,
+  // Categories that are at one level throughout.
+  groups: List<Part>,
+  // Numbers that have to be 0, and categories that have to be at their baseline.
+  pinned: List<Int>,
+  // Variables that may have any value, so long as it doesn't change.
+  held: List<Int>,
+}
+
+pub fn of(design: Design, position: Int) -> Reading {
+  column = design.columns[position]
+  moves = column.parts.filter(part => part.role == :amount)
+    + column.parts.filter(part => part.role is :compared(_))
+
+  for move in moves {
+    if linked_to(design, move.variable).first() is some(other) {
+      return as_parabola(design, move.variable, other) else :linked(move.variable, other)
+    }
+  }
+
+  var pinned = List<Int>()
+  for index, other in design.columns {
+    if index == position or not is_caught_up_in(design, column, other) { continue }
+    switches = ways_to_zero(design, column, other)
+    if switches.any(variable => pinned.has(variable)) { continue }
+    pinned.push(switches.first() else return :overlapping(index))
+  }
+
+  :comparison(Comparison {
+    moves,
+    groups: column.parts.filter(part => part.role is :within(_)),
+    held: design.used_variables()
+      .filter(variable => column.part_for(variable) is none and not pinned.has(variable)),
+    pinned: pinned.sorted(),
+  })
+}
+
+// Whether the moves that `column` stands for would pick up `other`'s coefficient too.
+fn is_caught_up_in(design: Design, column: Column, other: Column) -> Bool {
+  column.parts.all(part => {
+    counterpart = other.part_for(part.variable) else return part.role is :within(_)
+    is_at_baseline =
+      part.role is :compared(_) and counterpart.level() == design.category(part.variable).baseline
+    counterpart.level() == part.level() or is_at_baseline
+  })
+}
+
+// The variables outside `column` that would each make `other` zero if they were pinned.
+fn ways_to_zero(design: Design, column: Column, other: Column) -> List<Int> {
+  extra = other.parts.filter(part => column.part_for(part.variable) is none)
+  numbers = extra.filter(part => part.role == :amount)
+  categories = extra.filter(
+    part => part.level() is some(level) and level != design.category(part.variable).baseline
+  )
+  (numbers + categories).map(part => part.variable)
+}
+
+// The model's other variables that share a field of the sample with this one.
+pub fn linked_to(design: Design, variable: Int) -> List<Int> {
+  sources = design.variables[variable].node.sources()
+  design.used_variables().filter(
+    other => other != variable
+      and design.variables[other].node.sources().any(field => sources.has(field))
+  )
+}
+
+// This is none unless one variable is the other's square, and nothing else involves either.
+fn as_parabola(design: Design, variable: Int, other: Int) -> Reading? {
+  stands_apart = [variable, other].all(
+    member => design.variables[member].category is none
+      and linked_to(design, member).size == 1
+      and design.terms().all(term => term.variables.size == 1 or not term.variables.has(member))
+  )
+
+  if not stands_apart { return none }
+  if is_square_of(design, other, variable) { return Reading.slope_at_zero(variable) }
+  if is_square_of(design, variable, other) { Reading.curvature(other) } else { none }
+}
+
+pub fn is_square_of(design: Design, square: Int, root: Int) -> Bool {
+  base = design.variables[root].subject()
+  label = design.variables[square].subject().label()
+  label == "({base.label()})^2"
+    or (base.shape is :name(_) | :call(_, _) and label == "{base.label()}^2")
+}
