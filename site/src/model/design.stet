@@ -66,8 +66,11 @@ pub fn Design.name(self, column: Int) -> Text {
 
 fn Design.part_name(self, part: Part) -> Text {
   label = @variables[part.variable].label
-  level = part.level() else return label
-  "{label}[{@category(part.variable).levels[level]}]"
+  if part.role == :amount { label } else { "{label}[{@level_name(part)}]" }
+}
+
+pub fn Design.level_name(self, part: Part) -> Str {
+  @category(part.variable).levels[part.level() else panic("only a category has levels")]
 }
 
 // There's a column for each way to pick a role for every variable. The first varies fastest.

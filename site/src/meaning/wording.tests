@@ -1,0 +1,55 @@
+import ../model/helpers { design_of }
+
+fn explained(design: Design, column: Int) -> Explanation {
+  explain(design, reading.of(design, column))
+}
+
+fn said(formula: Str, column: Int, rows: Str = "") -> Text {
+  found = explained(design_of(formula, rows: rows), column)
+  tips = found.tips.map(tip => " {tip.plain_text()}").join("")
+  "{found.title}: {found.sentence.plain_text()}{tips}"
+}
+
+test "each kind of interaction has its own words" {
+  expect said("trips ~ price * hour", 3)
+    == "Change in slope: How much higher the slope of trips on price is for each extra unit of hour."
+  expect said("trips ~ service * city", 4)
+    == "Difference in differences: How much higher the gap in trips by service (Solo minus Pool) "
+      + "is when city is Boston rather than Austin."
+  expect said("trips ~ service * city * price", 11)
+    == "3-way interaction: How much higher the interaction of price and service (Solo minus Pool) "
+      + "is when city is Chicago rather than Austin."
+}
+
+test "a level that has its own column is described without a baseline" {
+  expect said("trips ~ 0 + city", 1)
+    == "Group's starting point: The expected value of trips where city is Boston."
+  expect said("trips ~ city / price", 5)
+    == "Slope: How much higher expected trips is for each extra unit of price, where city is Chicago."
+}
+
+test "natural logarithms are read as percentages" {
+  expect said("log(trips) ~ log(price)", 1)
+    .ends_with("1% more price goes with about β% more trips.")
+  expect said("trips ~ log(price)", 1).ends_with("about β/100 more trips.")
+  expect said("log(trips) ~ city", 1).ends_with("about 100·β% more trips.")
+  expect not said("log10(trips) ~ log2(price)", 1).contains("%")
+}
+
+test "a zero that's outside the sample, or can't happen, is pointed out" {
+  rows = "a,b,c,d\n2,-1,0,-3\n9.5,1,4,-2"
+  expect said("a + b + c + d", 0, rows: rows).ends_with("range of a (2 to 9.5) and d (-3 to -2).")
+  expect said("a + log(a)", 0)
+    .ends_with("That point may not exist, since a and log(a) share their data.")
+  expect said("a + I(a^2)", 0) == "Starting point: The expected value of y where a is 0."
+}
+
+test "every baseline that a sentence names is the chosen one" {
+  (city, service) = (each("Austin", "Boston", "Chicago"), each("Pool", "Solo"))
+  formula = each("price * city * service", "0 + service * city", "city / service")
+  model = design_of(formula, city: city, service: service)
+  for column in 0..model.columns.size {
+    named = explained(model, column).sentence.phrases.filter(phrase => phrase.tone == :baseline)
+    expect named.all(phrase => phrase.text == city or phrase.text == service)
+  }
+}
