@@ -1,0 +1,44 @@
+// Finds the redundant columns of a matrix.
+import big { Integer }
+import ./combination { Combination, reproduces }
+import ./elimination
+import ../numbers/number { Number }
+import ../numbers/ratio { Ratio, divide_exactly, gcd }
+
+// Gives an exact combination for each column that the earlier ones can make.
+pub fn find(rows: [List<Number>], width: Size) -> Map<Int, Combination> {
+  claim every column, found in result { reproduces(found, column, rows) }
+
+  exact = List
+    .filled_by(width, column => column)
+    .filter(column => rows.all(row => row[column] is :exact(_)))
+  checked(elimination.solve(rows.map(row => without_fractions(row)), exact), rows)
+}
+
+fn checked(proposals: Map<Int, Combination>, rows: [List<Number>]) -> Map<Int, Combination> {
+  claim every column, found in result { reproduces(found, column, rows) }
+
+  var accepted = Map<Int, Combination>()
+  for column, proposal in proposals {
+    if proposal.check(column, rows) { accepted[column] = proposal }
+  }
+
+  accepted
+}
+
+// Multiplying a whole row by one number doesn't change which combinations hold on it. A rounded
+// value becomes 0, as its column isn't searched.
+fn without_fractions(row: [Number]) -> List<Integer> {
+  var scale = Integer.from_int(1)
+  for cell in row {
+    :exact(value) = cell else continue
+    if value.denominator.to_int() == 1 { continue }
+    scale = scale.mul(divide_exactly(value.denominator, gcd(scale, value.denominator)))
+  }
+
+  row.map(cell => match cell {
+    :exact(value) if not value.is_zero() =>
+      value.numerator.mul(divide_exactly(scale, value.denominator))
+    else => Integer.from_int(0)
+  })
+}

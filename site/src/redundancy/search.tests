@@ -1,0 +1,77 @@
+fn matrix(lines: [Str]) -> List<List<Number>> {
+  lines.map(line => line.words().list().map(word => number.read(word) else panic("not a number")))
+}
+
+// Each redundant column, as in "c2 = 1 c0 + -1/3 c1".
+fn equations(rows: [List<Number>]) -> List<Text> {
+  find(rows, rows[0].size).map((column, found) => {
+    parts =
+      found.multiples.map(part => "{Ratio(part.times, found.divisor).exact_text()} c{part.column}")
+    "c{column} = {parts.join(" + ")}"
+  })
+}
+
+test "decimals that floats would miss are an exact sum" {
+  expect equations(matrix(["0.1 0.2 0.3", "0.7 0.1 0.8", "1.1 2.2 3.3"])) == ["c2 = 1 c0 + 1 c1"]
+}
+
+test "the smallest difference, on any one row, is enough to keep a column" {
+  var lines: List<Str> = ["1 2", "1 2", "1 2"]
+  lines[each(0..3)] = "1 2.00000000000000000000001"
+  expect equations(matrix(lines)).is_empty()
+}
+
+test "a weight may be a fraction, and a column of zeros needs none" {
+  expect equations(matrix(["0 3 -1", "0 6 -2"])) == ["c0 = ", "c2 = -1/3 c1"]
+}
+
+test "a rounded column is never redundant, and never used" {
+  rows = [1, 2].map(n => [Number.rounded(F64(n)), number.whole(n), Number.rounded(F64(n))].list())
+  expect equations(rows).is_empty()
+}
+
+test "a wrong proposal is thrown out" {
+  one = Integer.from_int(1)
+  var proposals = Map<Int, Combination>()
+  proposals[1] = Combination {
+    multiples: [combination.Multiple { column: 0, times: one }],
+    divisor: one,
+  }
+
+  expect checked(proposals, matrix(["1 1", "2 2"])).size == 1
+  expect checked(proposals, matrix(["1 1", "2 3"])).size == 0
+}
+
+// By cofactors, which shares nothing with elimination.
+fn determinant(square: [List<Int>]) -> Int {
+  top = square.first() else return 1
+  var total = 0
+  for at, value in top {
+    minor = determinant(square[1..].map(row => row[..at] + row[at + 1..]))
+    total += if at % 2 == 0 { value * minor } else { -value * minor }
+  }
+
+  total
+}
+
+// Columns are independent just when the determinant of their dot products isn't zero.
+fn are_independent(rows: [List<Int>], columns: [Int]) -> Bool {
+  determinant(columns.map(a => columns.map(b => rows.sum(row => row[a] * row[b])))) != 0
+}
+
+type Small = Int where -2 <= it <= 2
+
+test "every redundant column is found" (
+  cells: List<(Small, Small, Small, Small)>,
+  a: Small,
+  b: Small,
+) {
+  rows: List<List<Int>> =
+    cells.first_items(7).map(((w, x, y, z)) => [w, x, a * w + b * x, y, z].list())
+  found = find(rows.map(row => row.map(number.whole)), 5)
+  var kept = List<Int>()
+  for column in 0..5 {
+    expect found.has(column) == not are_independent(rows, kept + [column])
+    if not found.has(column) { kept.push(column) }
+  }
+}
