@@ -30,6 +30,8 @@ pub fn Category.compared_levels(self) -> List<Int> {
 
   var compared = List<Int>()
   for level in 0..@levels.size {
+    invariant compared.size == if level > @baseline { level - 1 } else { level }
+
     if level != @baseline { compared.push(level) }
   }
 
