@@ -19,7 +19,7 @@ pub data Expansion {
 // One of the pieces between a formula's plus and minus signs, and what it did.
 pub data Step { written: Text, operator: Operator?, changes: List<Change> }
 pub data Change { term: Term, effect: Effect }
-pub type Effect = added | repeated | removed | absent
+pub type Effect = added | removed_later | repeated | removed | absent
 
 type Expander { expansion: Expansion, fields: [Text] }
 
@@ -63,8 +63,7 @@ fn Expander.apply(edit self, piece: Node, is_subtracted: Bool = false) {
 
   var changes = List<Change>()
   for term in named.list {
-    changes.push(Change { term, effect: effect_of(is_removal, @expansion.terms.list.has(term)) })
-    if is_removal { @expansion.terms.remove(term) } else { @expansion.terms.add(term) }
+    changes.push(Change { term, effect: if is_removal { @remove(term) } else { @add(term) } })
   }
 
   check_size(@expansion.terms, piece.span)
@@ -73,11 +72,24 @@ fn Expander.apply(edit self, piece: Node, is_subtracted: Bool = false) {
   @expansion.steps.push(Step { written: "{sign}{piece.label()}", operator, changes })
 }
 
-table effect_of(is_removal: Bool, is_present: Bool) -> Effect {
-  false | false => :added
-  false | true  => :repeated
-  true  | true  => :removed
-  true  | false => :absent
+// The intercept is there from the start, but the first time that it's written isn't a repeat.
+fn Expander.add(edit self, term: Term) -> Effect {
+  @expansion.terms.add(term)
+  is_repeat = @expansion.steps.any(step => step.changes.has(Change { term, effect: :added }))
+  if is_repeat { :repeated } else { :added }
+}
+
+fn Expander.remove(edit self, term: Term) -> Effect {
+  if not @expansion.terms.list.has(term) { return :absent }
+
+  @expansion.terms.remove(term)
+  for edit step in @expansion.steps {
+    for edit change in step.changes {
+      if change.term == term and change.effect == :added { change.effect = :removed_later }
+    }
+  }
+
+  :removed
 }
 
 fn Expander.terms_of(edit self, node: Node) -> Terms fails Mistake {

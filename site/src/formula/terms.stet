@@ -39,7 +39,7 @@ pub fn Term.times(self, other: Term) -> Term {
     result.variables.has(variable) == (@variables.has(variable) or other.variables.has(variable))
   }
 
-  var product = self
+  var product = copy self
   for variable in other.variables { product.include(variable) }
   product
 }

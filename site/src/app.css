@@ -1,0 +1,4 @@
+main { max-width: 78rem; margin: 0 auto; padding: 1.5rem clamp(0.75rem, 3vw, 2rem) 3rem; display: grid; grid-template-columns: minmax(0, 1fr); gap: 1.25rem }
+header { display: flex; flex-wrap: wrap; justify-content: space-between; align-items: center; gap: 0.75rem }
+h1 { font-size: clamp(1.6rem, 4vw, 2.2rem); letter-spacing: -0.01em }
+hgroup p { color: var(--muted-foreground) }

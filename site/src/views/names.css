@@ -1,0 +1,2 @@
+code { font-size: inherit }
+.inked { color: var(--ink) }
