@@ -1,4 +1,7 @@
+import ./views/coefficients { Coefficients }
 import ./views/formula_panel { FormulaPanel }
+import ./views/variables_panel { VariablesPanel }
+import ./workspace
 
 view Page() {
   <main>
@@ -9,5 +12,15 @@ view Page() {
       </hgroup>
     </header>
     <FormulaPanel/>
+    <div class="bench">
+      <aside>
+        if workspace.model is some(model) { <VariablesPanel model={model}/> }
+      </aside>
+      if workspace.model is some(model) {
+        <Coefficients model={model}/>
+      } else {
+        <p class="empty">"Type a formula, such as trips ~ price * city + hour."</p>
+      }
+    </div>
   </main>
 }

@@ -45,3 +45,5 @@ pub fn set_formula(text: Str) {
   @formula = text
   if @mistake is none { @last_readable = text }
 }
+
+pub fn choose(label: Str, choice: Choice) { @choices[label] = choice }

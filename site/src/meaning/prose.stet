@@ -1,10 +1,13 @@
 // Sentences whose variables, levels and baselines can each be drawn in their own way.
 
 pub type Tone = plain | variable | level | baseline
-pub data Phrase { text: Text, tone: Tone }
+pub data Phrase { text: Text, tone: Tone, variable: Int? = none }
 pub data Prose { phrases: List<Phrase> = [] }
 
-pub fn word(text: Str, tone: Tone) -> Prose { Prose { phrases: [Phrase { text, tone }] } }
+// `variable` is the one that the word belongs to, which gives it its color.
+pub fn word(text: Str, tone: Tone, variable: Int? = none) -> Prose {
+  Prose { phrases: [Phrase { text, tone, variable }] }
+}
 
 // Puts one of `parts` in place of each underscore.
 pub fn fill(template: Literal, parts: [Prose]) -> Prose {

@@ -50,6 +50,17 @@ pub fn explain(design: Design, found: Reading) -> Explanation {
   }
 }
 
+// Says what the column holds.
+pub fn recipe(design: Design, column: Int) -> Prose {
+  parts = design.columns[column].parts
+  factors =
+    parts.filter(part => part.role == :amount).map(part => design.variables[part.variable].label)
+  product = word(if factors.is_empty() { "1" } else { factors.join(" × ") }, :plain)
+  tests = parts.filter(part => part.role != :amount).map(part => membership(design, part))
+  if tests.is_empty() { return fill("The column holds _ on every row.", [product]) }
+  fill("The column holds _ where _, and 0 elsewhere.", [product, listed(tests)])
+}
+
 fn title_of(comparison: Comparison) -> Text {
   slopes = comparison.moves.count(move => move.role == :amount)
   match (slopes, comparison.moves.size - slopes) {
@@ -92,13 +103,14 @@ fn step(design: Design, move: Part) -> Prose {
 }
 
 fn conditions(design: Design, comparison: Comparison) -> Prose {
-  groups = comparison.groups.map(group => fill("_ is _", [
-    name(design, group.variable),
-    level(design, group),
-  ]))
+  groups = comparison.groups.map(group => membership(design, group))
   all = groups + spoken_pins(design, comparison).map(variable => pin(design, variable))
   if all.is_empty() { return Prose {} }
   fill(if comparison.moves.is_empty() { " where _" } else { ", where _" }, [listed(all)])
+}
+
+fn membership(design: Design, part: Part) -> Prose {
+  fill("_ is _", [name(design, part.variable), level(design, part)])
 }
 
 // Once price is 0, it goes without saying that its square is.
@@ -179,15 +191,17 @@ fn range_without_zero(design: Design, variable: Int) -> Prose? {
 fn outcome(design: Design) -> Prose { word(design.outcome(), :variable) }
 
 fn name(design: Design, variable: Int) -> Prose {
-  word(design.variables[variable].subject().label(), :variable)
+  word(design.variables[variable].subject().label(), :variable, variable: variable)
 }
 
 fn label(design: Design, variable: Int) -> Prose {
-  word(design.variables[variable].label, :variable)
+  word(design.variables[variable].label, :variable, variable: variable)
 }
 
-fn level(design: Design, part: Part) -> Prose { word(design.level_name(part), :level) }
+fn level(design: Design, part: Part) -> Prose {
+  word(design.level_name(part), :level, variable: part.variable)
+}
 
 fn baseline(design: Design, variable: Int) -> Prose {
-  word(design.category(variable).baseline_name(), :baseline)
+  word(design.category(variable).baseline_name(), :baseline, variable: variable)
 }

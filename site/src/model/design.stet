@@ -58,13 +58,18 @@ pub fn Design.category(self, variable: Int) -> read Category {
   @variables[variable].category else panic("only a category has levels")
 }
 
+// False if every level of the category has a column wherever it appears.
+pub fn Design.has_baseline(self, variable: Int) -> Bool {
+  @columns.any(column => column.part_for(variable)?.role is some(:compared(_)))
+}
+
 // A name such as price:city[Boston].
 pub fn Design.name(self, column: Int) -> Text {
   parts = @columns[column].parts
   if parts.is_empty() { "(Intercept)" } else { parts.map(part => @part_name(part)).join(":") }
 }
 
-fn Design.part_name(self, part: Part) -> Text {
+pub fn Design.part_name(self, part: Part) -> Text {
   label = @variables[part.variable].label
   if part.role == :amount { label } else { "{label}[{@level_name(part)}]" }
 }

@@ -1,0 +1,37 @@
+import test_tabs { css, open_tab }
+
+with test_tabs
+
+test "a guess can be corrected, and the correction outlasts an edit of the formula" {
+  tab = open_tab("/")
+  tab.type("Model formula", "y ~ shift")
+  expect tab.texts(css(".remark")) == ["A guess, since no sample row has it."]
+  tab.click("Category: shift")
+  expect tab.texts(css(".remark")) == ["These levels are stand-ins."]
+  tab.click("Make B the baseline of shift")
+  tab.type("Model formula", "y ~ rain + shift")
+  expect tab.texts(css(".coefficient h3")) == ["(Intercept)", "rain", "shift[A]", "shift[C]"]
+}
+
+test "a baseline that's no longer a level gives way to the first" {
+  tab = open_tab("/")
+  tab.type("Model formula", "y ~ zone")
+  tab.click("Make C the baseline of zone")
+  tab.type("Levels of zone", "East, West")
+  expect tab.texts(css(".baseline")) == ["East", "East"]
+  expect tab.attribute("Make East the baseline of zone", "aria-pressed") == "true"
+}
+
+test "many levels are offered in a list" {
+  tab = open_tab("/")
+  tab.type("Model formula", "y ~ zone")
+  tab.type("Levels of zone", "a,b,c,d,e,f,g,h,i")
+  tab.type("Baseline of zone", "h")
+  expect tab.texts(css(".baseline")).join("") == "h".repeat(9)
+}
+
+test "the panel says when no level is left out" {
+  tab = open_tab("/")
+  tab.type("Model formula", "y ~ 0 + zone")
+  expect tab.has_text(css(".remark"), "Every level has its own column")
+}
