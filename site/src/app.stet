@@ -1,5 +1,8 @@
+import widgets/toasts
 import ./views/coefficients { Coefficients }
 import ./views/formula_panel { FormulaPanel }
+import ./views/sample_panel { SamplePanel }
+import ./views/summary { Summary }
 import ./views/variables_panel { VariablesPanel }
 import ./workspace
 
@@ -15,12 +18,17 @@ view Page() {
     <div class="bench">
       <aside>
         if workspace.model is some(model) { <VariablesPanel model={model}/> }
+        <SamplePanel/>
       </aside>
       if workspace.model is some(model) {
-        <Coefficients model={model}/>
+        <div class="results">
+          <Summary model={model} check={workspace.check}/>
+          <Coefficients model={model}/>
+        </div>
       } else {
         <p class="empty">"Type a formula, such as trips ~ price * city + hour."</p>
       }
     </div>
+    <toasts.ToastList/>
   </main>
 }

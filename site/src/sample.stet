@@ -36,6 +36,18 @@ pub fn read(text: Str) -> Sample fails Unreadable {
   Sample { fields: header.texts.filter(name => not name.is_empty()), rows }
 }
 
+// The text that the sample was read from, less the rows that start on `lines`.
+pub fn Sample.text_without(self, text: Str, lines: [Int]) -> Text {
+  var kept = List<Text>(), is_dropping = false
+  for index, line in text.lines() {
+    // A quoted cell can carry a row over several lines.
+    if @rows.any(row => row.line == index + 1) { is_dropping = lines.has(index + 1) }
+    if not is_dropping { kept.push(line) }
+  }
+
+  kept.join("\n")
+}
+
 fn split_at(text: Str, separator: csv.Separator) -> List<Record> {
   repaired =
     csv.repair(text, separator, csv.Leniency { quotes: :allow_bare, trim_around_quotes: true })

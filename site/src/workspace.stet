@@ -1,19 +1,30 @@
 // The page's state. Only what the person has entered is kept, and all the rest is derived from it.
+import extra/code_view { CodeField, Mark }
+import widgets/toasts
 import ./formula/tokens { Mistake, Span }
 import ./model/design { Design, TooManyColumns }
 import ./model/variables { Choice }
-import ./sample { Sample }
+import ./redundancy/audit { Check }
+import ./sample { Sample, Unreadable }
+
+const max_file_bytes = 1_000_000
+const first_rows: Str = embed "examples/three_cities.csv"
 
 type Attempt = built(Design) | refused(Mistake)
 
 pub var formula = "trips ~ price * city + hour"
+pub var rows: Text = first_rows.trim()
 pub var choices = Map<Text, Choice>()
 
 // A formula is unreadable for most of the time that it's being typed. Meanwhile the page goes on
 // showing this one, so that it doesn't collapse at every other key.
 pub var last_readable = "trips ~ price * city + hour"
 
-live attempt = try_to_build(@formula, Sample {}, @choices)
+live reading = try_to_read(@rows)
+live table = @reading.0
+pub live sample_problem = @reading.1
+
+live attempt = try_to_build(@formula, @table, @choices)
 
 pub live mistake: Mistake? = if @attempt is :refused(why) and not @formula.is_blank() {
   why
@@ -23,11 +34,17 @@ pub live mistake: Mistake? = if @attempt is :refused(why) and not @formula.is_bl
 
 pub live model: Design? = match @attempt {
   :built(current) => current
-  :refused(_) => if try_to_build(@last_readable, Sample {}, @choices) is :built(earlier) {
+  :refused(_) => if try_to_build(@last_readable, @table, @choices) is :built(earlier) {
     earlier
   } else {
     none
   }
+}
+
+pub live check: Check = if @model is some(model) { audit.run(model, @table) } else { :no_rows }
+
+fn try_to_read(text: Str) -> (Sample, Unreadable?) {
+  (sample.read(text) catch problem { return (Sample {}, problem) }, none)
 }
 
 fn try_to_build(text: Str, table: Sample, chosen: Map<Text, Choice>) -> Attempt {
@@ -47,3 +64,34 @@ pub fn set_formula(text: Str) {
 }
 
 pub fn choose(label: Str, choice: Choice) { @choices[label] = choice }
+
+pub action replace_rows(text: Text, notice: Text) {
+  overlap if running
+
+  before = replace(edit @rows, text)
+  if await toasts.show_with_button(notice, "Undo") { @rows = before }
+}
+
+pub fn remove_rows(lines: [Int]) {
+  replace_rows(@table.text_without(@rows, lines), "Removed {lines.size.with_noun("row", "rows")}.")
+}
+
+pub action open_file(file: File) {
+  restart if running
+
+  if Files.size(file) > max_file_bytes {
+    toasts.show("That file is too large. Paste up to {sample.max_rows} of its rows.", kind: :error)
+  } else if await Files.read_text(file) is some(text) {
+    replace_rows(
+      text.replace("\r\n", "\n").replace("\r", "\n").trim_suffix("\n"),
+      "Opened {Files.name(file)}.",
+    )
+  } else {
+    toasts.show("That file isn't UTF-8 text. Save it as CSV, or paste its rows.", kind: :error)
+  }
+}
+
+// This view is here because a field can only be tied to a var in the var's own file.
+pub view RowsField(marks: [Mark]) {
+  <CodeField aria-label="Sample rows" value={edit @rows} marks={marks}/>
+}

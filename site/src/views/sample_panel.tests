@@ -1,0 +1,57 @@
+import test_tabs { css, open_tab }
+
+with test_tabs
+
+test "the sample supplies the levels, and one changed cell ends a redundancy" {
+  tab = open_tab("/")
+  expect tab.texts(css(".summary h2")) == ["7 columns from 5 terms"]
+  expect tab.texts(css(".levels button")) == ["Austin", "Boston", "Chicago"]
+  expect tab.texts(css(".outcome")) == ["1 is redundant in the 11 sample rows."]
+  tab.type("Sample rows", tab.value("Sample rows").replace("655,12.5", "655,15"))
+  expect tab.texts(css(".outcome")) == ["No exact duplicates in the 11 sample rows."]
+}
+
+test "clearing the rows can be undone" {
+  tab = open_tab("/")
+  tab.click("Clear")
+  expect tab.texts(css(".outcome")) == ["Add sample rows to check for redundant columns."]
+  tab.click("Undo")
+  expect tab.texts(css(".outcome")) == ["1 is redundant in the 11 sample rows."]
+}
+
+test "nothing is called redundant while a row can't be read, or a field is missing" {
+  tab = open_tab("/")
+  tab.type("Model formula", "y ~ a + b")
+  expect tab.texts(css(".outcome")) == ["Not checked: the sample has no a or b."]
+  tab.type("Sample rows", "a,b\n1,1\n2,2\n3")
+  expect tab.is_visible("Line 4: It has 1 value, but the header has 2.")
+  expect tab.texts(css(".outcome")) == ["Mend the sample rows to check for redundant columns."]
+}
+
+test "incomplete rows stop the check until they're removed" {
+  tab = open_tab("/")
+  tab.type("Model formula", "y ~ a + b")
+  tab.type("Sample rows", "a,b\n1,1\n5,NA\n2,2\n,7\n4,4")
+  expect tab.is_visible("Not checked: line 3 has no usable value for b.")
+  tab.click("Remove 2 incomplete rows")
+  expect tab.value("Sample rows") == "a,b\n1,1\n2,2\n4,4"
+  expect tab.texts(css(".outcome")) == ["1 is redundant in the 3 sample rows."]
+}
+
+test "a typo that turns numbers into a category is pointed out" {
+  tab = open_tab("/")
+  tab.type("Model formula", "y ~ a")
+  tab.type("Sample rows", "a\n10\n2o\n30")
+  expect tab.texts(css(".remark")) == ["It's a category because “2o” isn't a number."]
+}
+
+test "a file replaces the rows, unless it isn't text" {
+  tab = open_tab("/")
+  tab.add_file("rides.csv", "text/csv", "a,b\r\n1,2\r\n".bytes)
+  tab.add_file("rides.xlsx", "application/zip", [0xff, 0xfe, 0x80])
+  tab.drop_files(css(".sample"), ["rides.csv"])
+  expect tab.value("Sample rows") == "a,b\n1,2"
+  tab.drop_files(css(".sample"), ["rides.xlsx"])
+  expect tab.is_visible("That file isn't UTF-8 text. Save it as CSV, or paste its rows.")
+  expect tab.value("Sample rows") == "a,b\n1,2"
+}

@@ -1,0 +1,49 @@
+// The answer in a line: how many columns there are, and how the sample's check went.
+import ../model/design { Design }
+import ../redundancy/audit { Audit, Check, Hole }
+import ../workspace
+
+pub view Summary(model: Design, check: Check) {
+  <div class="summary" role="status">
+    <h2>
+      {model.columns.size.with_noun("column", "columns")}
+      " from "
+      {model.terms().size.with_noun("term", "terms")}
+    </h2>
+    <p class="outcome">
+      match check {
+        :no_rows
+          if workspace.sample_problem
+            is not none => "Mend the sample rows to check for redundant columns."
+        :no_rows => "Add sample rows to check for redundant columns."
+        :missing_fields(fields) => <span class="caution">
+          "Not checked: the sample has no {fields.join(" or ")}."
+        </span>
+        :incomplete(holes) => <Holes holes={holes}/>
+        :done(found) => <Tally found={found}/>
+      }
+    </p>
+  </div>
+}
+
+view Tally(found: Audit) {
+  redundant = found.verdicts.count(verdict => verdict is :redundant(_))
+  rows = found.rows.size.with_noun("sample row", "sample rows")
+
+  if redundant == 0 {
+    <span class="calm">"No exact duplicates in the {rows}."</span>
+  } else {
+    <strong class="alarm">"{redundant.with_noun("is", "are")} redundant in the {rows}."</strong>
+  }
+}
+
+view Holes(holes: [Hole]) {
+  first = holes.first() else return
+
+  <span class="caution">
+    "Not checked: line {first.line} has no usable value for {first.name}."
+  </span>
+  <button class="small" on.click={workspace.remove_rows(holes.map(hole => hole.line))}>
+    "Remove {holes.size.with_noun("incomplete row", "incomplete rows")}"
+  </button>
+}
