@@ -1,4 +1,5 @@
 // Fills the columns in from the sample rows, and gives each a verdict.
+import ./closeness { Approximation }
 import ./combination { Combination, reproduces }
 import ./search
 import ../model/design { Column, Design, Part }
@@ -14,7 +15,7 @@ pub type Check =
 
 pub data Hole { line: Int, name: Text }
 
-pub type Verdict = distinct | redundant(Combination)
+pub type Verdict = distinct | redundant(Combination) | close(Approximation)
 
 pub type Audit {
   pub readonly lines: List<Int>,
@@ -50,9 +51,23 @@ fn judge(take lines: List<Int>, take rows: List<List<Number>>, width: Size) -> A
   claim result.rows.size == rows.size
 
   found = search.find(rows, width)
+  close = closeness.find(List.filled_by(width, column => if found.has(column) {
+    none
+  } else {
+    some(rows.map(row => row[column].to_float()))
+  }))
+
   var verdicts = List<Verdict>()
   for column in 0..width {
-    verdicts.push(if found.get(column) is some(exact) { :redundant(exact) } else { :distinct })
+    verdicts.push(
+      if found.get(column) is some(exact) {
+        :redundant(exact)
+      } else if close.get(column) is some(fit) {
+        :close(fit)
+      } else {
+        :distinct
+      }
+    )
   }
 
   Audit { lines, rows, verdicts }

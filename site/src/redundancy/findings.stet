@@ -1,0 +1,123 @@
+// Turns verdicts into what's shown: an equation, the reason for it, and its arithmetic on each row.
+import ./audit { Audit, Check, Verdict }
+import ../model/design { Design }
+import ../numbers/number { Number }
+import ../numbers/ratio { Ratio }
+
+pub table Severity | label: Str {
+  redundant        | "Redundant"
+  too_close        | "Too close to call"
+  near             | "Near miss"
+}
+
+pub data Finding { key column: Int, severity: Severity, summands: List<Summand>, reason: Text }
+pub data Summand { key column: Int, weight: Number }
+
+pub fn list(design: Design, check: Check) -> List<Finding> {
+  :done(checked) = check else return []
+  var found = List<Finding>()
+  for column, verdict in checked.verdicts {
+    severity = severity_of(verdict) else continue
+    summands = summands_of(verdict)
+    var reason = reason_for(design, severity, summands)
+
+    // However different they are, no more columns can be told apart than there are rows.
+    if column - found.count(earlier => earlier.severity != :near) >= checked.rows.size {
+      reason.add(" The sample is too small, though: ")
+      reason.add("{design.columns.size} columns need at least {design.columns.size} rows.")
+    }
+
+    found.push(Finding { column, severity, summands, reason })
+  }
+
+  found
+}
+
+fn severity_of(verdict: Verdict) -> Severity? {
+  claim (result == Severity.redundant) == (verdict is :redundant(_))
+
+  match verdict {
+    :distinct => none
+    :redundant(_) => Severity.redundant
+    :close(fit) => if fit.is_within_rounding { Severity.too_close } else { Severity.near }
+  }
+}
+
+fn summands_of(verdict: Verdict) -> List<Summand> {
+  match verdict {
+    :distinct => []
+    :redundant(exact) => exact.multiples.map(multiple => Summand {
+      column: multiple.column,
+      weight: :exact(Ratio(multiple.times, exact.divisor)),
+    })
+    :close(fit) => List
+      .filled_by(fit.weights.size, column => Summand {
+        column,
+        weight: :rounded(fit.weights[column]),
+      })
+      .filter(summand => fit.weights[summand.column] != 0.0)
+  }
+}
+
+fn reason_for(design: Design, severity: Severity, summands: [Summand]) -> Text {
+  match (severity, summands) {
+    (:near, _) => "Earlier columns come very close to making this one. It can be estimated, but only imprecisely."
+    (:too_close, _) => "This holds to within rounding, so software would probably drop the column, but no exact combination was found."
+    (:redundant, []) => "It's 0 on every row, so the sample says nothing about its coefficient."
+    (:redundant, [only]) if design.columns[only.column].term.is_intercept() =>
+      "It never varies in the sample, so it can't be told apart from the intercept."
+    (:redundant, [only]) => "It moves in lockstep with {design.name(only.column)}, so the two can't be estimated separately."
+    (:redundant, _) => "Earlier columns already make this one, so it can't be estimated separately."
+  }
+}
+
+pub fn Finding.relation(self) -> Text {
+  if @severity == :redundant { "=" } else { "≈" }
+}
+
+// What goes before a column in a sum, such as " − 2.5 × ". An exact weight is never shortened.
+pub fn Summand.prefix(self, is_first: Bool) -> Text {
+  size = match @weight.abs() {
+    :exact(value) => value.exact_text()
+    :rounded(value) => number.rough_text(value)
+  }
+
+  joint = sign(is_first, @weight.is_negative())
+  if size == "1" { joint } else { "{joint}{size} × " }
+}
+
+table sign(is_first: Bool, is_negative: Bool) -> Str {
+  true  | false => ""
+  true  | true  => "−"
+  false | false => " + "
+  false | true  => " − "
+}
+
+// Writes the sum, with whatever `operand` gives for each column.
+pub fn Finding.sum_text(self, operand: fn(Int) -> Text) -> Text {
+  var text = ""
+  for index, summand in @summands {
+    text.add("{summand.prefix(index == 0)}{operand(summand.column)}")
+  }
+
+  if text.is_empty() { "0" } else { text }
+}
+
+// The sum with one row's numbers put in.
+pub fn Finding.working(self, row: [Number]) -> Text {
+  @sum_text(column => if row[column].is_negative() {
+    "({row[column].full_text()})"
+  } else {
+    row[column].full_text()
+  })
+}
+
+// The columns that software would drop, and whose effect would then land partly on this one.
+pub fn absorbed_by(found: [Finding], column: Int) -> List<Int> {
+  found
+    .filter(
+      finding => finding.severity != :near
+        and finding.summands.any(summand => summand.column == column)
+    )
+    .map(finding => finding.column)
+}

@@ -1,0 +1,53 @@
+import ../model/helpers { design_of }
+import ../sample
+
+fn findings_in(formula: Str, rows: Str) -> List<Finding> {
+  model = design_of(formula, rows: rows)
+  list(model, audit.run(model, sample.read(rows)))
+}
+
+fn equations(formula: Str, rows: Str) -> List<Text> {
+  model = design_of(formula, rows: rows)
+  findings_in(formula, rows).map(finding => {
+    sum = finding.sum_text(column => model.name(column))
+    "{finding.severity.label}: {model.name(finding.column)} {finding.relation()} {sum}"
+  })
+}
+
+test "an exact combination is written with its signs and its exact weights" {
+  rows = "a,b,c\n3,1,0\n6,-2,4\n0,5,-5\n9,0.5,2.5"
+  expect equations("a + b + c", rows) == ["Redundant: c = 1/3 × a − b"]
+  expect equations("b + a + c", rows) == ["Redundant: c = −b + 1/3 × a"]
+  expect findings_in("a + b + c", rows)[0].working([1, 6, -2, 4].map(number.whole))
+    == "1/3 × 6 − (-2)"
+}
+
+test "logarithms are rounded, so they're only too close to call" {
+  expect equations("log(a) + log(b) + log(a * b)", "a,b\n2,3\n5,7\n4,11\n9,2\n6,6")
+    == ["Too close to call: log(a * b) ≈ log(a) + log(b)"]
+}
+
+test "a rounded column doesn't hide an exact combination of the others" {
+  expect equations("log(a) + a + I(2 * a)", "a\n2\n3\n2\n3").last() == "Redundant: I(2 * a) = 2 × a"
+}
+
+test "a conversion that's been rounded is a near miss" {
+  expect equations("0 + miles + km", "miles,km\n1,1.61\n2,3.22\n5,8.05\n10,16.09")
+    == ["Near miss: km ≈ 1.609 × miles"]
+}
+
+test "columns that really differ get no finding, whatever their size" {
+  expect equations(
+    "year + a + b",
+    "year,a,b\n2020,1e200,3e-200\n2021,5e200,1e-200\n2022,2e200,2e-200\n2023,4e200,9e-200",
+  ).is_empty()
+}
+
+test "the reason fits the cause" {
+  reasons = findings_in("a + b + c + d", "a,b,c,d\n0,5,1,2\n0,5,2,4\n0,5,4,8")
+    .map(finding => finding.reason)
+  expect reasons[0].starts_with("It's 0 on every row") and reasons[1].starts_with("It never varies")
+  expect reasons[2] == "It moves in lockstep with c, so the two can't be estimated separately."
+  expect findings_in("a + b", "a,b\n1,7\n2,3")[0].reason
+    .ends_with("3 columns need at least 3 rows.")
+}
