@@ -16,6 +16,7 @@
 }
 
 body { background: var(--paper) }
+h1, h2, h3, p { margin: 0 }
 h1, h2 { font-family: var(--font-heading) }
 code { font-family: var(--font-code); background: none; border: 0; padding: 0; overflow-wrap: anywhere }
 
@@ -30,3 +31,10 @@ code { font-family: var(--font-code); background: none; border: 0; padding: 0; o
 
 .sheet { background: var(--sheet); border: 1px solid var(--border); border-radius: 12px; padding: 1rem }
 .note { color: var(--muted-foreground); font-size: 0.85rem; overflow-wrap: anywhere }
+
+.redundant { --tone: var(--alarm) }
+.too_close, .near { --tone: var(--caution) }
+.verdict { padding: 0.1rem 0.55rem; border-radius: 1rem; background: var(--tone); color: var(--sheet); font-size: 0.78rem; font-weight: 600; white-space: nowrap }
+
+.figures { max-height: 36rem; background: var(--sheet); border: 1px solid var(--border); border-radius: 10px }
+.figures td { height: 2rem; padding-block: 0.2rem; font-family: var(--font-code); font-size: 0.85rem }

@@ -1,5 +1,6 @@
 import widgets/toasts
 import ./views/coefficients { Coefficients }
+import ./views/duplicates { Duplicates }
 import ./views/formula_panel { FormulaPanel }
 import ./views/sample_panel { SamplePanel }
 import ./views/summary { Summary }
@@ -23,7 +24,10 @@ view Page() {
       if workspace.model is some(model) {
         <div class="results">
           <Summary model={model} check={workspace.check}/>
-          <Coefficients model={model}/>
+          if workspace.check is :done(checked) {
+            <Duplicates model={model} checked={checked} found={workspace.flagged}/>
+          }
+          <Coefficients model={model} flagged={workspace.flagged}/>
         </div>
       } else {
         <p class="empty">"Type a formula, such as trips ~ price * city + hour."</p>

@@ -1,23 +1,28 @@
 // A card for each column, which says what its coefficient would mean.
+import ./duplicates { Equation }
 import ./names { Beta, ColumnName, Sentence }
 import ../meaning/reading
 import ../meaning/wording
 import ../model/design { Design }
+import ../redundancy/findings { Finding }
 
-pub view Coefficients(model: Design) {
+pub view Coefficients(model: Design, flagged: [Finding]) {
   if model.columns.is_empty() {
     <p class="empty">"This formula makes no columns. Add a variable, or 1 for an intercept."</p>
   }
   <ol>
-    for column in 0..model.columns.size { <Card model={model} column={column}/> }
+    for column in 0..model.columns.size {
+      <Card model={model} column={column} flagged={flagged}/>
+    }
   </ol>
 }
 
-view Card(model: Design, column: Int) {
+view Card(model: Design, column: Int, flagged: [Finding]) {
   live found = reading.of(model, column)
   live explanation = wording.explain(model, @found)
+  live severity = flagged.first_where(finding => finding.column == column)?.severity
 
-  <li class="sheet coefficient">
+  <li class="sheet coefficient {@severity?.name else ""}" class.flagged={@severity is not none}>
     <Beta column={column}/>
     <div class="words">
       <header>
@@ -31,6 +36,23 @@ view Card(model: Design, column: Int) {
           " " <span class="tip">{tip.plain_text()}</span>
         }
       </p>
+      <Warnings model={model} column={column} flagged={flagged}/>
     </div>
   </li>
+}
+
+view Warnings(model: Design, column: Int, flagged: [Finding]) {
+  absorbed = findings.absorbed_by(flagged, column)
+
+  if flagged.first_where(finding => finding.column == column) is some(own) {
+    <p>
+      <span class="verdict">{own.severity.label}</span> " " <Equation model={model} finding={own}/>
+    </p>
+  }
+  if absorbed.first() is some(first) {
+    others = if absorbed.size > 1 { " and {absorbed.size - 1} more" } else { "" }
+    <p class="note shared">
+      "In this sample, once software drops {model.name(first)}{others}, this coefficient takes on that effect too."
+    </p>
+  }
 }

@@ -1,0 +1,91 @@
+// The columns that earlier ones make, each with the evidence.
+import fields
+import extra/data_table
+import ./names { ColumnName }
+import ../model/design { Design }
+import ../redundancy/audit { Audit }
+import ../redundancy/findings { Finding }
+
+// Any more would push the explanations off the screen.
+const shown_at_first = 3
+
+data Working { line: Int, sum: Text, value: Text }
+Working is fields.Fields
+
+pub view Duplicates(model: Design, checked: Audit, found: [Finding]) {
+  var shows_all = false
+
+  if found.is_empty() { return }
+  <div class="findings">
+    for finding in found.first_items(if @shows_all { found.size } else { shown_at_first }) {
+      <Evidence model={model} checked={checked} finding={finding}/>
+    }
+    if found.size > shown_at_first {
+      <button class="link" on.click={@shows_all = not @shows_all}>
+        if @shows_all { "Show fewer" } else { "Show all {found.size}" }
+      </button>
+    }
+  </div>
+}
+
+view Evidence(model: Design, checked: Audit, finding: Finding) {
+  var is_open = false
+
+  <div class="finding {finding.severity.name}">
+    <header>
+      <span class="verdict">{finding.severity.label}</span>
+      <Equation model={model} finding={finding}/>
+    </header>
+    <p>
+      <span class="reason">{finding.reason}</span>
+      " "
+      if finding.severity == :redundant {
+        <button
+          class="link"
+          aria-label="Check every row of {model.name(finding.column)}"
+          aria-expanded={@is_open}
+          on.click={@is_open = not @is_open}
+        >
+          "Check every row"
+        </button>
+      }
+    </p>
+    if @is_open and finding.severity == :redundant {
+      <RowByRow model={model} checked={checked} finding={finding}/>
+    }
+  </div>
+}
+
+pub view Equation(model: Design, finding: Finding) {
+  <code class="equation">
+    <ColumnName model={model} column={finding.column}/>
+    " {finding.relation()} "
+    if finding.summands.is_empty() { "0" }
+    for index, summand in finding.summands {
+      "{summand.prefix(index == 0)}"
+      <ColumnName model={model} column={summand.column}/>
+    }
+  </code>
+}
+
+view RowByRow(model: Design, checked: Audit, finding: Finding) {
+  live rows = List.filled_by(checked.rows.size, at => Working {
+    line: checked.lines[at],
+    sum: finding.working(checked.rows[at]),
+    value: "= {checked.rows[at][finding.column].full_text()}",
+  })
+
+  live columns = [
+    data_table.column("line", "Line", sortable: false, width: 64),
+    data_table.column("sum", "The combination", sortable: false, numeric: true),
+    data_table.column("value", model.name(finding.column), sortable: false),
+  ]
+  live table = data_table.table(@rows, row => "{row.line}", @columns, is_paged: false)
+
+  <data_table.Table
+    table={@table}
+    label="The combination on every row"
+    cards={false}
+    class="figures"
+  />
+}

@@ -1,0 +1,45 @@
+import test_tabs { css, open_tab }
+import ./helpers { enter, open_with }
+
+with test_tabs
+
+test "a redundant column comes with its combination, worked out on every row" {
+  tab = open_tab("/")
+  expect tab.texts(css(".finding .equation")) == ["price:city[Chicago] = 12.5 × city[Chicago]"]
+  expect tab.texts(css(".coefficient.redundant h3")) == ["price:city[Chicago]"]
+  expect tab.texts(css(".coefficient:has(.shared) h3")) == ["city[Chicago]"]
+  tab.click("Check every row of price:city[Chicago]")
+  cells = tab.texts(css(".finding td"))
+  expect cells.size == 33
+  expect cells[..3].join(" ") == "2 12.5 × 0 = 0" and cells[30..].join(" ") == "12 12.5 × 1 = 12.5"
+}
+
+test "the combination and its open check follow the baseline" {
+  tab = open_tab("/")
+  tab.click("Check every row of price:city[Chicago]")
+  tab.click("Make Chicago the baseline of city")
+  expect tab.texts(css(".finding .equation")) == [
+    "price:city[Boston] = −12.5 × (Intercept) + price + 12.5 × city[Austin] + 12.5 × city[Boston] − price:city[Austin]",
+  ]
+  expect tab.texts(css(".finding td"))[12..15].join(" ")
+    == "6 −12.5 × 1 + 10 + 12.5 × 0 + 12.5 × 1 − 0 = 10"
+  enter(tab, "Model formula", "trips ~ price")
+  expect tab.count(css(".finding")) == 0
+}
+
+test "a column that's off by a cent isn't called redundant" {
+  tab = open_with("y ~ 0 + fare + total", "fare,total\n10,20\n12,24\n15,30.01")
+  expect tab.texts(css(".finding .verdict")) == ["Near miss"]
+  expect tab.texts(css(".finding .equation")) == ["total ≈ 2 × fare"]
+  expect tab.texts(css(".outcome")) == ["No exact duplicates in the 3 sample rows."]
+  expect tab.count(css(".shared")) == 0
+}
+
+test "a long list of findings is folded" {
+  tab = open_with("y ~ .", "a,b,c,d,e\n1,2,3,4,5")
+  expect tab.count(css(".finding")) == 3
+  tab.click("Show all 5")
+  expect tab.texts(css(".finding .equation")).last() == "e = 5 × (Intercept)"
+  expect tab.texts(css(".reason"))
+    .all(reason => reason.ends_with("6 columns need at least 6 rows."))
+}
