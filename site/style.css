@@ -29,6 +29,7 @@ code { font-family: var(--font-code); background: none; border: 0; padding: 0; o
 .ink-4 { --ink: light-dark(#ab2a78, #ff9ed4) }
 .ink-5 { --ink: light-dark(#5b6b00, #c5d86a) }
 
+.pile { display: grid; grid-template-columns: minmax(0, 1fr); gap: 0.75rem; padding: 0 }
 .sheet { background: var(--sheet); border: 1px solid var(--border); border-radius: 12px; padding: 1rem }
 .note { color: var(--muted-foreground); font-size: 0.85rem; overflow-wrap: anywhere }
 

@@ -1,9 +1,7 @@
 import widgets/toasts
-import ./views/coefficients { Coefficients }
-import ./views/duplicates { Duplicates }
 import ./views/formula_panel { FormulaPanel }
+import ./views/results { Results }
 import ./views/sample_panel { SamplePanel }
-import ./views/summary { Summary }
 import ./views/variables_panel { VariablesPanel }
 import ./workspace
 
@@ -17,18 +15,12 @@ view Page() {
     </header>
     <FormulaPanel/>
     <div class="bench">
-      <aside>
+      <aside class="pile">
         if workspace.model is some(model) { <VariablesPanel model={model}/> }
         <SamplePanel/>
       </aside>
       if workspace.model is some(model) {
-        <div class="results">
-          <Summary model={model} check={workspace.check}/>
-          if workspace.check is :done(checked) {
-            <Duplicates model={model} checked={checked} found={workspace.flagged}/>
-          }
-          <Coefficients model={model} flagged={workspace.flagged}/>
-        </div>
+        <div class="pile"><Results model={model} check={workspace.check}/></div>
       } else {
         <p class="empty">"Type a formula, such as trips ~ price * city + hour."</p>
       }

@@ -5,7 +5,6 @@ import ./formula/tokens { Mistake, Span }
 import ./model/design { Design, TooManyColumns }
 import ./model/variables { Choice }
 import ./redundancy/audit { Check }
-import ./redundancy/findings { Finding }
 import ./sample { Sample, Unreadable }
 
 const max_file_bytes = 1_000_000
@@ -43,12 +42,6 @@ pub live model: Design? = match @attempt {
 }
 
 pub live check: Check = if @model is some(model) { audit.run(model, @table) } else { :no_rows }
-
-pub live flagged: List<Finding> = if @model is some(model) {
-  findings.list(model, @check)
-} else {
-  []
-}
 
 fn try_to_read(text: Str) -> (Sample, Unreadable?) {
   (sample.read(text) catch problem { return (Sample {}, problem) }, none)

@@ -61,6 +61,15 @@ pub fn recipe(design: Design, column: Int) -> Prose {
   fill("The column holds _ where _, and 0 elsewhere.", [product, listed(tests)])
 }
 
+pub fn group_name(design: Design, levels: [Part]) -> Prose {
+  if levels.is_empty() { return word("Every row", :plain) }
+  listed(levels.map(part => {
+    is_baseline =
+      design.has_baseline(part.variable) and part.level() == design.category(part.variable).baseline
+    if is_baseline { pin(design, part.variable) } else { membership(design, part) }
+  }))
+}
+
 fn title_of(comparison: Comparison) -> Text {
   slopes = comparison.moves.count(move => move.role == :amount)
   match (slopes, comparison.moves.size - slopes) {

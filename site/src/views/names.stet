@@ -9,12 +9,16 @@ pub fn ink(variable: Int?) -> HtmlName {
   if variable is some(index) { "ink-{index % ink_count}" } else { "ink-none" }
 }
 
+pub view VariableName(model: Design, variable: Int) {
+  <code class="inked {ink(variable)}">{model.variables[variable].label}</code>
+}
+
 pub view TermName(model: Design, term: Term) {
   <code>
     if term.is_intercept() { "(Intercept)" }
     for index, variable in term.variables key index {
       if index > 0 { ":" }
-      <span class="inked {ink(variable)}">{model.variables[variable].label}</span>
+      <VariableName model={model} variable={variable}/>
     }
   </code>
 }

@@ -1,0 +1,47 @@
+// Once every category is given a level, the model is an ordinary equation in its numbers.
+import ../model/design { Design, Part }
+
+pub const max_groups = 60
+
+// A level for each category, and the equation that's left.
+pub data Group { levels: List<Part>, summands: List<Summand> }
+
+// The sum of some columns' coefficients, times some variables.
+pub data Summand { columns: List<Int>, variables: List<Int> }
+
+// Gives the first `max_groups` groups, and whether there are more.
+pub fn list(design: Design) -> (List<Group>, Bool) {
+  var picks: List<List<Part>> = [[]], has_more = false
+  for variable in design.used_variables() {
+    kind = design.variables[variable].category else continue
+    picks = picks.flat_map(
+      levels => List.filled_by(
+        kind.levels.size,
+        level => levels + [Part { variable, role: :within(level) }],
+      )
+    )
+
+    if picks.size > max_groups { has_more = true }
+    picks.truncate(max_groups)
+  }
+
+  (picks.map(levels => Group { levels, summands: equation_for(design, levels) }), has_more)
+}
+
+fn equation_for(design: Design, levels: [Part]) -> List<Summand> {
+  var by_variables = Map<List<Int>, List<Int>>()
+  for position, column in design.columns {
+    is_switched_on = levels.all(pick => {
+      part = column.part_for(pick.variable) else return true
+      part.level() == pick.level()
+    })
+
+    if not is_switched_on { continue }
+    variables = column.parts.filter(part => part.role == :amount).map(part => part.variable)
+    by_variables.get_or_insert(variables, []).push(position)
+  }
+
+  by_variables
+    .map((variables, columns) => Summand { columns, variables })
+    .sorted_by(summand => summand.variables.size)
+}

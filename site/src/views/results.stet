@@ -1,0 +1,40 @@
+// Everything that the page has to say about a model.
+import widgets/tabs
+import ./coefficients { Coefficients }
+import ./duplicates { Duplicates }
+import ./equations { Equations }
+import ./summary { Summary }
+import ../model/design { Design }
+import ../redundancy/audit { Check }
+import ../redundancy/findings
+
+table Section  | title: Str {
+  coefficients | "Coefficients"
+  equations    | "Equations by group"
+}
+
+var section = Section.coefficients
+
+pub view Results(model: Design, check: Check) {
+  live flagged = findings.list(model, check)
+
+  <Summary model={model} check={check}/>
+  if check is :done(checked) {
+    <Duplicates model={model} checked={checked} found={@flagged}/>
+  }
+  <tabs.Tabs
+    id="results"
+    aria-label="Results"
+    items={Section.all}
+    selected={@section}
+    on.select={@section = value}
+  >
+    view label(item) { "{item.title}" }
+  </tabs.Tabs>
+  <tabs.Panel id="results" class="pile">
+    match @section {
+      :coefficients => <Coefficients model={model} flagged={@flagged}/>
+      :equations => <Equations model={model}/>
+    }
+  </tabs.Panel>
+}
