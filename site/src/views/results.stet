@@ -3,6 +3,7 @@ import widgets/tabs
 import ./coefficients { Coefficients }
 import ./duplicates { Duplicates }
 import ./equations { Equations }
+import ./matrix { Matrix }
 import ./summary { Summary }
 import ../model/design { Design }
 import ../redundancy/audit { Check }
@@ -11,6 +12,7 @@ import ../redundancy/findings
 table Section  | title: Str {
   coefficients | "Coefficients"
   equations    | "Equations by group"
+  matrix       | "Design matrix"
 }
 
 var section = Section.coefficients
@@ -35,6 +37,11 @@ pub view Results(model: Design, check: Check) {
     match @section {
       :coefficients => <Coefficients model={model} flagged={@flagged}/>
       :equations => <Equations model={model}/>
+      :matrix => if check is :done(checked) {
+        <Matrix model={model} checked={checked} flagged={@flagged}/>
+      } else {
+        <p class="empty">"The matrix needs sample rows that have a value for every variable."</p>
+      }
     }
   </tabs.Panel>
 }

@@ -1,0 +1,74 @@
+// The columns themselves, filled in from the sample rows.
+import browser
+import csv
+import fields
+import icons { Icon }
+import extra/data_table
+import ../model/design { Design }
+import ../redundancy/audit { Audit }
+import ../redundancy/findings { Finding }
+
+data Entry { line: Int, position: Int }
+Entry is fields.Fields
+
+pub view Matrix(model: Design, checked: Audit, flagged: [Finding]) {
+  live entries =
+    List.filled_by(checked.rows.size, position => Entry { line: checked.lines[position], position })
+
+  // A column of the model is known to the table by its position.
+  live columns = [data_table.column("line", "Line", sortable: false)].list() + List.filled_by(
+    model.columns.size,
+    column => data_table.column(
+      "{column}",
+      model.name(column),
+      numeric: true,
+      cell_class: shade(flagged, column),
+      has_data: false,
+    ),
+  )
+  live table = data_table.table(@entries, entry => "{entry.line}", @columns, is_paged: false)
+
+  <header>
+    <p class="note">
+      "What the regression really sees."
+      if not flagged.is_empty() {
+        " Red columns are redundant, blue ones make them, and amber ones are only close."
+      }
+    </p>
+    <button
+      class="small"
+      on.click={Files.download(File([as_csv(model, checked)], "design-matrix.csv"))}
+    >
+      <Icon name={icons.download}/>"Download CSV"
+    </button>
+  </header>
+  <data_table.Table
+    table={@table}
+    label="Design matrix"
+    cards={false}
+    class="figures matrix pin-first"
+  >
+    view cell(entry, field) {
+      if field.to_int() is some(column) {
+        value = checked.rows[entry.position][column]
+        <span class.zero={value.is_exactly(0)}>{value.short_text()}</span>
+      } else {
+        "{entry.line}"
+      }
+    }
+  </data_table.Table>
+}
+
+fn shade(flagged: [Finding], column: Int) -> HtmlName? {
+  exact = flagged.filter(finding => finding.severity == :redundant)
+  if exact.any(finding => finding.column == column) { return "made" }
+  if not findings.absorbed_by(exact, column).is_empty() { return "maker" }
+  if flagged.any(finding => finding.column == column) { "almost-made" } else { none }
+}
+
+fn as_csv(model: Design, checked: Audit) -> Text {
+  var writer = csv.Writer.for_people(',')
+  writer.write_row(List.filled_by(model.columns.size, column => model.name(column)))
+  for row in checked.rows { writer.write_row(row.map(value => "{value.to_float()}")) }
+  writer.take_text()
+}

@@ -1,0 +1,33 @@
+import test_tabs { css, open_tab }
+import ./helpers { enter, open_with }
+
+with test_tabs
+
+test "the matrix has every column's values, and follows the baseline" {
+  tab = open_tab("/")
+  tab.click(css("[role=tab]", text: "Design matrix"))
+  expect tab.texts(css(".matrix td"))[32..40] == ["6", "1", "10", "1", "0", "7", "10", "0"]
+  expect tab.texts(css("td.made")).join(" ") == "0 0 0 0 0 0 0 0 12.5 12.5 12.5"
+  expect tab.texts(css("td.maker")).join(" ") == "0 0 0 0 0 0 0 0 1 1 1"
+  tab.click("Make Boston the baseline of city")
+  expect tab.texts(css(".matrix th"))[3..5] == ["city[Austin]", "city[Chicago]"]
+  expect tab.texts(css(".matrix td"))[..8] == ["2", "1", "8.5", "1", "0", "8", "8.5", "0"]
+}
+
+test "the matrix keeps up as columns and rows go away" {
+  tab = open_tab("/")
+  tab.click(css("[role=tab]", text: "Design matrix"))
+  tab.type("Model formula", "log(price)")
+  enter(tab, "Sample rows", "price\n10")
+  expect tab.texts(css(".matrix td")) == ["2", "1", "≈2.303"]
+  tab.click("Clear")
+  expect tab.is_visible("The matrix needs sample rows that have a value for every variable.")
+}
+
+test "the matrix can be downloaded" {
+  tab = open_with("y ~ a * b", "a,b\n-1.5,no\n2,yes")
+  tab.click(css("[role=tab]", text: "Design matrix"))
+  tab.click("Download CSV")
+  rows = csv.rows(tab.downloads()[0].text(), ',').map(row => row.join(" "))
+  expect rows == ["(Intercept) a b[yes] a:b[yes]", "1 -1.5 0 0", "1 2 1 2"]
+}
