@@ -1,6 +1,7 @@
 // A card for each column, which says what its coefficient would mean.
 import ./duplicates { Equation }
 import ./names { Beta, ColumnName, Sentence }
+import ./sketch { Sketch }
 import ../meaning/reading
 import ../meaning/wording
 import ../model/design { Design }
@@ -9,6 +10,8 @@ import ../redundancy/findings { Finding }
 pub view Coefficients(model: Design, flagged: [Finding]) {
   if model.columns.is_empty() {
     <p class="empty">"This formula makes no columns. Add a variable, or 1 for an intercept."</p>
+  } else {
+    <p class="note">"A negative coefficient means lower. The sketches show what's measured, and aren't estimates."</p>
   }
   <ol>
     for column in 0..model.columns.size {
@@ -38,6 +41,7 @@ view Card(model: Design, column: Int, flagged: [Finding]) {
       </p>
       <Warnings model={model} column={column} flagged={flagged}/>
     </div>
+    if @found is :comparison(comparison) { <Sketch model={model} moves={comparison.moves}/> }
   </li>
 }
 
