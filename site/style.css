@@ -37,5 +37,5 @@ code { font-family: var(--font-code); background: none; border: 0; padding: 0; o
 .too_close, .near { --tone: var(--caution) }
 .verdict { padding: 0.1rem 0.55rem; border-radius: 1rem; background: var(--tone); color: var(--sheet); font-size: 0.78rem; font-weight: 600; white-space: nowrap }
 
-.figures { max-height: 36rem; background: var(--sheet); border: 1px solid var(--border); border-radius: 10px }
+.figures { --background: var(--sheet); margin: 0; padding: 0; background: var(--sheet); border: 1px solid var(--border); border-radius: 10px }
 .figures td { height: 2rem; padding-block: 0.2rem; font-family: var(--font-code); font-size: 0.85rem }

@@ -11,7 +11,9 @@ pub view Coefficients(model: Design, flagged: [Finding]) {
   if model.columns.is_empty() {
     <p class="empty">"This formula makes no columns. Add a variable, or 1 for an intercept."</p>
   } else {
-    <p class="note">"A negative coefficient means lower. The sketches show what's measured, and aren't estimates."</p>
+    <p class="note">
+      "A negative coefficient means lower. The sketches show what's measured, and aren't estimates."
+    </p>
   }
   <ol>
     for column in 0..model.columns.size {

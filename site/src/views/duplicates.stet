@@ -76,11 +76,11 @@ view RowByRow(model: Design, checked: Audit, finding: Finding) {
   })
 
   live columns = [
-    data_table.column("line", "Line", sortable: false, width: 64),
-    data_table.column("sum", "The combination", sortable: false, numeric: true),
+    data_table.column("line", "Line", sortable: false),
+    data_table.column("sum", "The combination", sortable: false, cell_class: "wrap"),
     data_table.column("value", model.name(finding.column), sortable: false),
   ]
-  live table = data_table.table(@rows, row => "{row.line}", @columns, is_paged: false)
+  live table = data_table.table(@rows, row => "{row.line}", @columns)
 
   <data_table.Table
     table={@table}
@@ -88,4 +88,5 @@ view RowByRow(model: Design, checked: Audit, finding: Finding) {
     cards={false}
     class="figures"
   />
+  if @table.page_count > 1 { <data_table.Footer table={@table}/> }
 }

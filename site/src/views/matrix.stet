@@ -26,7 +26,7 @@ pub view Matrix(model: Design, checked: Audit, flagged: [Finding]) {
       has_data: false,
     ),
   )
-  live table = data_table.table(@entries, entry => "{entry.line}", @columns, is_paged: false)
+  live table = data_table.table(@entries, entry => "{entry.line}", @columns)
 
   <header>
     <p class="note">
@@ -57,6 +57,7 @@ pub view Matrix(model: Design, checked: Audit, flagged: [Finding]) {
       }
     }
   </data_table.Table>
+  if @table.page_count > 1 { <data_table.Footer table={@table}/> }
 }
 
 fn shade(flagged: [Finding], column: Int) -> HtmlName? {
