@@ -2,6 +2,7 @@
 import big { Integer }
 import ./combination { Combination, reproduces }
 import ./elimination
+import ./screening
 import ../numbers/number { Number }
 import ../numbers/ratio { Ratio, divide_exactly, gcd }
 
@@ -12,7 +13,14 @@ pub fn find(rows: [List<Number>], width: Size) -> Map<Int, Combination> {
   exact = List
     .filled_by(width, column => column)
     .filter(column => rows.all(row => row[column] is :exact(_)))
-  checked(elimination.solve(rows.map(row => without_fractions(row)), exact), rows)
+  whole_rows = rows.map(row => without_fractions(row))
+  leads = screening.screen(whole_rows, exact)
+  few_rows = leads.telling_rows.map(row => whole_rows[row])
+  confirmed = checked(elimination.solve(few_rows, leads.involved.keys().sorted()), rows)
+  if leads.suspects.all(column => confirmed.has(column)) { return confirmed }
+
+  // A false lead may have hidden a true one, so this starts again with the whole matrix.
+  checked(elimination.solve(whole_rows, exact), rows)
 }
 
 fn checked(proposals: Map<Int, Combination>, rows: [List<Number>]) -> Map<Int, Combination> {

@@ -30,6 +30,11 @@ test "a rounded column is never redundant, and never used" {
   expect equations(rows).is_empty()
 }
 
+test "a multiple of the screening's prime doesn't mislead the search" {
+  rows = [[1, 1, 2], [1, 1 + screening.prime, 3]].map(row => row.map(number.whole))
+  expect equations(rows) == ["c2 = 134217717/67108859 c0 + 1/67108859 c1"]
+}
+
 test "a wrong proposal is thrown out" {
   one = Integer.from_int(1)
   var proposals = Map<Int, Combination>()
