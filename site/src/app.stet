@@ -1,4 +1,5 @@
 import widgets/toasts
+import ./checking
 import ./views/formula_panel { FormulaPanel }
 import ./views/results { Results }
 import ./views/sample_panel { SamplePanel }
@@ -20,7 +21,7 @@ view Page() {
         <SamplePanel/>
       </aside>
       if workspace.model is some(model) {
-        <div class="pile"><Results model={model} check={workspace.check}/></div>
+        <div class="pile"><Results model={model} check={checking.check}/></div>
       } else {
         <p class="empty">"Type a formula, such as trips ~ price * city + hour."</p>
       }

@@ -4,7 +4,6 @@ import widgets/toasts
 import ./formula/tokens { Mistake, Span }
 import ./model/design { Design, TooManyColumns }
 import ./model/variables { Choice }
-import ./redundancy/audit { Check }
 import ./sample { Sample, Unreadable }
 
 const max_file_bytes = 1_000_000
@@ -21,7 +20,7 @@ pub var choices = Map<Text, Choice>()
 pub var last_readable = "trips ~ price * city + hour"
 
 live reading = try_to_read(@rows)
-live table = @reading.0
+pub live table = @reading.0
 pub live sample_problem = @reading.1
 
 live attempt = try_to_build(@formula, @table, @choices)
@@ -40,8 +39,6 @@ pub live model: Design? = match @attempt {
     none
   }
 }
-
-pub live check: Check = if @model is some(model) { audit.run(model, @table) } else { :no_rows }
 
 fn try_to_read(text: Str) -> (Sample, Unreadable?) {
   (sample.read(text) catch problem { return (Sample {}, problem) }, none)

@@ -17,11 +17,12 @@ table Section  | title: Str {
 
 var section = Section.coefficients
 
-pub view Results(model: Design, check: Check) {
-  live flagged = findings.list(model, check)
+// `check` is none until it has finished.
+pub view Results(model: Design, check: Check?) {
+  live flagged = check.map(finished => findings.list(model, finished)) else []
 
   <Summary model={model} check={check}/>
-  if check is :done(checked) {
+  if check is some(:done(checked)) {
     <Duplicates model={model} checked={checked} found={@flagged}/>
   }
   <tabs.Tabs
@@ -37,9 +38,9 @@ pub view Results(model: Design, check: Check) {
     match @section {
       :coefficients => <Coefficients model={model} flagged={@flagged}/>
       :equations => <Equations model={model}/>
-      :matrix => if check is :done(checked) {
+      :matrix => if check is some(:done(checked)) {
         <Matrix model={model} checked={checked} flagged={@flagged}/>
-      } else {
+      } else if check is not none {
         <p class="empty">"The matrix needs sample rows that have a value for every variable."</p>
       }
     }

@@ -3,7 +3,7 @@ import ../model/design { Design }
 import ../redundancy/audit { Audit, Check, Hole }
 import ../workspace
 
-pub view Summary(model: Design, check: Check) {
+pub view Summary(model: Design, check: Check?) {
   <div class="summary" role="status">
     <h2>
       {model.columns.size.with_noun("column", "columns")}
@@ -11,19 +11,27 @@ pub view Summary(model: Design, check: Check) {
       {model.terms().size.with_noun("term", "terms")}
     </h2>
     <p class="outcome">
-      match check {
-        :no_rows
-          if workspace.sample_problem
-            is not none => "Mend the sample rows to check for redundant columns."
-        :no_rows => "Add sample rows to check for redundant columns."
-        :missing_fields(fields) => <span class="caution">
-          "Not checked: the sample has no {fields.join(" or ")}."
-        </span>
-        :incomplete(holes) => <Holes holes={holes}/>
-        :done(found) => <Tally found={found}/>
+      if check is some(finished) {
+        <Outcome check={finished}/>
+      } else {
+        "Checking the sample rows…"
       }
     </p>
   </div>
+}
+
+view Outcome(check: Check) {
+  match check {
+    :no_rows
+      if workspace.sample_problem
+        is not none => "Mend the sample rows to check for redundant columns."
+    :no_rows => "Add sample rows to check for redundant columns."
+    :missing_fields(fields) => <span class="caution">
+      "Not checked: the sample has no {fields.join(" or ")}."
+    </span>
+    :incomplete(holes) => <Holes holes={holes}/>
+    :done(found) => <Tally found={found}/>
+  }
 }
 
 view Tally(found: Audit) {
