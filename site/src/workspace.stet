@@ -40,6 +40,10 @@ pub live model: Design? = match @attempt {
   }
 }
 
+// Making a number into a category can take the model past its limit of columns. The controls that
+// would undo that go with the model, so the page has to offer another way back.
+pub live are_choices_to_blame = @mistake is not none and try_to_build(@formula, @table, Map()) is :built(_)
+
 fn try_to_read(text: Str) -> (Sample, Unreadable?) {
   (sample.read(text) catch problem { return (Sample {}, problem) }, none)
 }
@@ -61,6 +65,8 @@ pub fn set_formula(text: Str) {
 }
 
 pub fn choose(label: Str, choice: Choice) { @choices[label] = choice }
+
+pub fn forget_choices() { @choices.clear() }
 
 pub action replace_rows(text: Text, notice: Text) {
   overlap if running

@@ -1,4 +1,5 @@
 import test_tabs { css, open_tab }
+import ./helpers { open_with }
 
 with test_tabs
 
@@ -34,4 +35,12 @@ test "the panel says when no level is left out" {
   tab = open_tab("/")
   tab.type("Model formula", "y ~ 0 + zone")
   expect tab.has_text(css(".remark"), "Every level has its own column")
+}
+
+test "there's a way back from making a category of too many numbers" {
+  tab = open_with("y ~ km", "km" + List.filled_by(220, n => "\n{n}").join(""))
+  tab.click("Category: km")
+  expect tab.has_text(css(".complaint"), "km takes this past 200 columns")
+  tab.click("Reset the variables")
+  expect tab.texts(css(".summary h2")) == ["2 columns from 2 terms"]
 }
