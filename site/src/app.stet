@@ -3,6 +3,7 @@ import ./checking
 import ./views/formula_panel { FormulaPanel }
 import ./views/results { Results }
 import ./views/sample_panel { SamplePanel }
+import ./views/toolbar { Toolbar }
 import ./views/variables_panel { VariablesPanel }
 import ./workspace
 
@@ -13,6 +14,7 @@ view Page() {
         <h1>"Regression Formula Unpacked"</h1>
         <p>"The columns that your formula really creates, and what each coefficient would mean."</p>
       </hgroup>
+      <Toolbar/>
     </header>
     <FormulaPanel/>
     <div class="bench">

@@ -1,23 +1,29 @@
 // The page's state. Only what the person has entered is kept, and all the rest is derived from it.
 import extra/code_view { CodeField, Mark }
 import widgets/toasts
+import ./draft { Draft }
+import ./examples { Example }
 import ./formula/tokens { Mistake, Span }
 import ./model/design { Design, TooManyColumns }
 import ./model/variables { Choice }
 import ./sample { Sample, Unreadable }
 
 const max_file_bytes = 1_000_000
-const first_rows: Str = embed "examples/three_cities.csv"
 
 type Attempt = built(Design) | refused(Mistake)
 
-pub var formula = "trips ~ price * city + hour"
-pub var rows: Text = first_rows.trim()
-pub var choices = Map<Text, Choice>()
+var first = Example.slopes.draft()
+
+// These are apart, so that a key in the formula doesn't make the page read the rows again.
+pub var formula = @first.formula
+pub var rows = @first.rows
+pub var choices = @first.choices
 
 // A formula is unreadable for most of the time that it's being typed. Meanwhile the page goes on
 // showing this one, so that it doesn't collapse at every other key.
-pub var last_readable = "trips ~ price * city + hour"
+pub var last_readable = @first.formula
+
+pub live current = Draft { formula: @formula, rows: @rows, choices: @choices }
 
 live reading = try_to_read(@rows)
 pub live table = @reading.0
@@ -32,7 +38,7 @@ pub live mistake: Mistake? = if @attempt is :refused(why) and not @formula.is_bl
 }
 
 pub live model: Design? = match @attempt {
-  :built(current) => current
+  :built(latest) => latest
   :refused(_) => if try_to_build(@last_readable, @table, @choices) is :built(earlier) {
     earlier
   } else {
@@ -42,7 +48,8 @@ pub live model: Design? = match @attempt {
 
 // Making a number into a category can take the model past its limit of columns. The controls that
 // would undo that go with the model, so the page has to offer another way back.
-pub live are_choices_to_blame = @mistake is not none and try_to_build(@formula, @table, Map()) is :built(_)
+pub live are_choices_to_blame =
+  @mistake is not none and try_to_build(@formula, @table, Map()) is :built(_)
 
 fn try_to_read(text: Str) -> (Sample, Unreadable?) {
   (sample.read(text) catch problem { return (Sample {}, problem) }, none)
@@ -67,6 +74,19 @@ pub fn set_formula(text: Str) {
 pub fn choose(label: Str, choice: Choice) { @choices[label] = choice }
 
 pub fn forget_choices() { @choices.clear() }
+
+pub action open(next: Draft, notice: Text) {
+  overlap if running
+
+  before = copy @current
+  show(next)
+  if await toasts.show_with_button(notice, "Undo") { show(before) }
+}
+
+fn show(next: Draft) {
+  (@formula, @last_readable) = (next.formula, next.formula)
+  (@rows, @choices) = (next.rows, next.choices)
+}
 
 pub action replace_rows(text: Text, notice: Text) {
   overlap if running

@@ -35,7 +35,9 @@ view Complaint(mistake: Mistake, text: Str) {
     <code>{text[..start]}<mark>{text[start..end]}</mark>{text[end..]}</code>
     <p>{mistake.message}</p>
     if workspace.are_choices_to_blame {
-      <p><button class="small" on.click={workspace.forget_choices()}>"Reset the variables"</button></p>
+      <p>
+        <button class="small" on.click={workspace.forget_choices()}>"Reset the variables"</button>
+      </p>
     }
     if workspace.model is not none {
       <p class="note">"Still showing " <code>{workspace.last_readable}</code></p>
