@@ -1,4 +1,5 @@
 import test_tabs { css, open_tab }
+import ./views/helpers { enter, open_with }
 
 with test_tabs
 
@@ -8,4 +9,19 @@ test "the page opens on a formula that's already unpacked" {
   expect tab.texts(css(".term b")) == ["(Intercept)", "price", "city", "price:city", "hour"]
   expect tab.texts(css(".term small"))
     == ["1 column", "1 column", "2 columns", "2 columns", "1 column"]
+}
+
+test "work outlasts a reload, and each tab has its own" {
+  tab = open_with("y ~ a", "a\nup\ndown")
+  tab.click("Make up the baseline of a")
+  enter(open_tab("/"), "Model formula", "z ~ b")
+  tab.reload()
+  expect tab.texts(css(".coefficient h3")) == ["(Intercept)", "a[down]"]
+}
+
+test "the page still works when nothing can be saved" {
+  tab = open_tab("/")
+  tab.set_storage_full(true)
+  enter(tab, "Model formula", "trips ~ hour")
+  expect tab.texts(css(".coefficient h3")) == ["(Intercept)", "hour"]
 }

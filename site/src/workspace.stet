@@ -1,4 +1,5 @@
 // The page's state. Only what the person has entered is kept, and all the rest is derived from it.
+import storage
 import extra/code_view { CodeField, Mark }
 import widgets/toasts
 import ./draft { Draft }
@@ -12,16 +13,17 @@ const max_file_bytes = 1_000_000
 
 type Attempt = built(Design) | refused(Mistake)
 
-var first = Example.slopes.draft()
+// Each tab has its own, so two models can be compared, and no rows are left behind afterward.
+live saved = storage.slot("draft", Example.slopes.draft(), area: :tab)
 
 // These are apart, so that a key in the formula doesn't make the page read the rows again.
-pub var formula = @first.formula
-pub var rows = @first.rows
-pub var choices = @first.choices
+pub var formula = @saved.value.formula
+pub var rows = @saved.value.rows
+pub var choices = @saved.value.choices
 
 // A formula is unreadable for most of the time that it's being typed. Meanwhile the page goes on
 // showing this one, so that it doesn't collapse at every other key.
-pub var last_readable = @first.formula
+pub var last_readable = @saved.value.formula
 
 pub live current = Draft { formula: @formula, rows: @rows, choices: @choices }
 
@@ -50,6 +52,12 @@ pub live model: Design? = match @attempt {
 // would undo that go with the model, so the page has to offer another way back.
 pub live are_choices_to_blame =
   @mistake is not none and try_to_build(@formula, @table, Map()) is :built(_)
+
+task save {
+  restart on @current
+
+  @saved.set(@current)
+}
 
 fn try_to_read(text: Str) -> (Sample, Unreadable?) {
   (sample.read(text) catch problem { return (Sample {}, problem) }, none)

@@ -1,4 +1,5 @@
 import test_tabs { css, open_tab }
+import ./helpers { enter }
 
 with test_tabs
 
@@ -7,7 +8,7 @@ test "the sample supplies the levels, and one changed cell ends a redundancy" {
   expect tab.texts(css(".summary h2")) == ["7 columns from 5 terms"]
   expect tab.texts(css(".levels button")) == ["Austin", "Boston", "Chicago"]
   expect tab.texts(css(".outcome")) == ["1 is redundant in the 11 sample rows."]
-  tab.type("Sample rows", tab.value("Sample rows").replace("655,12.5", "655,15"))
+  enter(tab, "Sample rows", tab.value("Sample rows").replace("655,12.5", "655,15"))
   expect tab.texts(css(".outcome")) == ["No exact duplicates in the 11 sample rows."]
 }
 

@@ -4,6 +4,7 @@ import widgets/dialog
 import widgets/menus
 import ../draft { Draft }
 import ../examples { Example }
+import ../sharing
 import ../workspace
 
 table Notation | written: Str    | meaning: Str {
@@ -37,6 +38,9 @@ pub view Toolbar() {
     </menus.Menu>
     <button class="ghost" on.click={@shows_notation = true}>
       <Icon name={icons.book_open}/>"Notation"
+    </button>
+    <button class="ghost" on.click={sharing.copy_link()}>
+      <Icon name={icons.link}/>"Copy link"
     </button>
   </div>
   if @shows_notation { <NotationGuide on.close={@shows_notation = false}/> }
