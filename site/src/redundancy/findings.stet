@@ -13,24 +13,22 @@ pub table Severity | label: Str {
 pub data Finding { key column: Int, severity: Severity, summands: List<Summand>, reason: Text }
 pub data Summand { key column: Int, weight: Number }
 
+// The exact duplicates come first.
 pub fn list(design: Design, check: Check) -> List<Finding> {
   :done(checked) = check else return []
   var found = List<Finding>()
   for column, verdict in checked.verdicts {
     severity = severity_of(verdict) else continue
     summands = summands_of(verdict)
-    var reason = reason_for(design, severity, summands)
-
-    // However different they are, no more columns can be told apart than there are rows.
-    if column - found.count(earlier => earlier.severity != :near) >= checked.rows.size {
-      reason.add(" The sample is too small, though: ")
-      reason.add("{design.columns.size} columns need at least {design.columns.size} rows.")
-    }
-
-    found.push(Finding { column, severity, summands, reason })
+    found.push(Finding {
+      column,
+      severity,
+      summands,
+      reason: reason_for(design, severity, summands),
+    })
   }
 
-  found
+  found.sorted_by(finding => Int(finding.severity))
 }
 
 fn severity_of(verdict: Verdict) -> Severity? {

@@ -28,7 +28,8 @@ test "logarithms are rounded, so they're only too close to call" {
 }
 
 test "a rounded column doesn't hide an exact combination of the others" {
-  expect equations("log(a) + a + I(2 * a)", "a\n2\n3\n2\n3").last() == "Redundant: I(2 * a) = 2 × a"
+  expect equations("log(a) + a + I(2 * a)", "a\n2\n3\n2\n3").first()
+    == "Redundant: I(2 * a) = 2 × a"
 }
 
 test "a conversion that's been rounded is a near miss" {
@@ -48,6 +49,4 @@ test "the reason fits the cause" {
     .map(finding => finding.reason)
   expect reasons[0].starts_with("It's 0 on every row") and reasons[1].starts_with("It never varies")
   expect reasons[2] == "It moves in lockstep with c, so the two can't be estimated separately."
-  expect findings_in("a + b", "a,b\n1,7\n2,3")[0].reason
-    .ends_with("3 columns need at least 3 rows.")
 }

@@ -40,6 +40,8 @@ test "a long list of findings is folded" {
   expect tab.count(css(".finding")) == 3
   tab.click("Show all 5")
   expect tab.texts(css(".finding .equation")).last() == "e = 5 × (Intercept)"
-  expect tab.texts(css(".reason"))
-    .all(reason => reason.ends_with("6 columns need at least 6 rows."))
+  expect tab.texts(css(".shortage"))
+    == ["6 columns need at least 6 rows to be told apart, so more rows may clear some of these."]
+  enter(tab, "Sample rows", "a\n1\n2")
+  expect tab.count(css(".shortage")) == 0
 }

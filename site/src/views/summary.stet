@@ -4,9 +4,11 @@ import ../redundancy/audit { Audit, Check, Hole }
 import ../workspace
 
 pub view Summary(model: Design, check: Check?) {
+  width = model.columns.size
+
   <div class="summary" role="status">
     <h2>
-      {model.columns.size.with_noun("column", "columns")}
+      {width.with_noun("column", "columns")}
       " from "
       {model.terms().size.with_noun("term", "terms")}
     </h2>
@@ -17,6 +19,12 @@ pub view Summary(model: Design, check: Check?) {
         "Checking the sample rows…"
       }
     </p>
+    if check is some(:done(found)) and found.rows.size < width {
+      <p class="note shortage">
+        "{width} columns need at least {width} rows to be told apart, "
+        "so more rows may clear some of these."
+      </p>
+    }
   </div>
 }
 
@@ -39,7 +47,9 @@ view Tally(found: Audit) {
   rows = found.rows.size.with_noun("sample row", "sample rows")
 
   if redundant == 0 {
-    <span class="calm">"No exact duplicates in the {rows}."</span>
+    <span class.calm={found.verdicts.all(verdict => verdict is :distinct)}>
+      "No exact duplicates in the {rows}."
+    </span>
   } else {
     <strong class="alarm">"{redundant.with_noun("is", "are")} redundant in the {rows}."</strong>
   }
