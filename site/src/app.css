@@ -12,4 +12,8 @@ hgroup p { color: var(--muted-foreground) }
 
 @media (max-width: 56rem) {
   .bench { grid-template-columns: minmax(0, 1fr) }
+
+  /* The rows go last, so that the baselines are next to what they change. */
+  .bench > aside { display: contents }
+  aside > :global(.sample) { order: 1 }
 }

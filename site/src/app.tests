@@ -25,3 +25,14 @@ test "the page still works when nothing can be saved" {
   enter(tab, "Model formula", "trips ~ hour")
   expect tab.texts(css(".coefficient h3")) == ["(Intercept)", "hour"]
 }
+
+test "every part fits a phone" {
+  tab = open_tab("/")
+  tab.resize(360, 740)
+  tab.click("Make Chicago the baseline of city")
+  tab.click("Check every row of price:city[Boston]")
+  for section in ["Coefficients", "Equations by group", "Design matrix"] {
+    tab.click(css("[role=tab]", text: section))
+    expect not tab.overflows_horizontally(css("html"))
+  }
+}

@@ -8,7 +8,8 @@ pub view Equations(model: Design) {
   live listing = groups.list(model)
 
   <p class="note">
-    "Within a group, each yes-or-no column is just 0 or 1. This is the equation that's left."
+    "Within a group, each yes-or-no column is just 0 or 1, "
+    "which leaves this equation for the expected outcome."
     if @listing.1 { " Only the first {groups.max_groups} groups are shown." }
   </p>
   <dl class="sheet">

@@ -14,7 +14,7 @@ table Notation | written: Str    | meaning: Str {
   power        | "(a + b + c)^2" | "Each variable, and the interaction of each pair."
   slash        | "a / b"         | "b within each level of a. Short for a + a:b, or a + b %in% a."
   minus        | "- a:b"         | "Takes a term out."
-  zero         | "0 + a"         | "No intercept. So is a - 1."
+  zero         | "0 + a"         | "Leaves out the intercept. So does a - 1."
   dot          | "."             | "Every variable in the sample but the outcome."
   factor       | "factor(a)"     | "Treats numbers as a category. So does C(a)."
   as_is        | "I(a^2)"        | "Plain arithmetic, or a comparison such as I(hour >= 17)."
@@ -47,7 +47,7 @@ pub view Toolbar() {
 }
 
 view NotationGuide(on.close) {
-  <dialog.Dialog aria-label="Formula notation" on.close={on.close()}>
+  <dialog.Dialog class="guide" aria-label="Formula notation" on.close={on.close()}>
     <h2>"Formula notation"</h2>
     <p>
       "Formulas are read as R reads them. The outcome goes before the ~, and these go after it."
