@@ -36,3 +36,8 @@ test "every part fits a phone" {
     expect not tab.overflows_horizontally(css("html"))
   }
 }
+
+test "random use never breaks the page" {
+  set_time_limit(120s)
+  open_tab("/").run_random_steps(60)
+}

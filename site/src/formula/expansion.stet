@@ -63,7 +63,8 @@ fn Expander.apply(edit self, piece: Node, is_subtracted: Bool = false) {
 
   var changes = List<Change>()
   for term in named.list {
-    changes.push(Change { term, effect: if is_removal { @remove(term) } else { @add(term) } })
+    effect = if is_removal { @remove(term) } else { @add(term) }
+    changes.push(Change { term, effect })
   }
 
   check_size(@expansion.terms, piece.span)
@@ -75,7 +76,8 @@ fn Expander.apply(edit self, piece: Node, is_subtracted: Bool = false) {
 // The intercept is there from the start, but the first time that it's written isn't a repeat.
 fn Expander.add(edit self, term: Term) -> Effect {
   @expansion.terms.add(term)
-  is_repeat = @expansion.steps.any(step => step.changes.has(Change { term, effect: :added }))
+  addition = Change { term, effect: :added }
+  is_repeat = @expansion.steps.any(step => step.changes.has(addition))
   if is_repeat { :repeated } else { :added }
 }
 
@@ -134,7 +136,10 @@ fn Expander.other_fields(edit self, span: Span) -> Terms {
 
   outcome = @expansion.response?.sources() else []
   others = @fields.filter(field => not outcome.has(field))
-  Terms.of(others.map(field => @term_for(Node { shape: :name(field), span })))
+
+  // One past the limit is enough to have the formula refused.
+  Terms.of(others.first_items(max_terms + 1)
+    .map(field => @term_for(Node { shape: :name(field), span })))
 }
 
 fn combine(operator: Operator, left: Terms, right: Terms) -> Terms {

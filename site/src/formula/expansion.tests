@@ -56,6 +56,7 @@ test "what has no meaning as a term is explained" {
 
 test "a formula that explodes is refused at once" {
   names = List.filled_by(40, n => "x{n}")
+  expect terms_in("y ~ .", fields: List.filled_by(50_000, n => "x{n}")).contains("too many")
   expect terms_in(names.join(" * ")).contains("too many")
   expect terms_in("({names.join(" + ")})^40").contains("too many")
 }

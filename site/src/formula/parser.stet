@@ -105,6 +105,7 @@ table instead_of(function: Str) -> Str {
   "offset"            => "An offset makes no column, so leave it out here."
   "relevel"           => "Write the plain name, and choose its baseline below."
   "scale" or "center" => "To center a variable, write something like I(price - 10)."
+  "lm" or "glm" or "feols" or "ols" or "smf.ols" => "Paste just the formula from inside it."
   "ln"                => "The natural logarithm is log()."
   else                => "It knows I, factor, C, log, log2, log10, log1p, sqrt, exp and abs."
 }

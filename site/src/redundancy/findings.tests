@@ -50,3 +50,40 @@ test "the reason fits the cause" {
   expect reasons[0].starts_with("It's 0 on every row") and reasons[1].starts_with("It never varies")
   expect reasons[2] == "It moves in lockstep with c, so the two can't be estimated separately."
 }
+
+test "a weight that's too large for a float is still written" {
+  rows = "a,b\n1e-300,1e300\n2e-300,{each("2e300", "2.0001e300")}"
+  expect equations("0 + a + b", rows).size == 1
+}
+
+type Few = Int where 0 <= it <= 2
+
+test "what's shown adds up on every row, and no baseline changes how much is redundant" (
+  rides: List<(Few, Few, Few)>,
+) {
+  cities = ["Austin", "Boston", "Chicago"]
+  lines = rides.first_items(14).map(((price, city, hour)) => "\n1.{price},{cities[city]},{hour}")
+  rows = "price,city,hour{lines.join("")}"
+  var counts = Set<Int>()
+  for baseline in cities {
+    model = design_of("price * city + hour + I(hour / price)", rows: rows, city: baseline)
+    check = audit.run(model, sample.read(rows))
+    :done(checked) = check else continue
+    exact = list(model, check).filter(finding => finding.severity == :redundant)
+    counts.add(exact.size)
+    for finding in exact {
+      expect checked.rows.all(row => total(finding.summands, row) == row[finding.column])
+    }
+  }
+
+  expect counts.size == min(rides.size, 1)
+}
+
+fn total(summands: [Summand], row: [Number]) -> Number? {
+  var sum = number.whole(0)
+  for summand in summands {
+    sum = try sum.plus(try summand.weight.times(row[summand.column]))
+  }
+
+  sum
+}

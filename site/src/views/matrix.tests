@@ -31,3 +31,12 @@ test "the matrix can be downloaded" {
   rows = csv.rows(tab.downloads()[0].text(), ',').map(row => row.join(" "))
   expect rows == ["(Intercept) a b[yes] a:b[yes]", "1 -1.5 0 0", "1 2 1 2"]
 }
+
+test "a long sample is in pages, and a shorter one doesn't leave the table past its end" {
+  tab = open_with("y ~ a", "a" + List.filled_by(26, n => "\n{n * 10}").join(""))
+  tab.click(css("[role=tab]", text: "Design matrix"))
+  tab.click("Next page")
+  expect tab.texts(css(".matrix td")) == ["27", "1", "250"]
+  enter(tab, "Sample rows", "a\n7")
+  expect tab.texts(css(".matrix td")) == ["2", "1", "7"]
+}
