@@ -37,7 +37,7 @@ pub fn of(design: Design, position: Int) -> Reading {
 
   var pinned = List<Int>()
   for index, other in design.columns {
-    if index == position or not is_caught_up_in(design, column, other) { continue }
+    if index == position or not is_caught_up_in(column, other) { continue }
     switches = ways_to_zero(design, column, other)
     if switches.any(variable => pinned.has(variable)) { continue }
     pinned.push(switches.first() else return :overlapping(index))
@@ -52,13 +52,13 @@ pub fn of(design: Design, position: Int) -> Reading {
   })
 }
 
-// Whether the moves that `column` stands for would pick up `other`'s coefficient too.
-fn is_caught_up_in(design: Design, column: Column, other: Column) -> Bool {
+// Whether the moves that `column` stands for would pick up `other`'s coefficient too. A column for
+// the baseline would be picked up as well, but it always has a twin at `column`'s own level, and
+// whatever makes the twin zero does the same to it.
+fn is_caught_up_in(column: Column, other: Column) -> Bool {
   column.parts.all(part => {
     counterpart = other.part_for(part.variable) else return part.role is :within(_)
-    is_at_baseline =
-      part.role is :compared(_) and counterpart.level() == design.category(part.variable).baseline
-    counterpart.level() == part.level() or is_at_baseline
+    counterpart.level() == part.level()
   })
 }
 

@@ -21,31 +21,30 @@ pub fn explain(design: Design, found: Reading) -> Explanation {
     }
     :slope_at_zero(variable) => Explanation {
       title: "Slope at zero",
-      sentence: fill(
-        "The slope of _ on _ where that is 0. Everywhere else, its square bends the line.",
-        [outcome(design), name(design, variable)],
-      ),
+      sentence: fill("The slope of _ on _ where that is 0. Elsewhere, its square bends the line.", [
+        outcome(design),
+        name(design, variable),
+      ]),
     }
     :curvature(variable) => Explanation {
       title: "Curvature",
-      sentence: fill(
-        "Half of how much the slope of _ rises with each extra unit of _. If it's positive, the curve bends upward.",
-        [outcome(design), name(design, variable)],
-      ),
+      sentence: fill("Half of how much the slope of _ rises with each extra unit of _.", [
+        outcome(design),
+        name(design, variable),
+      ]),
     }
     :linked(variable, other) => Explanation {
       title: "Part of a joint effect",
       sentence: fill(
-        "This column's weight in expected _. Since _ and _ come from the same data, they move together, so read their coefficients jointly.",
-        [outcome(design), label(design, variable), label(design, other)],
+        "It can't be read alone: _ and _ share their data, so read their coefficients together.",
+        [label(design, variable), label(design, other)],
       ),
     }
     :overlapping(column) => Explanation {
       title: "No meaning alone",
-      sentence: fill(
-        "This column's weight in expected _. It isn't a comparison by itself, because _ covers the same ground.",
-        [outcome(design), word(design.name(column), :variable)],
-      ),
+      sentence: fill("It isn't a comparison by itself, because _ covers the same ground.", [
+        word(design.name(column), :variable),
+      ]),
     }
   }
 }

@@ -53,3 +53,13 @@ test "every baseline that a sentence names is the chosen one" {
     expect named.all(phrase => phrase.text == city or phrase.text == service)
   }
 }
+
+test "a coefficient that isn't a plain comparison says what it is instead" {
+  expect said("y ~ a + I(a^2)", 1)
+    == "Slope at zero: The slope of y on a where that is 0. Elsewhere, its square bends the line."
+  expect said("y ~ a + I(a^2)", 2)
+    == "Curvature: Half of how much the slope of y rises with each extra unit of a."
+  expect said("y ~ a + log(a)", 2)
+    .ends_with("log(a) and a share their data, so read their coefficients together.")
+  expect said("y ~ city:service", 2).ends_with("because (Intercept) covers the same ground.")
+}

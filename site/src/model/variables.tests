@@ -46,6 +46,10 @@ test "calls are worked out for each row that has an answer" {
 
 test "a comparison is a category of FALSE and TRUE" {
   expect values("I(hour >= 9)") == "TRUE FALSE FALSE TRUE"
+  expect values("I(hour <= 9)") == "FALSE TRUE TRUE TRUE"
+  expect values("I(hour < 9)") == "FALSE TRUE TRUE FALSE"
+  expect values("I(hour == 9)") == "FALSE FALSE FALSE TRUE"
+  expect values("I(hour != 9)") == "TRUE TRUE TRUE FALSE"
   expect values("I(hour > 9)") == "TRUE FALSE FALSE FALSE"
   expect values("I(city != 'Austin')") == "TRUE TRUE FALSE FALSE"
   expect described("I(hour > 99)").category?.levels == ["FALSE", "TRUE"]

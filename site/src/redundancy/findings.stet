@@ -59,8 +59,9 @@ fn summands_of(verdict: Verdict) -> List<Summand> {
 
 fn reason_for(design: Design, severity: Severity, summands: [Summand]) -> Text {
   match (severity, summands) {
-    (:near, _) => "Earlier columns come very close to making this one. It can be estimated, but only imprecisely."
-    (:too_close, _) => "This holds to within rounding, so software would probably drop the column, but no exact combination was found."
+    (:near, _) => "Earlier columns almost make this one, so its estimate may be very imprecise."
+    (:too_close, _) => "This holds to within rounding, so software would probably drop the column, "
+      + "but no exact combination was found."
     (:redundant, []) => "It's 0 on every row, so the sample says nothing about its coefficient."
     (:redundant, [only]) if design.columns[only.column].term.is_intercept() =>
       "It never varies in the sample, so it can't be told apart from the intercept."

@@ -58,7 +58,8 @@ view Warnings(model: Design, column: Int, flagged: [Finding]) {
   if absorbed.first() is some(first) {
     others = if absorbed.size > 1 { " and {absorbed.size - 1} more" } else { "" }
     <p class="note shared">
-      "In this sample, once software drops {model.name(first)}{others}, this coefficient takes on that effect too."
+      "In this sample, once software drops {model.name(first)}{others}, "
+      "this coefficient takes on that effect too."
     </p>
   }
 }

@@ -31,3 +31,10 @@ test "a formula with no columns says so" {
   tab.type("Model formula", "trips ~ 0")
   expect tab.is_visible("This formula makes no columns. Add a variable, or 1 for an intercept.")
 }
+
+test "each card has its symbol and its kind" {
+  tab = open_tab("/")
+  expect tab.texts(css(".coefficient .beta")).join(" ") == "β0 β1 β2 β3 β4 β5 β6"
+  (gap, slopes) = ("Gap from the baseline", "Difference in slopes")
+  expect tab.texts(css(".kind")) == ["Starting point", "Slope", gap, gap, "Slope", slopes, slopes]
+}

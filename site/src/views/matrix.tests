@@ -40,3 +40,10 @@ test "a long sample is in pages, and a shorter one doesn't leave the table past 
   enter(tab, "Sample rows", "a\n7")
   expect tab.texts(css(".matrix td")) == ["2", "1", "7"]
 }
+
+test "a near miss isn't shaded as redundant" {
+  tab = open_with("y ~ 0 + fare + total", "fare,total\n10,20\n15,30.01")
+  tab.click(css("[role=tab]", text: "Design matrix"))
+  expect tab.texts(css("td.almost-made")) == ["20", "30.01"]
+  expect tab.count(css("td.made, td.maker")) == 0
+}
