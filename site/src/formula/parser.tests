@@ -54,6 +54,36 @@ test "a mistake points at its cause" {
   expect complaint("y ~ poly(a, 2)").starts_with("[poly] This page doesn't unpack poly(). Write")
 }
 
+test "a pasted call that fits the model is asked for just its formula" {
+  (text, name) = each(
+    ("lm(trips ~ price * city, data = rides)", "lm"),
+    ("fit <- lm(trips ~ price)", "lm"),
+    ("glm(tipped ~ km, family = binomial)", "glm"),
+    ("feols(trips ~ price | city, rides)", "feols"),
+    ("ols('trips ~ price', rides)", "ols"),
+    (`smf.ols("trips ~ price", data=rides).fit()`, "smf.ols"),
+  )
+
+  expect complaint(text)
+    == "[{name}] This page doesn't unpack {name}(). Paste just the formula from inside it."
+}
+
+test "lm is only special when it's called" { expect grouping("y ~ lm + ols") == "[lm+ols]" }
+
+test "each other function that isn't unpacked has its own advice" {
+  (name, advice) = each(
+    ("poly", "Write the powers out, as in price + I(price^2)."),
+    ("offset", "An offset makes no column, so leave it out here."),
+    ("relevel", "Write the plain name, and choose its baseline below."),
+    ("scale", "To center a variable, write something like I(price - 10)."),
+    ("center", "To center a variable, write something like I(price - 10)."),
+    ("ln", "The natural logarithm is log()."),
+    ("ns", "It knows I, factor, C, log, log2, log10, log1p, sqrt, exp and abs."),
+  )
+
+  expect complaint("y ~ {name}(a)") == "[{name}] This page doesn't unpack {name}(). {advice}"
+}
+
 test "a huge formula is refused" {
   expect complaint("(".repeat(200) + "a").contains("nested too deeply")
   expect complaint("a + ".repeat(400) + "a").contains("too long")

@@ -1,4 +1,5 @@
 import test_tabs { css, open_tab }
+import ./helpers { enter }
 
 with test_tabs
 
@@ -43,6 +44,17 @@ test "a half-typed formula is explained, and the last readable one stays" {
   expect tab.count(css(".term")) == 5
   tab.type("Model formula", "")
   expect tab.count(css(".complaint")) == 0 and tab.count(css(".term")) == 0
+}
+
+test "a pasted lm call gets a hint, which goes once it's followed" {
+  tab = open_tab("/")
+  enter(tab, "Model formula", "lm(trips ~ price + hour, data = rides)")
+  expect tab.texts(css("mark")) == ["lm"]
+  expect tab.texts(css(".complaint p"))
+    == ["This page doesn't unpack lm(). Paste just the formula from inside it."]
+  enter(tab, "Model formula", "trips ~ price + hour")
+  expect tab.count(css(".complaint")) == 0
+  expect tab.texts(css(".coefficient h3")) == ["(Intercept)", "price", "hour"]
 }
 
 test "a formula with too many columns is refused" {
