@@ -1,4 +1,4 @@
-import test_tabs { becomes_true, css }
+import test_tabs { BrowserTab, becomes_true, css, wait }
 import ./views/helpers { enter, open_with }
 
 with test_tabs
@@ -25,4 +25,52 @@ test "an old verdict isn't shown while new rows are being checked" {
   expect tab.is_visible("Checking the sample rows…") and tab.count(css(".redundant")) == 0
   tab.click("Make z3 the baseline of zone")
   expect becomes_true(10s, () => tab.is_visible("No exact duplicates in the 500 sample rows."))
+}
+
+// The fee is 2.5 in z1 and 1 in the seven other zones, so its combination depends on the baseline.
+fn open_fees() -> BrowserTab {
+  rows = List.filled_by(400, n => "z{n % 8},{if n % 8 == 1 { "2.5" } else { "1" }}")
+  tab = open_with("y ~ zone + fee", "zone,fee\n{rows.join("\n")}")
+  expect combinations_once_checked(tab) == ["fee = (Intercept) + 1.5 × zone[z1]"]
+  tab
+}
+
+// The first expect shows that the sample is large enough to go to the worker.
+fn combinations_once_checked(tab: BrowserTab) -> List<Text> {
+  expect tab.is_visible("Checking the sample rows…") and tab.count(css(".equation")) == 0
+  expect becomes_true(10s, () => tab.is_visible("1 is redundant in the 400 sample rows."))
+  tab.texts(css(".finding .equation"))
+}
+
+fn fee_against_z1() -> Text {
+  "fee = 2.5 × (Intercept)" + [0, 2, 3, 4, 5, 6, 7].map(n => " − 1.5 × zone[z{n}]").join("")
+}
+
+test "a large sample's combination follows a change of the baseline alone" {
+  set_time_limit(120s)
+  tab = open_fees()
+  tab.click("Make z1 the baseline of zone")
+  expect combinations_once_checked(tab) == [fee_against_z1()]
+  tab.click("Check every row of fee")
+  expect tab.texts(css(".finding td"))[..6] == [
+    "2",
+    "2.5 × 1 − 1.5 × 1{" − 1.5 × 0".repeat(6)}",
+    "= 1",
+    "3",
+    "2.5 × 1{" − 1.5 × 0".repeat(7)}",
+    "= 2.5",
+  ]
+}
+
+test "of several baselines that are chosen while a check is under way, the last one counts" {
+  set_time_limit(120s)
+  tab = open_fees()
+  tab.click("Make z5 the baseline of zone")
+
+  // This is just before the check starts, and then just as it does.
+  wait(each(199ms, 200ms))
+  tab.click("Make z1 the baseline of zone")
+  expect combinations_once_checked(tab) == [fee_against_z1()]
+  wait(10s)
+  expect tab.texts(css(".finding .equation")) == [fee_against_z1()]
 }
