@@ -19,7 +19,7 @@ pub data Expansion {
 // One of the pieces between a formula's plus and minus signs, and what it did.
 pub data Step { written: Text, operator: Operator?, changes: List<Change> }
 pub data Change { term: Term, effect: Effect }
-pub type Effect = added | removed_later | repeated | removed | absent
+pub type Effect = added | removed_later | repeated | removed | absent | out_of_reach
 
 type Expander { expansion: Expansion, fields: [Text] }
 
@@ -28,7 +28,7 @@ pub fn expand(text: Str, fields: [Text]) -> Expansion fails Mistake {
   formula = parser.parse(text)
   start = Expansion { response: formula.response, terms: Terms.of([Term.intercept()]) }
   var expander = Expander { expansion: start, fields }
-  expander.add_pieces(formula.predictors)
+  expander.add_pieces(formula.predictors, [])
   Expansion { ..expander.expansion, terms: expander.expansion.terms.simplest_first() }
 }
 
@@ -37,23 +37,28 @@ pub fn Expansion.label(self, term: Term) -> Text {
   term.variables.map(variable => @variables[variable].label()).join(":")
 }
 
-fn Expander.add_pieces(edit self, node: Node) fails Mistake {
+// `outside` has the terms from before the parentheses that the node is in, which a minus sign can't
+// reach: a + (b - a) keeps a. The intercept belongs to the whole formula, so it's never among them.
+fn Expander.add_pieces(edit self, node: Node, outside: [Term]) fails Mistake {
   match node.shape {
-    :group(inner) => @add_pieces(inner)
+    :group(inner) => {
+      so_far = @expansion.terms.list.filter(term => not term.is_intercept())
+      @add_pieces(inner, so_far)
+    }
     :binary(:plus, left, right) => {
-      @add_pieces(left)
-      @add_pieces(right)
+      @add_pieces(left, outside)
+      @add_pieces(right, outside)
     }
     :binary(:minus, left, right) => {
-      @add_pieces(left)
-      @apply(right, is_subtracted: true)
+      @add_pieces(left, outside)
+      @apply(right, outside, is_subtracted: true)
     }
-    :negative(inner) if inner.shape is :number(_) => @apply(inner, is_subtracted: true)
-    else => @apply(node)
+    :negative(inner) if inner.shape is :number(_) => @apply(inner, outside, is_subtracted: true)
+    else => @apply(node, outside)
   }
 }
 
-fn Expander.apply(edit self, piece: Node, is_subtracted: Bool = false) {
+fn Expander.apply(edit self, piece: Node, outside: [Term], is_subtracted: Bool = false) {
   // Adding 0 is another way to subtract 1.
   (named, is_removal) = match piece.shape {
     :number("1") => (Terms.of([Term.intercept()]), is_subtracted)
@@ -63,7 +68,7 @@ fn Expander.apply(edit self, piece: Node, is_subtracted: Bool = false) {
 
   var changes = List<Change>()
   for term in named.list {
-    effect = if is_removal { @remove(term) } else { @add(term) }
+    effect = if is_removal { @remove(term, outside) } else { @add(term) }
     changes.push(Change { term, effect })
   }
 
@@ -81,7 +86,8 @@ fn Expander.add(edit self, term: Term) -> Effect {
   if is_repeat { :repeated } else { :added }
 }
 
-fn Expander.remove(edit self, term: Term) -> Effect {
+fn Expander.remove(edit self, term: Term, outside: [Term]) -> Effect {
+  if outside.has(term) { return :out_of_reach }
   if not @expansion.terms.list.has(term) { return :absent }
 
   @expansion.terms.remove(term)

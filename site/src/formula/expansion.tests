@@ -32,6 +32,15 @@ test "the last word on the intercept stands" {
   expect terms_in("y ~ 0") == ""
 }
 
+test "a minus sign inside parentheses only removes what's inside them, or the intercept" {
+  expect terms_in("y ~ a + (b - a)") == "1 a b"
+  expect terms_in("y ~ a + (a - a)") == "1 a"
+  expect terms_in("y ~ a + (a * b - a - b)") == "1 a a:b"
+  expect terms_in("y ~ a + (b + (c - b) - b - a)") == "1 a c"
+  expect terms_in("y ~ a + (b - a) - a") == "1 b"
+  expect terms_in("y ~ a + (b - 1)") == "a b"
+}
+
 test "a dot is every field but the outcome" {
   expect terms_in("log(y) ~ . - b", fields: ["a", "y", "b", "c"]) == "1 a c"
   expect terms_in("y ~ .").contains("needs sample rows")

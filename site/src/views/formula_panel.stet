@@ -83,6 +83,7 @@ fn fate(effect: Effect, width: Int) -> Text {
     :repeated => "already there, kept once"
     :removed => "removed"
     :absent => "wasn't there to remove"
+    :out_of_reach => "stays, as it's outside the parentheses"
   }
 }
 

@@ -17,6 +17,13 @@ test "what's subtracted is shown as gone" {
     == ["1 column", "removed later", "removed", "wasn't there to remove", "removed"]
 }
 
+test "a term that's subtracted only inside parentheses is shown as staying" {
+  tab = open_tab("/")
+  enter(tab, "Model formula", "trips ~ price + (hour - price)")
+  expect tab.texts(css(".coefficient h3")) == ["(Intercept)", "price", "hour"]
+  expect tab.texts(css(".term small")).last() == "stays, as it's outside the parentheses"
+}
+
 test "a term that's removed and then added again is kept once" {
   tab = open_tab("/")
   tab.type("Model formula", "trips ~ price:city - price:city + city:price")
