@@ -5,7 +5,8 @@ import widgets/toasts
 import ./draft { Draft }
 import ./examples { Example }
 import ./formula/tokens { Mistake, Span }
-import ./model/design { Design, TooManyColumns }
+import ./model/design { Design }
+import ./model/layout { TooManyColumns }
 import ./model/variables { Choice }
 import ./sample { Sample, Unreadable }
 
@@ -68,7 +69,7 @@ fn try_to_build(text: Str, table: Sample, chosen: Map<Text, Choice>) -> Attempt 
     return :refused(match problem {
       Mistake(why) => why
       TooManyColumns(excess) => Span { start: 0, end: text.size }.mistake(
-        "{excess.term} takes this past {design.max_columns} columns, which is too many to show."
+        "{excess.term} takes this past {layout.max_columns} columns, which is too many to show."
       )
     })
   })

@@ -1,5 +1,6 @@
 // Once every category is given a level, the model is an ordinary equation in its numbers.
-import ../model/design { Design, Part }
+import ../model/design { Design }
+import ../model/layout { Part }
 
 pub const max_groups = 60
 

@@ -1,5 +1,6 @@
 // Works out which comparison of predictions each coefficient is equal to.
-import ../model/design { Column, Design, Part }
+import ../model/design { Design }
+import ../model/layout { Column, Part }
 
 pub type Reading =
   | comparison(Comparison)

@@ -3,7 +3,8 @@
 import ./prose { Prose, fill, listed, word }
 import ./reading { Comparison, Reading }
 import ../formula/syntax { Node }
-import ../model/design { Design, Part }
+import ../model/design { Design }
+import ../model/layout { Part }
 import ../numbers/number
 
 pub data Explanation { title: Text, sentence: Prose, tips: List<Prose> = [] }

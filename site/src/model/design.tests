@@ -1,4 +1,5 @@
 import ./helpers { design_of }
+import ./layout { TooManyColumns }
 
 fn names(model: Design) -> Text {
   List.filled_by(model.columns.size, column => model.name(column)).join(" ")

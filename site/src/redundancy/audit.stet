@@ -2,7 +2,8 @@
 import ./closeness { Approximation }
 import ./combination { Combination, reproduces }
 import ./search
-import ../model/design { Column, Design, Part }
+import ../model/design { Design }
+import ../model/layout { Column, Part }
 import ../numbers/number { Number }
 import ../sample { Sample }
 

@@ -1,6 +1,7 @@
 // A small diagram of the distance that a coefficient measures. It's the idea, and not the data.
 import ./names { ink }
-import ../model/design { Design, Part }
+import ../model/design { Design }
+import ../model/layout { Part }
 
 const max_label_chars = 10
 
