@@ -8,13 +8,15 @@ import ./tokens { Mistake, Span }
 // Each star doubles the terms, so without a limit a short formula could hang the page.
 pub const max_terms = 200
 
-pub data Expansion {
-  response: Node?,
+pub type Expansion {
+  pub readonly response: Node?,
   // In the order that they're first written. A Term refers to them by position.
-  variables: List<Node> = [],
-  terms: Terms,
-  steps: List<Step> = [],
+  pub readonly variables: List<Node> = [],
+  pub readonly terms: Terms,
+  pub readonly steps: List<Step> = [],
 }
+  // A variable that's written twice has one position, so terms that differ also read differently.
+  claim @variables.all_distinct(variable => variable.label())
 
 // One of the pieces between a formula's plus and minus signs, and what it did.
 pub data Step { written: Text, operator: Operator?, changes: List<Change> }

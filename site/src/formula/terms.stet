@@ -11,7 +11,7 @@ spec fn is_ascending(numbers: [Int]) -> Bool {
   }
 }
 
-spec fn have_same_variables(a: Term, b: Term) -> Bool {
+pub spec fn have_same_variables(a: Term, b: Term) -> Bool {
   a.variables.all(variable => b.variables.has(variable))
     and b.variables.all(variable => a.variables.has(variable))
 }
@@ -44,7 +44,7 @@ pub fn Term.times(self, other: Term) -> Term {
   product
 }
 
-proof fn same_variables_make_equal_terms(a: Term, b: Term) {
+pub proof fn same_variables_make_equal_terms(a: Term, b: Term) {
   claim if have_same_variables(a, b) { a == b }
 
   if have_same_variables(a, b) {

@@ -3,10 +3,12 @@
 
 pub type Category { pub readonly levels: List<Text>, pub readonly baseline: Int }
   claim 0 <= @baseline < @levels.size
+  claim @levels.all_distinct(level => level)
 
 // As in R, the baseline is the first level unless another has been chosen.
 pub fn Category.new(take levels: List<Text>, chosen: Str) -> Category {
   require not levels.is_empty()
+  proved require levels.all_distinct(level => level)
   claim result.levels == levels
   claim if levels.has(chosen) {
     result.levels[result.baseline] == chosen
@@ -27,6 +29,7 @@ pub fn Category.compared_levels(self) -> List<Int> {
   }
 
   claim result.size == @levels.size - 1
+  claim result.all_distinct(level => level)
 
   var compared = List<Int>()
   for level in 0..@levels.size {

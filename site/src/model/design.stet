@@ -1,12 +1,20 @@
 // A formula's terms, variables and columns, which are all that the page explains.
 import ./category { Category }
-import ./layout { Column, Part }
+import ./layout { Column, Part, has_no_repeats }
 import ./variables { Choice, Variable }
 import ../formula/expansion { Expansion }
 import ../formula/terms { Term }
 import ../sample { Sample }
 
-pub data Design { expansion: Expansion, variables: List<Variable>, columns: List<Column> }
+pub type Design {
+  pub readonly expansion: Expansion,
+  pub readonly variables: List<Variable>,
+  pub readonly columns: List<Column>,
+}
+  // An interaction appears once: no two columns multiply the same variables at the same levels,
+  // and no two variables have the same name.
+  claim has_no_repeats(@columns)
+  claim @variables.all_distinct(variable => variable.label)
 
 pub fn build(formula: Str, table: Sample, choices: Map<Text, Choice>) -> Design {
   expanded = expansion.expand(formula, table.fields)

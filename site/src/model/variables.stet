@@ -27,6 +27,8 @@ pub data Variable {
 }
 
 pub fn describe(node: Node, table: Sample, choice: Choice) -> Variable {
+  claim result.node == node and result.label == node.label()
+
   cells = with_standard_numbers(table.rows.map(row => cell_for(node, table, row)))
   present = cells.filter_map(cell => cell)
   fixed_kind = is_bound_to_be_category(node, present)
@@ -104,6 +106,8 @@ fn with_standard_numbers(take cells: List<Cell?>) -> List<Cell?> {
 
 // Numbers go in order of size, and text in order of the alphabet.
 fn levels_of(node: Node, present: [Cell]) -> List<Text>? {
+  claim if result is some(levels) { levels.all_distinct(level => level) }
+
   if is_comparison(node) { return ["FALSE", "TRUE"] }
   if present.is_empty() { return none }
   Map
@@ -114,6 +118,8 @@ fn levels_of(node: Node, present: [Cell]) -> List<Text>? {
 }
 
 fn typed_levels(text: Str) -> List<Text>? {
+  claim if result is some(levels) { levels.all_distinct(level => level) }
+
   var levels = List<Text>()
   for level in text.split(',') {
     if not level.is_blank() { levels.push_unique(level.trim()) }
