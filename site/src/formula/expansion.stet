@@ -2,7 +2,7 @@
 import ./calls
 import ./parser
 import ./syntax { Node, Operator }
-import ./terms { Term, Terms }
+import ./terms { Term, Terms, are_simplest_first }
 import ./tokens { Mistake, Span }
 
 // Each star doubles the terms, so without a limit a short formula could hang the page.
@@ -27,6 +27,8 @@ type Expander { expansion: Expansion, fields: [Text] }
 
 // `fields` are the names in the sample's header, which is what a dot stands for.
 pub fn expand(text: Str, fields: [Text]) -> Expansion fails Mistake {
+  claim if succeeds { are_simplest_first(result.terms.list) }
+
   formula = parser.parse(text)
   start = Expansion { response: formula.response, terms: Terms.of([Term.intercept()]) }
   var expander = Expander { expansion: start, fields }

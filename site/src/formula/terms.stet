@@ -100,6 +100,13 @@ pub fn Terms.remove(edit self, term: Term) {
 // R's order: the intercept, then single variables, then pairs and so on, each as first written.
 pub fn Terms.simplest_first(self) -> Terms {
   claim every term: Term { result.list.has(term) == @list.has(term) }
+  claim are_simplest_first(result.list)
 
-  Terms.of(@list.sorted_by(term => term.variables.size))
+  Terms { list: @list.sorted_by(term => term.variables.size) }
+}
+
+pub spec fn are_simplest_first(terms: [Term]) -> Bool {
+  every later in 0..terms.size {
+    every earlier in 0..later { terms[earlier].variables.size <= terms[later].variables.size }
+  }
 }

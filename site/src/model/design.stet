@@ -1,9 +1,10 @@
 // A formula's terms, variables and columns, which are all that the page explains.
 import ./category { Category }
-import ./layout { Column, Part, has_no_repeats }
+import ./column_rules { are_the_columns_of, has_no_repeats }
+import ./layout { Column, Part }
 import ./variables { Choice, Variable }
 import ../formula/expansion { Expansion }
-import ../formula/terms { Term }
+import ../formula/terms { Term, are_simplest_first }
 import ../sample { Sample }
 
 pub type Design {
@@ -15,8 +16,14 @@ pub type Design {
   // and no two variables have the same name.
   claim has_no_repeats(@columns)
   claim @variables.all_distinct(variable => variable.label)
+  // The columns are all those that R's rules call for, with each category's baseline, and no
+  // others.
+  claim are_the_columns_of(@columns, @expansion.terms.list, @variables)
+  claim are_simplest_first(@expansion.terms.list)
 
 pub fn build(formula: Str, table: Sample, choices: Map<Text, Choice>) -> Design {
+  claim if succeeds { follows_chosen_baselines(result, choices) }
+
   expanded = expansion.expand(formula, table.fields)
   described = expanded.variables.map(
     node => variables.describe(node, table, choices.get(node.label()) else Choice {})
@@ -24,6 +31,22 @@ pub fn build(formula: Str, table: Sample, choices: Map<Text, Choice>) -> Design 
 
   columns = layout.columns_for(expanded, described)
   Design { expansion: expanded, variables: described, columns }
+}
+
+// A level that the person chose is the baseline, and no column measures it against another.
+spec fn follows_chosen_baselines(design: Design, choices: Map<Text, Choice>) -> Bool {
+  every position, variable in design.variables {
+    if variable.category is some(kind) and choices.get(variable.label) is some(choice) {
+      every level, name in kind.levels {
+        if name == choice.baseline {
+          kind.baseline == level and design.columns.all(column => not column.parts.has(Part {
+            variable: position,
+            role: :compared(level),
+          }))
+        }
+      }
+    }
+  }
 }
 
 pub fn Design.terms(self) -> [Term] { @expansion.terms.list }
@@ -57,4 +80,37 @@ pub fn Design.part_name(self, part: Part) -> Text {
 
 pub fn Design.level_name(self, part: Part) -> Str {
   @category(part.variable).levels[part.level() else panic("only a category has levels")]
+}
+
+// Beside an intercept, a category that's a term by itself has a column for every level but one, and
+// that one is its baseline.
+pub proof fn only_the_baseline_is_left_out(design: Design, term: Term, kind: Category, level: Int) {
+  require design.terms().any(other => other.is_intercept())
+  require design.terms().has(term) and term.variables.size == 1
+  require design.variables.get(term.variables[0])?.category == kind
+  require 0 <= level < kind.levels.size
+  claim (level != kind.baseline) == any column in design.columns {
+    column.parts is [only] and only.variable == term.variables[0] and only.level() == level
+  }
+
+  own = Column { term, parts: [Part { variable: term.variables[0], role: :compared(level) }] }
+  prove level == kind.baseline or design.columns.has(own)
+}
+
+// Nor has an interaction a column for the baseline, if the rest of it is a term too, as price is in
+// price * city.
+pub proof fn no_interaction_has_the_baseline(
+  design: Design,
+  column: Column,
+  part: Part,
+  kind: Category,
+) {
+  require design.terms().any(other => other.is_intercept())
+  require design.columns.has(column) and column.parts.has(part)
+  require design.variables.get(part.variable)?.category == kind
+  require any rest in design.terms() {
+    rest.variables == column.term.variables.filter(other => other != part.variable)
+  }
+
+  claim part.role is :compared(level) and level != kind.baseline
 }

@@ -26,6 +26,26 @@ test "an interaction keeps the baseline if the term under it is missing" {
   expect design_of("service * city").columns.size == 6
 }
 
+test "whichever level is chosen is the one that's left out, in every term" {
+  (city, service) = (each("Austin", "Boston", "Chicago"), each("Pool", "Solo"))
+  cities = ["Austin", "Boston", "Chicago"].filter(level => level != city)
+  other = if service == "Pool" { "service[Solo]" } else { "service[Pool]" }
+  expect names(design_of("service * city", city: city, service: service))
+    == "(Intercept) {other} city[{cities[0]}] city[{cities[1]}] "
+      + "{other}:city[{cities[0]}] {other}:city[{cities[1]}]"
+}
+
+test "an interaction that's written in two orders has one set of columns" {
+  expect names(design_of("price * city + city:price + `city` * price"))
+    == "(Intercept) price city[Boston] city[Chicago] price:city[Boston] price:city[Chicago]"
+}
+
+test "the limit is 200 columns, and a model with exactly that many is accepted" {
+  rows = "a" + List.filled_by(200, n => "\n{n}").join("")
+  expect design_of("factor(a)", rows: rows).columns.size == 200
+  expect design_of("a + factor(a)", rows: rows) fails TooManyColumns { term: "factor(a)" }
+}
+
 test "a category with one level has nothing to compare" {
   expect names(design_of("price * city", rows: "price,city\n1,Austin")) == "(Intercept) price"
 }

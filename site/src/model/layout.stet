@@ -1,7 +1,11 @@
 // Turns terms into columns, by the rules of R's model.matrix with its default treatment contrasts.
+import ./column_rules {
+  alike_columns_share_a_term, all_differ, are_alike, are_for, are_the_columns_of, belongs,
+  drops_baseline, fits, follows_a_category, has_no_repeats, is_category,
+}
 import ./variables { Variable }
 import ../formula/expansion { Expansion }
-import ../formula/terms { Term, same_variables_make_equal_terms }
+import ../formula/terms { Term, are_simplest_first }
 
 pub const max_columns = 200
 
@@ -30,55 +34,19 @@ pub fn Column.part_for(self, variable: Int) -> Part? {
   @parts.first_where(part => part.variable == variable)
 }
 
-// No two columns multiply the same variables at the same levels, in whatever order.
-pub spec fn has_no_repeats(columns: [Column]) -> Bool {
-  every later in 0..columns.size {
-    every earlier in 0..later { not are_alike(columns[earlier].parts, columns[later].parts) }
-  }
-}
-
-spec fn are_alike(a: [Part], b: [Part]) -> Bool { includes(a, b) and includes(b, a) }
-
-spec fn includes(whole: [Part], parts: [Part]) -> Bool {
-  every part in parts {
-    any other in whole {
-      other.variable == part.variable and other.level() == part.level()
-    }
-  }
-}
-
-// There's one part for each of the variables, in their order.
-spec fn are_for(parts: [Part], variables: [Int]) -> Bool {
-  parts.size == variables.size and every at in 0..parts.size { parts[at].variable == variables[at] }
-}
-
-spec fn differ_in_a_level(a: [Part], b: [Part]) -> Bool {
-  any at in 0..min(a.size, b.size) { a[at].level() != b[at].level() }
-}
-
-spec fn all_differ(products: [List<Part>]) -> Bool {
-  every later in 0..products.size {
-    every earlier in 0..later { differ_in_a_level(products[earlier], products[later]) }
-  }
-}
-
-proof fn alike_columns_share_a_term(a: Column, b: Column) {
-  require are_for(a.parts, a.term.variables) and are_for(b.parts, b.term.variables)
-  claim if are_alike(a.parts, b.parts) { a.term == b.term }
-
-  if are_alike(a.parts, b.parts) {
-    prove every at in 0..a.parts.size { b.term.variables.has(a.parts[at].variable) }
-    prove every at in 0..b.parts.size { a.term.variables.has(b.parts[at].variable) }
-    same_variables_make_equal_terms(a.term, b.term)
-  }
-}
-
 pub fn columns_for(expanded: Expansion, variables: [Variable]) -> List<Column> {
+  proved require are_simplest_first(expanded.terms.list)
   claim if succeeds { has_no_repeats(result) }
+  claim if succeeds { are_the_columns_of(result, expanded.terms.list, variables) }
 
   var columns = List<Column>()
   for position, term in expanded.terms.list {
     invariant has_no_repeats(columns)
+    invariant every column: Column {
+      columns.has(column)
+        == any done in 0..position { belongs(column, expanded.terms.list, variables, done) }
+    }
+
     invariant every column in columns {
       expanded.terms.list[..position].has(column.term)
         and are_for(column.parts, column.term.variables)
@@ -102,6 +70,13 @@ pub fn columns_for(expanded: Expansion, variables: [Variable]) -> List<Column> {
 // There's a column for each way to pick a role for every variable. The first varies fastest. This
 // is none if they'd need more than `room`.
 fn columns_of(terms: [Term], variables: [Variable], position: Int, room: Int) -> List<Column>? {
+  proved require are_simplest_first(terms)
+  claim if result is some(columns) {
+    every column: Column {
+      columns.has(column) == belongs(column, terms, variables, position)
+    }
+  }
+
   claim if result is some(columns) {
     has_no_repeats(columns) and every column in columns {
       column.term == terms[position] and are_for(column.parts, column.term.variables)
@@ -113,6 +88,11 @@ fn columns_of(terms: [Term], variables: [Variable], position: Int, room: Int) ->
   for at, variable in term.variables {
     invariant all_differ(products)
     invariant every parts in products { are_for(parts, term.variables[..at]) }
+    invariant every parts: List<Part> {
+      products.has(parts)
+        == (are_for(parts, term.variables[..at])
+          and every part in parts { fits(part, terms, variables, position) })
+    }
 
     roles = roles_of(terms, variables, position, variable)
     if products.size * roles.size > room { return none }
@@ -129,6 +109,13 @@ fn extended(products: [List<Part>], endings: [Part]) -> List<List<Part>> {
   }
 
   claim all_differ(result)
+  claim every longer: List<Part> {
+    result.has(longer)
+      == (longer.size > 0
+        and products.has(longer[..longer.size - 1])
+        and endings.has(longer[longer.size - 1]))
+  }
+
   claim every longer in result {
     any parts in products {
       any ending in endings { longer == parts + [ending] }
@@ -139,17 +126,42 @@ fn extended(products: [List<Part>], endings: [Part]) -> List<List<Part>> {
 }
 
 fn roles_of(terms: [Term], variables: [Variable], position: Int, variable: Int) -> List<Role> {
+  proved require are_simplest_first(terms)
+    and 0 <= position < terms.size
+    and terms[position].variables.has(variable)
+  claim every role: Role {
+    result.has(role) == fits(Part { variable, role }, terms, variables, position)
+  }
+
+  claim result.all_distinct(role => Part { variable, role }.level())
+
   kind = variables[variable].category else return [:amount]
   if is_baseline_covered(terms, variables, position, variable) {
-    kind.compared_levels().map(level => Role.compared(level))
+    roles = kind.compared_levels().map(level => Role.compared(level))
+    prove every level in 0..kind.levels.size {
+      level == kind.baseline or roles.has(Role.compared(level))
+    }
+
+    roles
   } else {
-    List.filled_by(kind.levels.size, level => Role.within(level))
+    roles = List.filled_by(kind.levels.size, level => Role.within(level))
+    prove every level in 0..kind.levels.size {
+      roles[level] == Role.within(level) and roles.has(Role.within(level))
+    }
+
+    roles
   }
 }
 
 // A baseline needs no column in a term if an earlier term has all the rest of that term. So in
 // price:city it needs none after price, which already gives the baseline city its slope.
 fn is_baseline_covered(terms: [Term], variables: [Variable], position: Int, variable: Int) -> Bool {
+  proved require are_simplest_first(terms)
+    and 0 <= position < terms.size
+    and terms[position].variables.has(variable)
+  proved require is_category(variables, variable)
+  claim result == drops_baseline(terms, variables, position, variable)
+
   if stand_in_for_intercept(terms, variables) == some((position, variable)) { return false }
   rest = terms[position].variables.filter(other => other != variable)
   terms[..position].any(earlier => rest.all(other => earlier.variables.has(other)))
@@ -157,9 +169,23 @@ fn is_baseline_covered(terms: [Term], variables: [Variable], position: Int, vari
 
 // With no intercept, the first category keeps all its levels. This gives its term and variable.
 fn stand_in_for_intercept(terms: [Term], variables: [Variable]) -> (Int, Int)? {
+  proved require are_simplest_first(terms)
+  claim if result is some((position, variable)) {
+    0 <= position < terms.size
+      and not terms.any(term => term.is_intercept())
+      and not follows_a_category(terms, variables, position, variable)
+  }
+
   for position, term in terms {
+    invariant every earlier in terms[..position] {
+      not earlier.is_intercept()
+        and every other in earlier.variables { not is_category(variables, other) }
+    }
+
     if term.is_intercept() { return none }
-    for variable in term.variables {
+    for at, variable in term.variables {
+      invariant every other in term.variables[..at] { not is_category(variables, other) }
+
       if variables[variable].category is not none { return (position, variable) }
     }
   }

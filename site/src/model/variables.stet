@@ -28,6 +28,9 @@ pub data Variable {
 
 pub fn describe(node: Node, table: Sample, choice: Choice) -> Variable {
   claim result.node == node and result.label == node.label()
+  claim if result.category is some(kind) and kind.levels.has(choice.baseline) {
+    kind.baseline_name() == choice.baseline
+  }
 
   cells = with_standard_numbers(table.rows.map(row => cell_for(node, table, row)))
   present = cells.filter_map(cell => cell)
