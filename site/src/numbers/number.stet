@@ -19,6 +19,8 @@ pub fn from_float(value: F64) -> Number? {
 
 // Every Number also fits a float, as it would have to for a statistics package.
 pub fn from_ratio(value: Ratio) -> Number? {
+  claim if result is some(:exact(kept)) { kept == value }
+
   if value.bit_length() < 1000 { return Number.exact(value) }
   nearest = try value.to_float()
   if value.bit_length() <= max_bits { Number.exact(value) } else { Number.rounded(nearest) }
@@ -36,6 +38,8 @@ pub fn Number.to_float(self) -> F64 {
 pub fn Number.is_exactly(self, value: Int) -> Bool {
   self is :exact(own) and own.numerator.to_int() == value and own.denominator.to_int() == 1
 }
+
+pub spec fn Number.is_zero(self) -> Bool { self is :exact(own) and own.top() == 0 }
 
 pub fn Number.is_less_than(self, other: Number) -> Bool {
   if self is :exact(a) and other is :exact(b) {
@@ -59,11 +63,25 @@ pub fn Number.abs(self) -> Number {
 }
 
 pub fn Number.plus(self, other: Number) -> Number? {
+  claim if result is some(:exact(sum)) {
+    self is :exact(a)
+      and other is :exact(b)
+      and sum.is_worth(a.top() * b.bottom() + b.top() * a.bottom(), a.bottom() * b.bottom())
+  }
+
   if self is :exact(a) and other is :exact(b) { return from_ratio(a.plus(b)) }
   from_float(@to_float() + other.to_float())
 }
 
 pub fn Number.times(self, other: Number) -> Number? {
+  claim if result is some(:exact(product)) {
+    if self is :exact(a) and other is :exact(b) {
+      product.is_worth(a.top() * b.top(), a.bottom() * b.bottom())
+    } else {
+      product.top() == 0 and (@is_zero() or other.is_zero())
+    }
+  }
+
   // Zero times a rounded number is still exactly zero.
   if @is_exactly(0) or other.is_exactly(1) { return self }
   if @is_exactly(1) or other.is_exactly(0) { return other }
@@ -72,6 +90,10 @@ pub fn Number.times(self, other: Number) -> Number? {
 }
 
 pub fn Number.inverse(self) -> Number? {
+  claim if result is some(:exact(flipped)) {
+    self is :exact(own) and flipped.is_worth(own.bottom(), own.top())
+  }
+
   match self {
     :exact(value) => from_ratio(try value.inverse())
     :rounded(value) => from_float(1.0 / value)

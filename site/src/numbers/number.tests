@@ -1,3 +1,5 @@
+import big
+
 fn parsed(text: Str) -> Number { read(text) else panic("not a number") }
 
 test "decimals are read and added exactly" {
@@ -41,4 +43,24 @@ test "a shortened number says that it's been shortened" {
 test "a decimal reads back from its text" (units: i32, places: u8) {
   value = parsed("{units}e-{places % 20}")
   expect parsed(value.full_text()) == value
+}
+
+type Top = Int where -30 <= it <= 30
+type Bottom = Int where 1 <= it <= 12
+
+fn fraction(top: Int, bottom: Int) -> Number {
+  :exact(Ratio(big.Integer.from_int(top), big.Integer.from_int(bottom)))
+}
+
+// The claims only say that an exact answer is right, and not that there is one.
+test "arithmetic on small fractions is never rounded" (a: Top, b: Bottom, c: Top, d: Bottom) {
+  (left, right) = (fraction(a, b), fraction(c, d))
+  expect left.plus(right) == fraction(a * d + c * b, b * d)
+  expect left.times(right) == fraction(a * c, b * d)
+  expect left.negated() == fraction(a, -b) and left.abs() == fraction(a.abs(), b)
+  expect left.power(whole(3)) == fraction(a * a * a, b * b * b)
+  expect left.is_less_than(right) == (a * d < c * b)
+  if a != 0 {
+    expect left.inverse() == fraction(b, a) and left.power(whole(-2)) == fraction(b * b, a * a)
+  }
 }

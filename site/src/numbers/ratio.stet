@@ -11,11 +11,24 @@ const max_exponent = 330
 pub type Ratio { pub readonly numerator: Integer, pub readonly denominator: Integer }
   claim @denominator.value() > 0
 
+// The fraction has the value top / bottom. They're compared by multiplying across.
+pub spec fn Ratio.is_worth(self, top: Int, bottom: Int) -> Bool {
+  bottom != 0 and @top() * bottom == top * @bottom()
+}
+
+pub spec fn Ratio.top(self) -> Int { @numerator.value() }
+
+pub spec fn Ratio.bottom(self) -> Int { @denominator.value() }
+
 pub fn Ratio.whole(number: Int) -> Ratio {
+  claim result.top() == number and result.bottom() == 1
+
   Ratio { numerator: Integer.from_int(number), denominator: Integer.from_int(1) }
 }
 
 pub fn Ratio.new(numerator: Integer, denominator: Integer) -> Ratio {
+  claim result.is_worth(numerator.value(), denominator.value())
+
   common = gcd(numerator, denominator).mul_int(denominator.sign())
   lowest = divide_exactly(denominator, common)
   if lowest.sign() <= 0 { panic("a fraction's denominator can't be zero") }
@@ -36,9 +49,18 @@ pub fn Ratio.is_zero(self) -> Bool { @numerator.is_zero() }
 
 pub fn Ratio.sign(self) -> Int { @numerator.sign() }
 
-pub fn Ratio.negated(self) -> Ratio { Ratio { ..self, numerator: @numerator.neg() } }
+pub fn Ratio.negated(self) -> Ratio {
+  claim result.is_worth(-@top(), @bottom())
+
+  Ratio { ..self, numerator: @numerator.neg() }
+}
 
 pub fn Ratio.plus(self, other: Ratio) -> Ratio {
+  claim result.is_worth(
+    @top() * other.bottom() + other.top() * @bottom(),
+    @bottom() * other.bottom(),
+  )
+
   Ratio(
     @numerator.mul(other.denominator).add(other.numerator.mul(@denominator)),
     @denominator.mul(other.denominator),
@@ -46,10 +68,14 @@ pub fn Ratio.plus(self, other: Ratio) -> Ratio {
 }
 
 pub fn Ratio.times(self, other: Ratio) -> Ratio {
+  claim result.is_worth(@top() * other.top(), @bottom() * other.bottom())
+
   Ratio(@numerator.mul(other.numerator), @denominator.mul(other.denominator))
 }
 
 pub fn Ratio.inverse(self) -> Ratio? {
+  claim if result is some(flipped) { flipped.is_worth(@bottom(), @top()) } else { @top() == 0 }
+
   if @is_zero() { none } else { Ratio(@denominator, @numerator) }
 }
 
