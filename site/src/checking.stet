@@ -3,41 +3,35 @@
 import worker
 import ./model/design { Design }
 import ./redundancy/audit { Check }
-import ./sample { Sample }
 import ./workspace
 
 // In rows times columns squared, which is how the work grows.
 const max_instant_work = 30_000
 
-data Question { model: Design, table: Sample }
-data Answer { question: Question, check: Check }
+data Answer { question: Design, check: Check }
 
 var answer: Answer? = none
 
-live question: Question? = workspace.model.map(model => Question { model, table: workspace.table })
-
 // This is none while a worker is busy. An answer only counts for the very question that it was
 // given, so a verdict is never shown beside other rows or another baseline.
-pub live check: Check? = match (@question, @answer) {
-  (some(asked), _) if not asked.is_large() => asked.run()
+pub live check: Check? = match (workspace.model, @answer) {
+  (some(asked), _) if not is_large(asked) => audit.run(asked)
   (some(asked), some(given)) if given.question == asked => given.check
   else => none
 }
 
 task check_large_sample {
-  restart on @question
+  restart on workspace.model
 
-  asked = @question else return
-  if not asked.is_large() { return }
+  asked = workspace.model else return
+  if not is_large(asked) { return }
 
   // Another key usually comes within this time, and starts the task again.
   await sleep(200ms)
-  from_worker = await worker.run(() => asked.run())
-  @answer = Answer { question: asked, check: from_worker else asked.run() }
+  from_worker = await worker.run(() => audit.run(asked))
+  @answer = Answer { question: asked, check: from_worker else audit.run(asked) }
 }
 
-fn Question.is_large(self) -> Bool {
-  @table.rows.size * @model.columns.size.pow(2) > max_instant_work
+fn is_large(model: Design) -> Bool {
+  model.table.rows.size * model.columns.size.pow(2) > max_instant_work
 }
-
-fn Question.run(self) -> Check { audit.run(@model, @table) }

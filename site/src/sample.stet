@@ -19,7 +19,17 @@ data Record { line: Int, texts: List<Text> }
 
 pub fn Cell.is_missing(self) -> Bool { missing_marks.has(@text) }
 
-pub fn Sample.cell(self, row: Row, field: Str) -> read Cell? { row.cells[try @fields.find(field)] }
+pub fn Sample.cell(self, row: Row, field: Str) -> read Cell? {
+  claim if result is some(found) {
+    any at in 0..min(@fields.size, row.cells.size) {
+      @fields[at] == field and identical(found, row.cells[at])
+    }
+  } else {
+    not @fields.has(field)
+  }
+
+  row.cells[try @fields.find(field)]
+}
 
 pub fn read(text: Str) -> Sample fails Unreadable {
   separator = csv.guess_separator(text)

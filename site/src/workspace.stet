@@ -29,7 +29,7 @@ pub var last_readable = @saved.value.formula
 pub live current = Draft { formula: @formula, rows: @rows, choices: @choices }
 
 live reading = try_to_read(@rows)
-pub live table = @reading.0
+pub live table = Frozen.of(@reading.0)
 pub live sample_problem = @reading.1
 
 live attempt = try_to_build(@formula, @table, @choices)
@@ -64,7 +64,7 @@ fn try_to_read(text: Str) -> (Sample, Unreadable?) {
   (sample.read(text) catch problem { return (Sample {}, problem) }, none)
 }
 
-fn try_to_build(text: Str, table: Sample, chosen: Map<Text, Choice>) -> Attempt {
+fn try_to_build(text: Str, table: Frozen<Sample>, chosen: Map<Text, Choice>) -> Attempt {
   :built(design.build(text, table, chosen) catch problem {
     return :refused(match problem {
       Mistake(why) => why

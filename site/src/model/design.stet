@@ -11,6 +11,9 @@ pub type Design {
   pub readonly expansion: Expansion,
   pub readonly variables: List<Variable>,
   pub readonly columns: List<Column>,
+  // The sample is kept here, so that no design can be checked against rows that aren't its own.
+  // It's shared, since copying a large one at every key would slow typing down.
+  pub readonly table: Frozen<Sample>,
 }
   // An interaction appears once: no two columns multiply the same variables at the same levels,
   // and no two variables have the same name.
@@ -20,8 +23,11 @@ pub type Design {
   // others.
   claim are_the_columns_of(@columns, @expansion.terms.list, @variables)
   claim are_simplest_first(@expansion.terms.list)
+  claim every variable in @variables {
+    variable.is_read_from(@table) and variable.has_every_level()
+  }
 
-pub fn build(formula: Str, table: Sample, choices: Map<Text, Choice>) -> Design {
+pub fn build(formula: Str, table: Frozen<Sample>, choices: Map<Text, Choice>) -> Design {
   claim if succeeds { follows_chosen_baselines(result, choices) }
 
   expanded = expansion.expand(formula, table.fields)
@@ -30,7 +36,7 @@ pub fn build(formula: Str, table: Sample, choices: Map<Text, Choice>) -> Design 
   )
 
   columns = layout.columns_for(expanded, described)
-  Design { expansion: expanded, variables: described, columns }
+  Design { expansion: expanded, variables: described, columns, table }
 }
 
 // A level that the person chose is the baseline, and no column measures it against another.

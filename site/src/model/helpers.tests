@@ -7,5 +7,5 @@ pub fn design_of(formula: Str, rows: Str = "", city: Str = "", service: Str = ""
   var choices = Map<Text, Choice>()
   choices["city"] = Choice { levels: "Austin, Boston, Chicago", baseline: city }
   choices["service"] = Choice { levels: "Pool, Solo", baseline: service }
-  design.build(formula, sample.read(rows), choices)
+  design.build(formula, Frozen.of(sample.read(rows)), choices)
 }

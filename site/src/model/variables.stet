@@ -28,6 +28,7 @@ pub data Variable {
 
 pub fn describe(node: Node, table: Sample, choice: Choice) -> Variable {
   claim result.node == node and result.label == node.label()
+  claim result.is_read_from(table) and result.has_every_level()
   claim if result.category is some(kind) and kind.levels.has(choice.baseline) {
     kind.baseline_name() == choice.baseline
   }
@@ -46,6 +47,39 @@ pub fn describe(node: Node, table: Sample, choice: Choice) -> Variable {
     can_switch: fixed_kind is none,
     has_known_levels: known_levels is not none,
     cells,
+  }
+}
+
+// Each cell comes from the sample row at the same position.
+pub spec fn Variable.is_read_from(self, table: Sample) -> Bool {
+  @cells.size == table.rows.size and every at, row in table.rows {
+    is_same_value(@cells[at], cell_for(@node, table, row), are_all_numbers(@cells))
+  }
+}
+
+// The two have the same number, and the same text, except that a number among numbers is respelled.
+spec fn is_same_value(kept: Cell?, original: Cell?, is_among_numbers: Bool) -> Bool {
+  cell = original else return kept is none
+  own = kept else return false
+  identical(own.number, cell.number)
+    and if is_among_numbers and cell.number is some(amount) {
+      own.text == standard_text(amount)
+    } else {
+      own.text == cell.text
+    }
+}
+
+spec fn are_all_numbers(cells: [Cell?]) -> Bool {
+  every cell in cells {
+    if cell is some(present) { present.number is not none }
+  }
+}
+
+// A row whose level wasn't listed would get 0 in every column, and so pass for the baseline.
+pub spec fn Variable.has_every_level(self) -> Bool {
+  kind = @category else return true
+  every cell in @cells {
+    if cell is some(present) { kind.levels.has(present.text) }
   }
 }
 
@@ -85,6 +119,23 @@ fn is_bound_to_be_category(node: Node, present: [Cell]) -> Bool? {
 }
 
 fn cell_for(node: Node, table: Sample, row: Row) -> Cell? {
+  claim if subject_of(node).shape is :name(field) {
+    if table.cell(row, field) is some(cell) and not cell.is_missing() {
+      identical(result, some(cell))
+    } else {
+      result is none
+    }
+  } else if arithmetic.evaluate(node, table, row) is some(amount) {
+    result is some(cell)
+      and if is_comparison(node) {
+        cell.number is none and cell.text == if amount.is_exactly(1) { "TRUE" } else { "FALSE" }
+      } else {
+        identical(cell.number, some(amount))
+      }
+  } else {
+    result is none
+  }
+
   if subject_of(node).shape is :name(field) {
     cell = try table.cell(row, field)
     return if cell.is_missing() { none } else { cell }
@@ -97,19 +148,27 @@ fn cell_for(node: Node, table: Sample, row: Row) -> Cell? {
 
 // Among numbers, 8 and 8.0 are the same level.
 fn with_standard_numbers(take cells: List<Cell?>) -> List<Cell?> {
+  claim result.size == (old cells).size
+  claim every at in 0..result.size {
+    is_same_value(result[at], (old cells)[at], are_all_numbers(result))
+  }
+
   if cells.any(cell => cell is some(present) and present.number is none) { return cells }
   cells.map(cell => {
     amount = try (try cell).number
-    some(Cell {
-      text: if amount is :rounded(value) { "{value}" } else { amount.full_text() },
-      number: amount,
-    })
+    some(Cell { text: standard_text(amount), number: amount })
   })
+}
+
+fn standard_text(amount: Number) -> Text {
+  if amount is :rounded(value) { "{value}" } else { amount.full_text() }
 }
 
 // Numbers go in order of size, and text in order of the alphabet.
 fn levels_of(node: Node, present: [Cell]) -> List<Text>? {
   claim if result is some(levels) { levels.all_distinct(level => level) }
+  claim is_comparison(node)
+    or every cell in present { result is some(levels) and levels.has(cell.text) }
 
   if is_comparison(node) { return ["FALSE", "TRUE"] }
   if present.is_empty() { return none }

@@ -1,11 +1,11 @@
 // Fills the columns in from the sample rows, and gives each a verdict.
 import ./closeness { Approximation }
 import ./combination { Combination, reproduces }
+import ./matrix_rules { exact_product, factor, is_entry, is_row_of }
 import ./search
 import ../model/design { Design }
 import ../model/layout { Column, Part }
 import ../numbers/number { Number }
-import ../sample { Sample }
 
 pub type Check =
   | no_rows
@@ -28,16 +28,29 @@ pub type Audit {
     if @verdicts[column] is :redundant(found) { reproduces(found, column, @rows) }
   }
 
-pub fn run(design: Design, table: Sample) -> Check {
-  // No sample row is left out of the check.
-  claim if result is :done(audit) { audit.rows.size == table.rows.size > 0 }
+pub fn run(design: Design) -> Check {
+  // No sample row is left out of the check, and each is there as itself, under its own line.
+  claim if result is :done(audit) {
+    audit.rows.size == design.table.rows.size > 0
+      and audit.lines.size == audit.rows.size
+      and every at, row in design.table.rows {
+        audit.lines[at] == row.line and is_row_of(audit.rows[at], design, at)
+      }
+  }
 
+  claim if result is :done(audit) { audit.verdicts.size == design.columns.size }
+
+  table = design.table
   if table.rows.is_empty() { return :no_rows }
-  missing = missing_fields(design, table)
+  missing = missing_fields(design)
   if not missing.is_empty() { return :missing_fields(missing) }
 
   var rows = List<List<Number>>(), holes = List<Hole>()
   for index, row in table.rows {
+    invariant if holes.is_empty() {
+      rows.size == index and every at in 0..index { is_row_of(rows[at], design, at) }
+    }
+
     rows.push(values_on(design, index, row.line) catch hole {
       holes.push(hole)
       continue
@@ -49,7 +62,8 @@ pub fn run(design: Design, table: Sample) -> Check {
 }
 
 fn judge(take lines: List<Int>, take rows: List<List<Number>>, width: Size) -> Audit {
-  claim result.rows.size == rows.size
+  claim identical(result.rows, old rows) and result.lines == old lines
+  claim result.verdicts.size == width
 
   found = search.find(rows, width)
   close = closeness.find(List.filled_by(width, column => if found.has(column) {
@@ -74,25 +88,43 @@ fn judge(take lines: List<Int>, take rows: List<List<Number>>, width: Size) -> A
   Audit { lines, rows, verdicts }
 }
 
-fn missing_fields(design: Design, table: Sample) -> List<Text> {
+fn missing_fields(design: Design) -> List<Text> {
   needed = design.used_variables().flat_map(variable => design.variables[variable].node.sources())
-  Set.of(needed).keys().filter(field => not table.fields.has(field))
+  Set.of(needed).keys().filter(field => not design.table.fields.has(field))
 }
 
 fn values_on(design: Design, row: Int, line: Int) -> List<Number> fails Hole {
-  List.filled_by(design.columns.size, column => {
-    var product = number.whole(1)
-    for part in design.columns[column].parts {
-      value = value_of(design, part, row)
-        else fail Hole { line, name: design.variables[part.variable].label }
-      product = product.times(value) else fail Hole { line, name: design.name(column) }
-    }
+  claim if succeeds { is_row_of(result, design, row) }
 
-    product
-  })
+  List.filled_by(design.columns.size, column => entry(design, column, row, line))
+}
+
+fn entry(design: Design, column: Int, row: Int, line: Int) -> Number fails Hole {
+  claim if succeeds { is_entry(result, design, design.columns[column].parts, row) }
+
+  parts = design.columns[column].parts
+  var product = number.whole(1)
+  for at, part in parts {
+    invariant is_entry(product, design, parts[..at], row)
+
+    value = value_of(design, part, row)
+      else fail Hole { line, name: design.variables[part.variable].label }
+    product = product.times(value) else fail Hole { line, name: design.name(column) }
+  }
+
+  product
 }
 
 fn value_of(design: Design, part: Part, row: Int) -> Number? {
+  claim if result is some(value) {
+    matrix_rules.has_value(design, part, row)
+      and if value is :exact(own) {
+        factor(design, part, row) == some((own.top(), own.bottom()))
+      } else {
+        factor(design, part, row) is none
+      }
+  }
+
   cell = try design.variables[part.variable].cells[row]
   if part.role == :amount { return cell.number }
   number.whole(if cell.text == design.level_name(part) { 1 } else { 0 })

@@ -1,9 +1,8 @@
 import ../model/helpers { design_of }
-import ../sample
 
 fn findings_in(formula: Str, rows: Str) -> List<Finding> {
   model = design_of(formula, rows: rows)
-  list(model, audit.run(model, sample.read(rows)))
+  list(model, audit.run(model))
 }
 
 fn equations(formula: Str, rows: Str) -> List<Text> {
@@ -67,7 +66,7 @@ test "what's shown adds up on every row, and no baseline changes how much is red
   var counts = Set<Int>()
   for baseline in cities {
     model = design_of("price * city + hour + I(hour / price)", rows: rows, city: baseline)
-    check = audit.run(model, sample.read(rows))
+    check = audit.run(model)
     :done(checked) = check else continue
     exact = list(model, check).filter(finding => finding.severity == :redundant)
     counts.add(exact.size)
