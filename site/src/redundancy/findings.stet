@@ -1,5 +1,6 @@
 // Turns verdicts into what's shown: an equation, the reason for it, and its arithmetic on each row.
 import ./audit { Audit, Check, Verdict }
+import ./combination { Combination }
 import ../model/design { Design }
 import ../numbers/number { Number }
 import ../numbers/ratio { Ratio }
@@ -15,6 +16,19 @@ pub data Summand { key column: Int, weight: Number }
 
 // The exact duplicates come first.
 pub fn list(design: Design, check: Check) -> List<Finding> {
+  // What's shown as redundant is what passed the check, with the same weights, and all of it.
+  claim every finding in result {
+    if finding.severity == :redundant { is_backed_by(finding, check) }
+  }
+
+  claim if check is :done(checked) {
+    every column, verdict in checked.verdicts {
+      if verdict is :redundant(_) {
+        any finding in result { finding.column == column and finding.severity == :redundant }
+      }
+    }
+  }
+
   :done(checked) = check else return []
   var found = List<Finding>()
   for column, verdict in checked.verdicts {
@@ -31,6 +45,20 @@ pub fn list(design: Design, check: Check) -> List<Finding> {
   found.sorted_by(finding => Int(finding.severity))
 }
 
+spec fn is_backed_by(finding: Finding, check: Check) -> Bool {
+  :done(checked) = check else return false
+  checked.verdicts.get(finding.column) is some(:redundant(exact))
+    and spell_out(finding.summands, exact)
+}
+
+spec fn spell_out(summands: [Summand], exact: Combination) -> Bool {
+  summands.size == exact.multiples.size and every at, multiple in exact.multiples {
+    summands[at].column == multiple.column
+      and summands[at].weight is :exact(weight)
+      and weight.is_worth(multiple.times.value(), exact.divisor.value())
+  }
+}
+
 fn severity_of(verdict: Verdict) -> Severity? {
   claim (result == Severity.redundant) == (verdict is :redundant(_))
 
@@ -42,6 +70,8 @@ fn severity_of(verdict: Verdict) -> Severity? {
 }
 
 fn summands_of(verdict: Verdict) -> List<Summand> {
+  claim if verdict is :redundant(exact) { spell_out(result, exact) }
+
   match verdict {
     :distinct => []
     :redundant(exact) => exact.multiples.map(multiple => Summand {

@@ -72,6 +72,7 @@ test "what's shown adds up on every row, and no baseline changes how much is red
     counts.add(exact.size)
     for finding in exact {
       expect checked.rows.all(row => total(finding.summands, row) == row[finding.column])
+      expect checked.rows.all(row => worked_out(finding.working(row)) == row[finding.column])
     }
   }
 
@@ -82,6 +83,24 @@ fn total(summands: [Summand], row: [Number]) -> Number? {
   var sum = number.whole(0)
   for summand in summands {
     sum = try sum.plus(try summand.weight.times(row[summand.column]))
+  }
+
+  sum
+}
+
+// Does the arithmetic that's written under "Check every row", as its reader would.
+fn worked_out(text: Str) -> Number? {
+  plain = text.replace(" − ", " + −").replace("−", "-1 × ").replace("(", "").replace(")", "")
+  var sum = number.whole(0)
+  for summand in plain.split_text(" + ") {
+    var product = number.whole(1)
+    for factor in summand.split_text(" × ") {
+      (top, bottom) = factor.cut('/')
+      product = try product.times(try number.read(top))
+      product = try product.times(try number.read(bottom else "1")?.inverse())
+    }
+
+    sum = try sum.plus(product)
   }
 
   sum
