@@ -19,6 +19,19 @@ test "work outlasts a reload, and each tab has its own" {
   expect tab.texts(css(".coefficient h3")) == ["(Intercept)", "a[down]"]
 }
 
+test "after a change of baseline, nothing is left over that a fresh page wouldn't show" {
+  tab = open_tab("/")
+  section = css("[role=tab]", text: each("Coefficients", "Equations by group", "Design matrix"))
+  tab.click(section)
+  before = tab.texts(css("[role=tabpanel]"))
+  tab.click("Make Chicago the baseline of city")
+  expect tab.texts(css("[role=tabpanel]")) != before
+  updated = tab.screen()
+  tab.reload()
+  tab.click(section)
+  expect tab.screen() == updated
+}
+
 test "the page still works when nothing can be saved" {
   tab = open_tab("/")
   tab.set_storage_full(true)

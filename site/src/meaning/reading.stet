@@ -36,20 +36,21 @@ pub fn of(design: Design, position: Int) -> Reading {
     }
   }
 
-  var pinned = List<Int>()
+  var needs = List<List<Int>>()
   for index, other in design.columns {
     if index == position or not is_caught_up_in(column, other) { continue }
     switches = ways_to_zero(design, column, other)
-    if switches.any(variable => pinned.has(variable)) { continue }
-    pinned.push(switches.first() else return :overlapping(index))
+    if switches.is_empty() { return :overlapping(index) }
+    needs.push(switches)
   }
 
+  pinned = enough_pins(design, needs)
   :comparison(Comparison {
     moves,
     groups: column.parts.filter(part => part.role is :within(_)),
     held: design.used_variables()
       .filter(variable => column.part_for(variable) is none and not pinned.has(variable)),
-    pinned: pinned.sorted(),
+    pinned,
   })
 }
 
@@ -66,11 +67,23 @@ fn is_caught_up_in(column: Column, other: Column) -> Bool {
 // The variables outside `column` that would each make `other` zero if they were pinned.
 fn ways_to_zero(design: Design, column: Column, other: Column) -> List<Int> {
   extra = other.parts.filter(part => column.part_for(part.variable) is none)
-  numbers = extra.filter(part => part.role == :amount)
-  categories = extra.filter(
-    part => part.level() is some(level) and level != design.category(part.variable).baseline
-  )
-  (numbers + categories).map(part => part.variable)
+  extra
+    .filter(part => part.role == :amount or part.level() != design.category(part.variable).baseline)
+    .map(part => part.variable)
+}
+
+// Picks a variable from each of `needs`, and none that could be done without. Where there's a
+// choice, a number is kept before a category, and an earlier variable before a later one.
+fn enough_pins(design: Design, needs: [List<Int>]) -> List<Int> {
+  var pinned = Set.of(needs.flat_map(switches => switches))
+  by_preference =
+    pinned.keys().sorted_by(variable => (design.variables[variable].category is not none, variable))
+  for variable in reverse by_preference {
+    is_spare = needs.all(switches => switches.any(other => other != variable and pinned.has(other)))
+    if is_spare { _ = pinned.swap_remove(variable) }
+  }
+
+  pinned.keys().sorted()
 }
 
 // The model's other variables that share a field of the sample with this one.

@@ -1,4 +1,4 @@
-import ../model/helpers { design_of }
+import ../model/helpers { design_of, formula_from }
 
 fn pinned_in(design: Design, column: Int) -> List<Text> {
   :comparison(found) = of(design, column) else panic("not a comparison")
@@ -9,6 +9,11 @@ test "a variable is pinned only where it interacts" {
   model = design_of("trips ~ price * city + hour")
   expect List.filled_by(7, column => pinned_in(model, column).join(" "))
     == ["price city hour", "city", "price", "price", "", "", ""]
+}
+
+test "the intercept doesn't mention a baseline that it doesn't depend on" {
+  model = design_of("city:hour + city:service", city: each("Austin", "Boston", "Chicago"))
+  expect pinned_in(model, 0) == ["hour", "service"]
 }
 
 test "a variable isn't said to move while its own square or log is held fixed" {
@@ -66,18 +71,6 @@ fn starting_point(design: Design, comparison: Comparison) -> List<Int> {
   point
 }
 
-// Each of the 16 bits picks one of the terms that four variables can make.
-fn formula_from(bits: u16) -> Text {
-  names: List<Text> = ["price", "city", "hour", "service"]
-  var formula = "y ~ {bits & 1}"
-  for term in 1..16 {
-    members = [0, 1, 2, 3].filter(index => ((term >> index) & 1) == 1).map(index => names[index])
-    if ((bits >> term) & 1) == 1 { formula.add(" + {members.join(":")}") }
-  }
-
-  formula
-}
-
 test "carrying out a comparison gives its coefficient and no other" (bits: u16, is_solo: Bool) {
   service = if is_solo { "Solo" } else { "Pool" }
   model = design_of(formula_from(bits), city: each("Austin", "Chicago"), service: service)
@@ -86,6 +79,18 @@ test "carrying out a comparison gives its coefficient and no other" (bits: u16, 
     point = starting_point(model, found)
     weights = model.columns.map(column => difference(model, column, found.moves, point))
     expect weights == List.filled_by(weights.size, index => if index == position { 1 } else { 0 })
+  }
+}
+
+test "a comparison pins nothing that it could leave free" (bits: u16) {
+  model = design_of(formula_from(bits), city: each("Austin", "Chicago"))
+  for position in 0..model.columns.size {
+    :comparison(found) = of(model, position) else continue
+    for freed in found.pinned {
+      looser = Comparison { ..found, pinned: found.pinned.filter(variable => variable != freed) }
+      point = starting_point(model, looser)
+      expect model.columns.count(column => difference(model, column, found.moves, point) != 0) > 1
+    }
   }
 }
 

@@ -1,4 +1,8 @@
-import ../model/helpers { design_of }
+import ./groups
+import ../model/design
+import ../model/helpers { design_of, formula_from }
+import ../model/variables { Choice }
+import ../sample { Sample }
 
 fn explained(design: Design, column: Int) -> Explanation {
   explain(design, reading.of(design, column))
@@ -52,6 +56,40 @@ test "every baseline that a sentence names is the chosen one" {
     named = explained(model, column).sentence.phrases.filter(phrase => phrase.tone == :baseline)
     expect named.all(phrase => phrase.text == city or phrase.text == service)
   }
+}
+
+// Everything that's said about each column and each group, in no particular order.
+fn all_that_is_said(formula: Str, city: Choice) -> List<Text> {
+  var choices = Map<Text, Choice>()
+  choices["city"] = city
+  model = design.build(formula, Frozen.of(Sample {}), choices)
+  cards = List.filled_by(model.columns.size, column => {
+    found = explained(model, column)
+    words = [recipe(model, column), found.sentence].list() + found.tips
+    "{model.name(column)} {found.title} {words.map(prose => marked(prose)).join(" ")}"
+  })
+
+  equations = groups.list(model).0.map(group => {
+    columns = group.summands.flat_map(summand => summand.columns.map(column => model.name(column)))
+    "{marked(group_name(model, group.levels))}: {columns.sorted().join(" ")}"
+  })
+
+  (cards + equations).sorted()
+}
+
+fn marked(prose: Prose) -> Text {
+  prose.phrases
+    .map(phrase => if phrase.tone == :baseline { "*{phrase.text}*" } else { "{phrase.text}" })
+    .join("")
+}
+
+// This is R's relevel. Anything that took the first level for the baseline would differ.
+test "choosing a baseline says just what listing that level first would" (bits: u16) {
+  (baseline, reordered) =
+    each(("Boston", "Boston, Austin, Chicago"), ("Chicago", "Chicago, Austin, Boston"))
+  formula = formula_from(bits)
+  expect all_that_is_said(formula, Choice { levels: "Austin, Boston, Chicago", baseline })
+    == all_that_is_said(formula, Choice { levels: reordered })
 }
 
 test "a coefficient that isn't a plain comparison says what it is instead" {
