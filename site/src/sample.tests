@@ -53,3 +53,54 @@ test "every row has a cell for each field" (text: Text) {
   found = read(text) catch _ { return }
   expect found.rows.all(row => row.cells.size == found.fields.size)
 }
+
+table Entry  | content: Str | reads_as: Str {
+  decimal    | "1.50"       | "#1.5"
+  negative   | "-2"         | "#-2"
+  blank      | ""           | "?"
+  missing    | "NA"         | "?"
+  words      | "New York"   | "New York"
+  separators | "a, b; c\td" | "a, b; c\td"
+  quotes     | `the "Loop"` | `the "Loop"`
+  two_lines  | "up\ntown"   | "up\ntown"
+}
+
+data Written { first: Entry, second: Entry, has_gap_after: Bool, is_removed: Bool }
+
+// Each row starts with its position, so that no two are alike.
+fn table_text(rows: [Written], separator: Str, line_end: Str) -> Text {
+  var text = ["id", "a", "b"].join(separator)
+  for at, row in rows {
+    cells = [row.first, row.second].map(entry => if entry is :separators | :quotes | :two_lines {
+      "\"{entry.content.replace(`"`, `""`)}\""
+    } else {
+      "{entry.content}"
+    })
+
+    text.add("{line_end}{at}{separator}{cells.join(separator)}")
+    if row.has_gap_after { text.add(line_end) }
+  }
+
+  text
+}
+
+test "a table reads back cell for cell, and removing rows leaves just the others" (
+  rows: List<Written>,
+) {
+  text = table_text(rows, each(",", "\t", ";"), each("\n", "\r\n"))
+  expected =
+    List.filled_by(rows.size, at => " / #{at}|{rows[at].first.reads_as}|{rows[at].second.reads_as}")
+  expect outline(text) == "id|a|b{expected.join("")}"
+
+  found = read(text)
+  positions = List.filled_by(rows.size, at => at)
+  removed = positions.filter(at => rows[at].is_removed)
+  kept = positions.filter(at => not rows[at].is_removed)
+  shorter = found.text_without(text, removed.map(at => found.rows[at].line))
+  expect outline(shorter) == "id|a|b{kept.map(at => expected[at]).join("")}"
+}
+
+test "each mark for a missing value is known, and a 0 or a word isn't one" {
+  mark = each("", "NA", "<NA>", "NaN", "nan", "N/A", "#N/A", "NULL", ".")
+  expect outline("a,b,c\n{mark},0,None") == "a|b|c / ?|#0|None"
+}
