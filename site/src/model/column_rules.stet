@@ -97,9 +97,5 @@ pub proof fn alike_columns_share_a_term(a: Column, b: Column) {
   require are_for(a.parts, a.term.variables) and are_for(b.parts, b.term.variables)
   claim if are_alike(a.parts, b.parts) { a.term == b.term }
 
-  if are_alike(a.parts, b.parts) {
-    prove every at in 0..a.parts.size { b.term.variables.has(a.parts[at].variable) }
-    prove every at in 0..b.parts.size { a.term.variables.has(b.parts[at].variable) }
-    same_variables_make_equal_terms(a.term, b.term)
-  }
+  if are_alike(a.parts, b.parts) { same_variables_make_equal_terms(a.term, b.term) }
 }

@@ -183,9 +183,7 @@ fn stand_in_for_intercept(terms: [Term], variables: [Variable]) -> (Int, Int)? {
     }
 
     if term.is_intercept() { return none }
-    for at, variable in term.variables {
-      invariant every other in term.variables[..at] { not is_category(variables, other) }
-
+    for variable in term.variables {
       if variables[variable].category is not none { return (position, variable) }
     }
   }
