@@ -1,0 +1,42 @@
+// The proof about the matrix takes a worked-out value as it's given, so these tests have to check
+// it.
+import ../formula/parser
+
+fn value_of(text: Str) -> Text {
+  table = sample.read("a,b,city,gap,yes,no\n4,0.5,Austin,NA,TRUE,false")
+  evaluate(parser.parse(text).predictors, table, table.rows[0])?.full_text() else "hole"
+}
+
+test value_of {
+  "I((a + 1) * b)"            => "2.5"
+  "I(a + 1 * b)"              => "4.5"
+  "I(a - b - 1)"              => "2.5"
+  "I(a / 3 / b)"              => "8/3"
+  "I(-a^2)"                   => "-16"
+  "I(b^-a)"                   => "16"
+  "I(yes * a + no)"           => "4"
+  "I((city == 'Austin') * a)" => "4"
+  "I(('Austin' != city) * a)" => "0"
+}
+
+test "each function gives its own value, which is marked as rounded" {
+  calls = ["log(a)", "log2(a)", "log10(a)", "log1p(a)", "sqrt(a)", "exp(a)"]
+  expect calls.map(call => value_of(call)) == ["≈1.386", "≈2", "≈0.6021", "≈1.609", "≈2", "≈54.6"]
+}
+
+test "what's worked out from a rounded number is rounded too" {
+  expect value_of("I(sqrt(a) + b)") == "≈2.5"
+  expect value_of("I(b - sqrt(a))") == "≈-1.5"
+  expect value_of("I(b / sqrt(a))") == "≈0.25"
+  expect value_of("I(sqrt(a)^2)") == "≈4"
+  expect value_of("abs(log2(b))") == "≈1"
+}
+
+test "a fraction that's too long to keep is marked as rounded" {
+  expect value_of("I((1 + 1e-200) * (a + 1e-200))") == "≈4"
+}
+
+test "what has no answer is a hole, and never 0" {
+  expect value_of(each("I(gap * 0)", "I(gap == 'x')", "I(gap != 'x')", "I(city + 1)")) == "hole"
+  expect value_of(each("I(a / no)", "log(no)", "sqrt(-a)", "exp(1000)", "I(absent)")) == "hole"
+}
