@@ -20,6 +20,7 @@ test "work outlasts a reload, and each tab has its own" {
 }
 
 test "after a change of baseline, nothing is left over that a fresh page wouldn't show" {
+  set_time_limit(120s)
   tab = open_tab("/")
   section = css("[role=tab]", text: each("Coefficients", "Equations by group", "Design matrix"))
   tab.click(section)

@@ -15,6 +15,10 @@ pub type Design {
   // It's shared, since copying a large one at every key would slow typing down.
   pub readonly table: Frozen<Sample>,
 }
+  // A term and a column both know a variable by its position, so the two lists have to line up.
+  claim @variables.size == @expansion.variables.size and every at, variable in @variables {
+    identical(variable.node, @expansion.variables[at]) and variable.label == variable.node.label()
+  }
   // An interaction appears once: no two columns multiply the same variables at the same levels,
   // and no two variables have the same name.
   claim has_no_repeats(@columns)
@@ -28,6 +32,7 @@ pub type Design {
   }
 
 pub fn build(formula: Str, table: Frozen<Sample>, choices: Map<Text, Choice>) -> Design {
+  claim if succeeds { identical(result.table, table) }
   claim if succeeds { follows_chosen_baselines(result, choices) }
 
   expanded = expansion.expand(formula, table.fields)

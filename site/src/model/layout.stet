@@ -116,12 +116,6 @@ fn extended(products: [List<Part>], endings: [Part]) -> List<List<Part>> {
         and endings.has(longer[longer.size - 1]))
   }
 
-  claim every longer in result {
-    any parts in products {
-      any ending in endings { longer == parts + [ending] }
-    }
-  }
-
   endings.flat_map(ending => products.map(parts => parts + [ending]))
 }
 

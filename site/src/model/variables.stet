@@ -27,7 +27,7 @@ pub data Variable {
 }
 
 pub fn describe(node: Node, table: Sample, choice: Choice) -> Variable {
-  claim result.node == node and result.label == node.label()
+  claim identical(result.node, node) and result.label == node.label()
   claim result.is_read_from(table) and result.has_every_level()
   claim if result.category is some(kind) and kind.levels.has(choice.baseline) {
     kind.baseline_name() == choice.baseline
