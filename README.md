@@ -19,28 +19,61 @@ Your work lasts as long as the tab. **Copy link** puts all of it in a link, incl
 
 ## The rules that it keeps
 
-**The same interaction written in two orders appears only once.** It's proved that `a:b` and `b:a` make the same term, and that no list of terms holds two with the same variables. Reading the formula, telling that two names are the same variable, and turning terms into columns are only tested.
+The proofs are about values. No proof says what's drawn, so tests in a browser read that back. Nor does one say that the page never panics, or that it accepts a formula or a sample.
 
-**A column is called redundant only with an exact combination that reproduces it on every sample row.** A search proposes combinations, and each is checked on every call, in fractions of any size. It's proved that:
+### The same interaction written in two orders appears only once
 
-- the check accepts a combination just when it uses only earlier columns, involves no rounded value, and equals the column on every row of the matrix;
+It's proved that:
+
+- `a:b` and `b:a` make the same term, and no two terms have the same variables;
+- no two columns multiply the same variables at the same levels;
+- no two variables have the same name, and nor do two levels of a category.
+
+Reading the formula, giving two spellings such as `log( a )` and `log(a)` one name, and expanding the shorthand into terms are only tested. The expansion is compared with a plain definition of R's rules, on every formula that joins up to three letters, 0s and 1s, and on generated ones that nest `+`, `-`, `*`, `/`, `:`, `%in%`, `^` and parentheses.
+
+### A column is called redundant only with an exact combination that reproduces it on every sample row
+
+A search proposes combinations, and each is checked on every call, in fractions of any size. It's proved that:
+
+- the check accepts a combination just when it uses only earlier columns, involves no rounded entry, and equals the column on every row of the matrix;
 - no column gets the verdict "redundant" without such a combination;
-- the matrix has as many rows as were read from the sample.
+- the findings that are listed as redundant are just those columns, each with the weights that were checked;
+- the matrix has one row for each row that was read from the sample, in order, under that row's line number;
+- each entry that isn't marked as rounded is exactly the product of its column's parts on that row. A number's part is its value there, from the field that the formula names. A level's part is 1 if the row has that level, and otherwise 0;
+- every level that's in the sample is listed, so no row passes for the baseline by being overlooked.
 
-Reading the rows, filling in the matrix, and writing the combination on the page are only tested. So is the search's finding every redundant column, which is compared with determinants on generated matrices.
+These are only tested:
 
-**Changing a baseline updates every explanation that depends on it.** No explanation is stored. It's proved that a chosen level becomes its category's baseline, and that the levels compared with it are exactly the others. That the sentences, sketches, equations, matrix and combinations follow is only tested. Another test carries out, on generated formulas, the comparison that each sentence is written from, and checks that it gives that coefficient and no other.
+- reading the pasted text into rows, numbers and missing values;
+- working out a call such as `log(price)` or `I(km / minutes)`, though it's proved to be done on the right row, and an exact sum, product or inverse is proved to be right;
+- taking `8` and `8.0` for one level;
+- that nothing is rounded, or called a hole, without need;
+- that the search finds every redundant column, which is compared with determinants on generated matrices;
+- writing the combination and its arithmetic out.
+
+### Changing a baseline updates every explanation that depends on it
+
+No explanation is stored. It's proved that:
+
+- a chosen level is its category's baseline, for as long as it's one of its levels;
+- each term has just the columns that R's rules call for, as model/column_rules.stet states them. So a category in a term has either a column for every level but its baseline, or one for every level;
+- in a model with an intercept, a category that's a term by itself has a column for every level but the baseline. An interaction has none for the baseline either, if the rest of it is also a term, as in `price * city`.
+
+The order of the columns is only tested. So is that a click reaches the model, and that the sentences, sketches, equations, matrix and combinations on the page follow it. A large sample is checked in a worker, and its answer is compared with the current model at run time, before it's shown.
+
+On generated formulas, tests check that choosing a baseline gives the same words and equations as listing that level first. They also carry out the comparison that each sentence is written from, and check that it gives that coefficient and no other, and has no needless condition.
 
 ## What it decides for you
 
-- **Columns follow R's `model.matrix`** with treatment contrasts, but are named `city[Boston]`. The tests' answers were worked out by hand, and haven't been compared with a run of R. The baseline starts as the first level in the alphabet, or the least number.
-- **Close isn't redundant.** Logarithms, roots and exponentials are rounded, so no exact combination uses them. A column that earlier ones match to within `lm`'s tolerance is "too close to call", and one that they explain with an R² of 0.9999 is a "near miss". Both are worked out in floats.
-- **A row with a hole stops the check,** where R would drop it, since it might be the row that breaks a combination. A hole is a blank, a mark such as `NA`, or something like `log(0)`. One click removes those rows. The outcome's values aren't needed.
+- **Columns follow R's `model.matrix`** with treatment contrasts, but are named `city[Boston]`. The rules that the proofs and tests use were written out by hand, and haven't been compared with a run of R. The baseline starts as the first level in the alphabet, or the least number.
+- **A minus sign stays inside its parentheses,** so `a + (b - a)` keeps `a`. A 0 or a 1 may only be added, or subtracted by itself, so `(1 + a):b` is refused.
+- **Close isn't redundant.** Logarithms, roots and exponentials are rounded, so no exact combination uses them. A yes-or-no column that's made from one, such as `I(log(km) > 1)`, still holds an exact 0 or 1. A column that earlier ones match to within `lm`'s tolerance is "too close to call", and one that they explain with an R² of 0.9999 is a "near miss". Both are worked out in floats.
+- **A row with a hole stops the check,** where R would drop it, since it might be the row that breaks a combination. A hole is a blank, a mark such as `NA`, or something like `log(0)`. One click removes those rows. A value that no column uses, such as the outcome's, isn't needed.
 - **Limits** are 500 rows, 200 terms and 200 columns. `poly`, splines, offsets and `|` aren't unpacked. The page says so in each case.
 
 ## The code
 
-It's all in site/src. The first five folders have no state or views.
+It's all in site/src. The first five folders have no state or views. model/column_rules.stet and redundancy/matrix_rules.stet only say what's to be proved, and never run. Commit proofs/, where `stet prove` keeps the proofs that were slow to find.
 
 | | |
 |-|-|
