@@ -104,3 +104,15 @@ test "each mark for a missing value is known, and a 0 or a word isn't one" {
   mark = each("", "NA", "<NA>", "NaN", "nan", "N/A", "#N/A", "NULL", ".")
   expect outline("a,b,c\n{mark},0,None") == "a|b|c / ?|#0|None"
 }
+
+test "a mark between thousands isn't taken for a decimal mark" {
+  (text, doubtful) = each(
+    ("km;meters\n1,2;1.200\n3,5;3.500", "1.200"),
+    ("km;meters\n1.2;1,200\n3.5;3,500", "1,200"),
+    ("km\tmeters\n1,2\t1.200\n3,5\t3.500", "1.200"),
+    ("trips;riders\n950;1.200", "1.200"),
+  )
+
+  expect outline(text)
+    == "line 2: {doubtful} could mean 1.2 or 1200. Leave out any marks between thousands."
+}
