@@ -116,3 +116,41 @@ test "a mark between thousands isn't taken for a decimal mark" {
   expect outline(text)
     == "line 2: {doubtful} could mean 1.2 or 1200. Leave out any marks between thousands."
 }
+
+// A number as a spreadsheet shows it, with only the decimals that it needs.
+fn spelled(thousandths: Int, decimal_mark: Str, thousands_mark: Str) -> Text {
+  var digits = "{thousandths.abs() / 1000}", groups = ""
+  while digits.size > 3 {
+    groups = "{thousands_mark}{digits[digits.size - 3..]}{groups}"
+    digits.truncate(digits.size - 3)
+  }
+
+  fraction = "0.{(thousandths.abs() % 1000).zero_pad(3)}".without_trailing_zeros()
+  sign = if thousandths < 0 { "-" } else { "" }
+  "{sign}{digits}{groups}{fraction[1..].replace(".", decimal_mark)}"
+}
+
+type Digits = Int where -9999 <= it <= 9999
+type Zeros = Int where 0 <= it <= 5
+
+test "whichever marks a sample uses, a number that's read is the one that was meant" (
+  amounts: List<(Digits, Zeros)>,
+) {
+  (separator, decimal_mark) = (each(",", "\t", ";"), each(".", ","))
+  thousands_mark = each("", if decimal_mark == "." { "," } else { "." })
+  var meant = amounts.first_items(6).map(((digits, zeros)) => digits * 10.pow(zeros))
+
+  // Nobody could tell that a sample has the unusual mark, unless a number such as 0.5 shows it.
+  if (decimal_mark == ",") != (separator == ";") { meant.push(500) }
+  lines = meant.map(amount => "\nx{separator}\"{spelled(amount, decimal_mark, thousands_mark)}\"")
+  found = read("a{separator}b{lines.join("")}") catch _ {
+    expect not thousands_mark.is_empty()
+    return
+  }
+
+  must_be_read = thousands_mark.is_empty() and (decimal_mark == "." or separator == ";")
+  for at, amount in meant {
+    got = found.rows[at].cells[1].number
+    if must_be_read or got is not none { expect got == number.read("{amount}e-3") }
+  }
+}
