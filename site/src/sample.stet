@@ -1,6 +1,7 @@
 // Reads the sample rows, as they're pasted from a spreadsheet, a CSV file or a console.
 import csv
 import unicode
+import ./numbers/marks { Mark }
 import ./numbers/number { Number }
 
 pub const max_rows = 500
@@ -42,7 +43,9 @@ pub fn read(text: Str) -> Sample fails Unreadable {
   check_names(header)
 
   // Where cells are separated by semicolons, a comma is the decimal mark.
-  rows = records[1..].map(record => read_row(record, header, separator == ';'))
+  usual_mark = if separator == ';' { Mark.comma } else { Mark.point }
+  rows = records[1..].map(record => read_row(record, header, usual_mark == :comma))
+  check_marks(rows, usual_mark)
   Sample { fields: header.texts.filter(name => not name.is_empty()), rows }
 }
 
@@ -121,4 +124,19 @@ fn read_row(record: Record, header: Record, has_decimal_commas: Bool) -> Row {
   }
 
   Row { line: record.line, cells }
+}
+
+// To read 1.200 as 1.2 where it means 1200 would make or hide a combination without a word.
+fn check_marks(rows: [Row], usual: Mark) {
+  texts = rows.flat_map(row => row.cells.map(cell => cell.text[..]))
+  other = if marks.decimal_mark(texts, usual) == :point { Mark.comma } else { Mark.point }
+  for row in rows {
+    for cell in row.cells {
+      amount = cell.number else continue
+      if not other.could_group_thousands(cell.text) { continue }
+      readings = "{amount.full_text()} or {cell.text.replace(other.written, "")}"
+      message = "{cell.text} could mean {readings}. Leave out any marks between thousands."
+      fail Unreadable { line: row.line, message }
+    }
+  }
 }

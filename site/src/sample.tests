@@ -154,3 +154,8 @@ test "whichever marks a sample uses, a number that's read is the one that was me
     if must_be_read or got is not none { expect got == number.read("{amount}e-3") }
   }
 }
+
+test "three decimals are read where the sample shows that they're decimals" {
+  text = each("a,b\n0.5,1.609", "a;b\n0,5;1,609", "a;b\n0.5;1.609", "a;b\n0.5;1,609\n0,5;1,609")
+  expect outline(text).ends_with("#0.5|#1.609")
+}
