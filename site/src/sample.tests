@@ -159,3 +159,13 @@ test "three decimals are read where the sample shows that they're decimals" {
   text = each("a,b\n0.5,1.609", "a;b\n0,5;1,609", "a;b\n0.5;1.609", "a;b\n0.5;1,609\n0,5;1,609")
   expect outline(text).ends_with("#0.5|#1.609")
 }
+
+test "a space inside a value doesn't move each value into the field before it" {
+  printed = """
+     trips price  km         pickup_time
+       412   8.5 3.2 2027-01-04 08:00:00
+       365  11.0 8.1 2027-01-04 09:30:00
+    """
+
+  expect outline(printed) == "line 2: It has 5 values, but the header has 4."
+}
