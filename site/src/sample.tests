@@ -169,3 +169,56 @@ test "a space inside a value doesn't move each value into the field before it" {
 
   expect outline(printed) == "line 2: It has 5 values, but the header has 4."
 }
+
+table Place | printed: Str {
+  short     | "Rome"
+  long      | "Philadelphia"
+  two_words | "San Jose"
+  moment    | "2027-01-04 08:00"
+}
+
+type Labels = unlabeled | counted | picked | named
+type Spacing = lined_up | indent_lost | single_spaces
+
+// R and pandas set each field to the right, under its name. The first field counts the rows too.
+fn console_text(places: [Place], labels: Labels, spacing: Spacing) -> Text {
+  var lines: List<Text> = [
+    "{if labels == :unlabeled { "" } else { "     " }} ride pickup_place_name   km",
+  ]
+  for at, place in places {
+    label: Text = match labels {
+      :unlabeled => ""
+      :counted => "{at}".pad_end(5)
+      :picked => "{400 - 7 * at}".pad_end(5)
+      :named => "cab{at}".pad_end(5)
+    }
+
+    lines.push("{label}{"{at + 1}".pad_start(5)}{place.printed.pad_start(18)}  {at}.5")
+  }
+
+  match spacing {
+    :lined_up => lines.join("\n")
+    :indent_lost => "{lines.join("\n").trim()}"
+    :single_spaces => lines.map(line => line.words().list().join(" ")).join("\n")
+  }
+}
+
+test "a printed table is read with each value in its own field, or not at all" (
+  first: Place,
+  others: List<Place>,
+  labels: Labels,
+  spacing: Spacing,
+) {
+  places = [first].list() + others.first_items(3)
+  spaced = places.count(place => place.printed.has(' '))
+
+  // This is the very text that R writes for another table, whose rows are labeled 1, 2 and so on.
+  if labels == :unlabeled and spacing == :single_spaces and spaced == places.size { return }
+
+  found = outline(console_text(places, labels, spacing))
+  is_clear = spaced == 0 and (spacing != :single_spaces or labels is :unlabeled | :counted)
+  if not is_clear and found.starts_with("line ") { return }
+
+  rows = List.filled_by(places.size, at => " / #{at + 1}|{places[at].printed}|#{at}.5")
+  expect found == "ride|pickup_place_name|km{rows.join("")}"
+}
