@@ -92,11 +92,30 @@ fn split_at_spaces(text: Str, separator: csv.Separator) -> List<Record>? {
   width = (try records.first()).texts.size
   first_row_width = records.get(1)?.texts.size else width
   if width < 2 or first_row_width < width { return none }
-  if records.size > 1 and records[1..].all(record => record.texts.size == width + 1) {
-    records[0].texts.insert(0, "")
-  }
-
+  has_extra_words = records.size > 1 and records[1..].all(record => record.texts.size == width + 1)
+  if has_extra_words and starts_with_labels(text) { records[0].texts.insert(0, "") }
   records
+}
+
+// A row's extra word may be its label, or half of a value such as San Jose. Labels show themselves
+// by leaving each value under a name, or by counting the rows without being under one.
+fn starts_with_labels(text: Str) -> Bool {
+  lines = text.lines().filter(line => not line.is_blank())
+  (names, rows) = (word_ends(lines[0]), lines[1..])
+  if rows.all(row => word_ends(row)[1..] == names) { return true }
+  if rows.all(row => word_ends(row)[0] == names[0]) { return false }
+
+  labels = rows.map(row => row.words().list()[0].to_int())
+  [0, 1].any(first => labels == List.filled_by(labels.size, at => some(first + at)))
+}
+
+// These are counted back from the line's end, since a header's indent is easily lost in copying.
+fn word_ends(line: Str) -> List<Int> {
+  var rest = line.trim()
+  line.words().list().map(word => {
+    rest = rest.trim().trim_prefix(word)
+    rest.char_count()
+  })
 }
 
 fn check_names(header: Record) {
