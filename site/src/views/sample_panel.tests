@@ -56,3 +56,13 @@ test "a file replaces the rows, unless it isn't text" {
   expect tab.is_visible("That file isn't UTF-8 text. Save it as CSV, or paste its rows.")
   expect tab.value("Sample rows") == "a,b\n1,2"
 }
+
+test "rows that were pasted after Clear aren't lost to its Undo" {
+  tab = open_tab("/")
+  tab.click("Clear")
+  enter(tab, "Sample rows", "a\n7\n8")
+  tab.click("Undo")
+  expect tab.value("Sample rows").starts_with("trips,price") and tab.is_visible("Undo")
+  tab.click("Undo")
+  expect tab.value("Sample rows") == "a\n7\n8"
+}

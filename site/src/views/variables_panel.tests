@@ -1,5 +1,5 @@
 import test_tabs { css, open_tab }
-import ./helpers { open_with }
+import ./helpers { enter, open_with }
 
 with test_tabs
 
@@ -43,4 +43,15 @@ test "there's a way back from making a category of too many numbers" {
   expect tab.has_text(css(".complaint"), "km takes this past 200 columns")
   tab.click("Reset the variables")
   expect tab.texts(css(".summary h2")) == ["2 columns from 2 terms"]
+}
+
+test "levels that were typed aren't lost to a reset" {
+  tab = open_with("y ~ zone", "")
+  enter(tab, "Levels of zone", "a,b,c,d,e,f,g,h")
+  enter(tab, "Model formula", "y ~ zone * city * state * region")
+  tab.click("Reset the variables")
+  expect tab.value("Levels of zone") == "" and tab.is_visible("Undo")
+  tab.click("Undo")
+  enter(tab, "Model formula", "y ~ zone")
+  expect tab.value("Levels of zone") == "a,b,c,d,e,f,g,h"
 }
