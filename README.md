@@ -15,7 +15,7 @@ It's written in Stet, whose pages are experimental, and has only been tried in C
 3. Click a level to make it the baseline.
 4. Read the coefficients, the equation for each group, or the design matrix. Under a redundant column, **Check every row** shows the arithmetic.
 
-Your work lasts as long as the tab. **Copy link** puts all of it in a link, including the rows.
+Your work lasts as long as the tab. **Copy link** puts all of it in a link, including the rows. Whatever replaces your work offers **Undo** for ten seconds, and so does an Undo that takes later changes with it.
 
 ## The rules that it keeps
 

@@ -12,6 +12,9 @@ import ./sample { Sample, Unreadable }
 
 const max_file_bytes = 1_000_000
 
+// An Undo that takes newer work with it has to offer an Undo of its own.
+const newer_work_notice = "That also undid your later changes."
+
 type Attempt = built(Design) | refused(Mistake)
 
 // Each tab has its own, so two models can be compared, and no rows are left behind afterward.
@@ -82,14 +85,17 @@ pub fn set_formula(text: Str) {
 
 pub fn choose(label: Str, choice: Choice) { @choices[label] = choice }
 
-pub fn forget_choices() { @choices.clear() }
+pub fn forget_choices() {
+  open(Draft { ..@current, choices: Map() }, "Reset the variables.")
+}
 
 pub action open(next: Draft, notice: Text) {
   overlap if running
 
   before = copy @current
   show(next)
-  if await toasts.show_with_button(notice, "Undo") { show(before) }
+  if not await toasts.show_with_button(notice, "Undo") { return }
+  if @current == next { show(before) } else { open(before, newer_work_notice) }
 }
 
 fn show(next: Draft) {
@@ -101,7 +107,8 @@ pub action replace_rows(text: Text, notice: Text) {
   overlap if running
 
   before = replace(edit @rows, text)
-  if await toasts.show_with_button(notice, "Undo") { @rows = before }
+  if not await toasts.show_with_button(notice, "Undo") { return }
+  if @rows == text { @rows = before } else { replace_rows(before, newer_work_notice) }
 }
 
 pub fn remove_rows(lines: [Int]) {
