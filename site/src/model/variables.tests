@@ -59,3 +59,8 @@ test "a typo among numbers is noticed" {
   expect described("a", rows: "a\n1\n2\n3o").stray_text() == "3o"
   expect described("city").stray_text() is none
 }
+
+test "the baseline is first in the alphabet among digits and accents too" {
+  expect described("seats", rows: "seats\n1\n2\n3+").category?.levels == ["1", "2", "3+"]
+  expect described("town", rows: "town\nBilbao\nÁvila").category?.levels == ["Ávila", "Bilbao"]
+}
