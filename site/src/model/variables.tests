@@ -64,3 +64,21 @@ test "the baseline is first in the alphabet among digits and accents too" {
   expect described("seats", rows: "seats\n1\n2\n3+").category?.levels == ["1", "2", "3+"]
   expect described("town", rows: "town\nBilbao\nÁvila").category?.levels == ["Ávila", "Bilbao"]
 }
+
+const words_in_order: List<Text> = [
+  "1", "10", "2", "3+", "Aalborg", "Austin", "austin", "Ávila", "bilbao", "Évry", "Łódź", "Lyon",
+  "Östersund", "Oxford", "São Paulo", "Seattle", "Zurich",
+]
+
+const numbers_in_order: List<Text> = ["-10", "-2", "0", "0.5", "2", "10", "100"]
+
+test "levels go by the alphabet, or by size if all are numbers, however the rows are ordered" (
+  picks: List<u8>,
+) {
+  in_order = each(words_in_order, numbers_in_order)
+
+  // The last of each list is always there, so that the words are never all digits.
+  texts = picks.map(pick => in_order[Int(pick) % in_order.size]) + [in_order[in_order.size - 1]]
+  kind = described("factor(a)", rows: "a\n{texts.join("\n")}").category
+  expect kind?.levels == in_order.filter(level => texts.has(level)) and kind?.baseline == 0
+}
