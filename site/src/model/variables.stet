@@ -1,7 +1,7 @@
 // Decides whether each variable is a number or a category, from the formula, the sample and what
 // the person has chosen.
 import json { Json }
-import unicode
+import text_search
 import ./arithmetic
 import ./category { Category }
 import ./guesses
@@ -164,7 +164,7 @@ fn standard_text(amount: Number) -> Text {
   if amount is :rounded(value) { "{value}" } else { amount.full_text() }
 }
 
-// Numbers go in order of size, and text in order of the alphabet.
+// Numbers go in order of size. If any level is text, they all go in order of the alphabet.
 fn levels_of(node: Node, present: [Cell]) -> List<Text>? {
   claim if result is some(levels) { levels.all_distinct(level => level) }
   claim is_comparison(node)
@@ -172,11 +172,18 @@ fn levels_of(node: Node, present: [Cell]) -> List<Text>? {
 
   if is_comparison(node) { return ["FALSE", "TRUE"] }
   if present.is_empty() { return none }
+  is_numeric = present.all(cell => cell.number is not none)
   Map
     .of(present, cell => (cell.text, cell))
     .values()
-    .sorted_by(cell => (cell.number?.to_float() else 0.0, unicode.lower(cell.text)))
+    .sorted_by(cell => place_in_order(cell, is_numeric))
     .map(cell => cell.text)
+}
+
+// Case and accents only break ties.
+fn place_in_order(cell: Cell, is_numeric: Bool) -> (F64, Text, Text) {
+  size = if is_numeric and cell.number is some(amount) { amount.to_float() } else { 0.0 }
+  (size, text_search.fold(cell.text), cell.text)
 }
 
 fn typed_levels(text: Str) -> List<Text>? {

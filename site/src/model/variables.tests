@@ -78,7 +78,8 @@ test "levels go by the alphabet, or by size if all are numbers, however the rows
   in_order = each(words_in_order, numbers_in_order)
 
   // The last of each list is always there, so that the words are never all digits.
-  texts = picks.map(pick => in_order[Int(pick) % in_order.size]) + [in_order[in_order.size - 1]]
+  texts = picks.first_items(sample.max_rows - 1).map(pick => in_order[Int(pick) % in_order.size])
+    + [in_order[in_order.size - 1]]
   kind = described("factor(a)", rows: "a\n{texts.join("\n")}").category
   expect kind?.levels == in_order.filter(level => texts.has(level)) and kind?.baseline == 0
 }
