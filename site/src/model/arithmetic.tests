@@ -40,3 +40,9 @@ test "what has no answer is a hole, and never 0" {
   expect value_of(each("I(gap * 0)", "I(gap == 'x')", "I(gap != 'x')", "I(city + 1)")) == "hole"
   expect value_of(each("I(a / no)", "log(no)", "sqrt(-a)", "exp(1000)", "I(absent)")) == "hole"
 }
+
+test "two fields of text can be compared, and so can a field and TRUE" {
+  table = sample.read("pickup,dropoff,shared\nNorth,North,TRUE\nNorth,South,FALSE")
+  node = parser.parse(each("I(pickup == dropoff)", "I(shared == TRUE)")).predictors
+  expect table.rows.map(row => evaluate(node, table, row)?.full_text() else "hole") == ["1", "0"]
+}
