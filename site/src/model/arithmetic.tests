@@ -46,3 +46,30 @@ test "two fields of text can be compared, and so can a field and TRUE" {
   node = parser.parse(each("I(pickup == dropoff)", "I(shared == TRUE)")).predictors
   expect table.rows.map(row => evaluate(node, table, row)?.full_text() else "hole") == ["1", "0"]
 }
+
+// Two operands are equal just when they have the same meaning. One with none is missing.
+table Operand | cell: Str | constant: Str | meaning: Str {
+  north       | "North"   | "'North'"     | "north"
+  south       | "South"   | "'South'"     | "south"
+  eight       | "8"       | "8"           | "8"
+  eight_point | "8.0"     | "8.0"         | "8"
+  one         | "1"       | "1"           | "1"
+  yes         | "TRUE"    | "TRUE"        | "1"
+  python_yes  | "True"    | "True"        | "1"
+  no          | "FALSE"   | "FALSE"       | "0"
+  python_no   | "False"   | "False"       | "0"
+  missing     | "NA"      | "b"           | ""
+}
+
+test "== and != have an answer for any two values, and a hole only for a missing one" {
+  (left, right) = (each(Operand.all), each(Operand.all))
+  table = sample.read("id,a,b\n0,{left.cell},{right.cell}")
+  (sign, other) = (each("==", "!="), each("b", right.constant))
+  node = parser.parse(each("I(a {sign} {other})", "I({other} {sign} a)")).predictors
+  expect node.sources().all(field => table.fields.has(field))
+
+  found = evaluate(node, table, table.rows[0])?.full_text() else "hole"
+  holds = (left.meaning == right.meaning) == (sign == "==")
+  expect found
+    == if left == :missing or right == :missing { "hole" } else if holds { "1" } else { "0" }
+}
