@@ -33,6 +33,7 @@ test "the outcome is optional" {
 test "labels have standard spacing, and backticks only where they're needed" {
   expect grouping("I( (price-1.5e2) ** 2/.5 )") == "I((price - 1.5e2)^2/.5)"
   expect grouping("`base fare` + `wait.time` + città") == "[[`base fare`+wait.time]+città]"
+  expect grouping("I(`TRUE` == TRUE)") == "I(`TRUE` == TRUE)"
   expect grouping("np.log(a):I(city=='Austin')") == `[log(a):I(city == "Austin")]`
 }
 

@@ -4,7 +4,11 @@ import ../formula/syntax { Function, Node, Operator }
 import ../numbers/number { Number }
 import ../sample { Cell, Row, Sample }
 
-// This is none if a cell is missing or isn't a number, or if there's no answer, as for log(0).
+// What stands on one side of == or !=, where a field needn't hold a number.
+type Side = amount(Number) | text(Text)
+
+// This is none if a cell is missing or has to be a number and isn't, or if there's no answer, as
+// for log(0).
 pub fn evaluate(node: Node, table: Sample, row: Row) -> Number? {
   if calls.text_test(node) is some((field, text)) {
     cell = try table.cell(row, field)
@@ -14,13 +18,31 @@ pub fn evaluate(node: Node, table: Sample, row: Row) -> Number? {
 
   match node.shape {
     :name(field) => amount_in(try table.cell(row, field))
-    :number(digits) => number.read(digits)
+    :number(text) => amount_in(Cell { text, number: number.read(text) })
     :group(inner) => evaluate(inner, table, row)
     :negative(inner) => evaluate(inner, table, row)?.negated()
     :call(function, argument) => call(function, try evaluate(argument, table, row))
+    :binary(operator, left, right) if operator is :equal | :unequal => truth(
+      are_equal(try side(left, table, row), try side(right, table, row)) == (operator == :equal)
+    )
     :binary(operator, left, right) =>
       operate(operator, try evaluate(left, table, row), try evaluate(right, table, row))
     :quoted(_) | :dot => none
+  }
+}
+
+fn side(node: Node, table: Sample, row: Row) -> Side? {
+  if evaluate(node, table, row) is some(amount) { return Side.amount(amount) }
+  :name(field) = node.shape else return none
+  cell = try table.cell(row, field)
+  if cell.is_missing() { none } else { Side.text(cell.text) }
+}
+
+fn are_equal(left: Side, right: Side) -> Bool {
+  match (left, right) {
+    (:amount(a), :amount(b)) => not a.is_less_than(b) and not b.is_less_than(a)
+    (:text(a), :text(b)) => a == b
+    else => false
   }
 }
 
@@ -60,8 +82,6 @@ fn operate(operator: Operator, left: Number, right: Number) -> Number? {
     :greater => truth(right.is_less_than(left))
     :at_most => truth(not right.is_less_than(left))
     :at_least => truth(not left.is_less_than(right))
-    :equal => truth(not left.is_less_than(right) and not right.is_less_than(left))
-    :unequal => truth(left.is_less_than(right) or right.is_less_than(left))
-    :colon | :within => none
+    :equal | :unequal | :colon | :within => panic("{operator.symbol} isn't arithmetic on numbers")
   }
 }
