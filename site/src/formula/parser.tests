@@ -93,3 +93,8 @@ test "a huge formula is refused" {
 test "any text is read or explained, without a panic" (text: Text) {
   expect not complaint(text).is_empty()
 }
+
+test "the name that a formula is assigned to isn't part of its outcome" {
+  expect parse("f <- trips ~ price").response?.label() == "trips"
+  expect complaint("fit = lm(trips ~ price)").ends_with("Paste just the formula from inside it.")
+}
