@@ -98,3 +98,27 @@ test "the name that a formula is assigned to isn't part of its outcome" {
   expect parse("f <- trips ~ price").response?.label() == "trips"
   expect complaint("fit = lm(trips ~ price)").ends_with("Paste just the formula from inside it.")
 }
+
+fn outcome_of_reading(text: Str) -> Text {
+  formula = parse(text) catch _ { return complaint(text) }
+  "{formula.response?.label() else ""} ~ {bracketed(formula.predictors)}"
+}
+
+test "an assignment changes nothing about how the rest is read" {
+  assignment = each("f <- ", "f<-", "model.1 = ", "`my fit` <-\n  ")
+  rest = each(
+    "trips ~ price * city",
+    "log(trips) ∼ price",
+    "~ price - 1",
+    "trips ~ (price",
+    "lm(trips ~ price, data = rides)",
+    `smf.ols("trips ~ price", data=rides).fit()`,
+  )
+
+  expect outcome_of_reading("{assignment}{rest}") == outcome_of_reading(rest)
+}
+
+test "an equation, or an outcome that's a comparison, isn't taken for an assignment" {
+  expect complaint("y = log(a) + b").starts_with("[=] Write ~")
+  expect parse("change < -1 ~ a").response?.label() == "change < -1"
+}
