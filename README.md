@@ -67,6 +67,7 @@ On generated formulas, tests check that choosing a baseline gives the same words
 
 - **Columns follow R's `model.matrix`** with treatment contrasts, but are named `city[Boston]`. The rules that the proofs and tests use were written out by hand, and haven't been compared with a run of R. The baseline starts as the first level in the alphabet, ignoring case and accents, or the least if every level is a number.
 - **A minus sign stays inside its parentheses,** so `a + (b - a)` keeps `a`. A 0 or a 1 may only be added, or subtracted by itself, so `(1 + a):b` is refused.
+- **An assignment before a formula,** such as `f <-` or `f =`, is skipped.
 - **A number such as `1.200` is refused if it may mean 1200.** The decimal mark is taken to be a comma if cells are separated by semicolons, and otherwise a point, unless the sample plainly uses just the other one.
 - **A table that's printed with spaces can't have spaces in its values.** A row's extra first word is taken for a label only if the other words line up under the names, or if it counts the rows. A value with a space can still pass for a label and a value, if every row has one and it's in the first field, or that field counts the rows and nothing is lined up.
 - **Close isn't redundant.** Logarithms, roots and exponentials are rounded, so no exact combination uses them. A yes-or-no column that's made from one, such as `I(log(km) > 1)`, still holds an exact 0 or 1. A column that earlier ones match to within `lm`'s tolerance is "too close to call", and one that they explain with an R² of 0.9999 is a "near miss". Both are worked out in floats.

@@ -13,6 +13,7 @@ pub fn parse(text: Str) -> Formula fails Mistake {
     fail extra.span.mistake("This formula is too long for the page to unpack.")
   }
 
+  parser.skip_assignment()
   parser.formula() catch TooDeep(_) {
     fail parser.peek().span.mistake("This is nested too deeply for the page to unpack.")
   }
@@ -31,6 +32,15 @@ fn Parser.eat(edit self, symbol: Str) -> Bool {
   is_there = token.kind == :symbol and token.text == symbol
   if is_there { @at += 1 }
   is_there
+}
+
+// A line from a script may start with `f <-` or `fit =`. With no ~ to come, = was meant for one.
+fn Parser.skip_assignment(edit self) {
+  if not @tokens.any(token => token.text.contains("~")) { return }
+  [name, sign, next, ..] = @tokens[..] else return
+  if name.kind != :name or sign.kind != :symbol { return }
+  if sign.text == "=" { @at = 2 }
+  if sign.text == "<" and next.text == "-" and sign.span.end == next.span.start { @at = 3 }
 }
 
 // The outcome and its ~ may be left out, since the columns don't depend on them.
