@@ -45,3 +45,8 @@ test "a long list of findings is folded" {
   enter(tab, "Sample rows", "a\n1\n2")
   expect tab.count(css(".shortage")) == 0
 }
+
+test "the summary doesn't deny a duplicate that rounding keeps it from proving" {
+  tab = open_with("y ~ log(price) * city", "price,city\n2,A\n3,A\n7,A\n5,B\n5,B")
+  expect tab.texts(css(".outcome")) == ["1 is too close to call in the 5 sample rows."]
+}
