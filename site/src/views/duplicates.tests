@@ -50,3 +50,25 @@ test "the summary doesn't deny a duplicate that rounding keeps it from proving" 
   tab = open_with("y ~ log(price) * city", "price,city\n2,A\n3,A\n7,A\n5,B\n5,B")
   expect tab.texts(css(".outcome")) == ["1 is too close to call in the 5 sample rows."]
 }
+
+test "the summary only says that there are no exact duplicates where there are none" {
+  set_time_limit(120s)
+  tab = open_with("y ~ 1", "a,b\n2,3\n5,7\n4,11\n9,2\n6,6\n1,8")
+
+  // By algebra, the third is a combination of the other two, whether or not it can be shown.
+  for (first, second, third) in [
+    ("a", "b", "I(a / 3 - b)"),
+    ("log(a)", "log(b)", "log(a * b)"),
+    ("log2(a)", "b", "log10(a)"),
+    ("log1p(a)", "b", "log(a + 1)"),
+    ("sqrt(a)", "b", "I((2 * a)^0.5)"),
+    ("exp(a)", "b", "exp(a + 1)"),
+    ("a", "b", "I(sqrt(a)^2 + b)"),
+  ] {
+    enter(tab, "Model formula", "y ~ {first} + {second}")
+    expect tab.texts(css(".outcome")) == ["No exact duplicates in the 6 sample rows."]
+    enter(tab, "Model formula", "y ~ {first} + {second} + {third}")
+    verdict = if third == "I(a / 3 - b)" { "redundant" } else { "too close to call" }
+    expect tab.texts(css(".outcome")) == ["1 is {verdict} in the 6 sample rows."]
+  }
+}
