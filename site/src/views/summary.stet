@@ -44,14 +44,19 @@ view Outcome(check: Check) {
 
 view Tally(found: Audit) {
   redundant = found.verdicts.count(verdict => verdict is :redundant(_))
+
+  // These may be exact duplicates too, since a rounded column isn't searched.
+  doubtful = found.verdicts.count(verdict => verdict is :close(fit) and fit.is_within_rounding)
   rows = found.rows.size.with_noun("sample row", "sample rows")
 
-  if redundant == 0 {
+  if redundant > 0 {
+    <strong class="alarm">"{redundant.with_noun("is", "are")} redundant in the {rows}."</strong>
+  } else if doubtful > 0 {
+    <span class="caution">"{doubtful.with_noun("is", "are")} too close to call in the {rows}."</span>
+  } else {
     <span class.calm={found.verdicts.all(verdict => verdict is :distinct)}>
       "No exact duplicates in the {rows}."
     </span>
-  } else {
-    <strong class="alarm">"{redundant.with_noun("is", "are")} redundant in the {rows}."</strong>
   }
 }
 
