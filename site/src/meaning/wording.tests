@@ -101,3 +101,12 @@ test "a coefficient that isn't a plain comparison says what it is instead" {
     .ends_with("log(a) and a share their data, so read their coefficients together.")
   expect said("y ~ city:service", 2).ends_with("because (Intercept) covers the same ground.")
 }
+
+test "an outcome that isn't named isn't called y if a variable is" {
+  expect said("~ x + y", 2)
+    == "Slope: How much higher expected (outcome) is for each extra unit of y, holding x fixed."
+}
+
+test "a category that's made from a square still has its baseline named" {
+  expect said("y ~ a + factor(a^2)", 0).contains("where a is 0 and a^2 is A.")
+}
