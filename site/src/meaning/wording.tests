@@ -110,3 +110,17 @@ test "an outcome that isn't named isn't called y if a variable is" {
 test "a category that's made from a square still has its baseline named" {
   expect said("y ~ a + factor(a^2)", 0).contains("where a is 0 and a^2 is A.")
 }
+
+// A sentence has to tell all that its comparison says, since only the comparison is carried out.
+test "a sentence keeps the outcome apart, and names each baseline that it depends on" {
+  forms: List<Text> = ["y", "outcome", "I(y^2)", "factor(y)", "factor(y^2)", "I(y > 1)", "city"]
+  model = design_of("~ {each(forms)} {each("+", "*", "/")} {each(forms)}")
+  expect model.variables.all(variable => not variable.node.sources().has(model.outcome()))
+  for column in 0..model.columns.size {
+    :comparison(found) = reading.of(model, column) else continue
+    involved = found.pinned + found.moves.map(move => move.variable)
+    named = explained(model, column).sentence.phrases.filter(phrase => phrase.tone == :baseline)
+    expect named.filter_map(phrase => phrase.variable).sorted()
+      == involved.filter(variable => model.variables[variable].category is not none).sorted()
+  }
+}
