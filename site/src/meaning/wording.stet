@@ -126,7 +126,8 @@ fn membership(design: Design, part: Part) -> Prose {
 fn spoken_pins(design: Design, comparison: Comparison) -> List<Int> {
   numbers = comparison.pinned.filter(variable => design.variables[variable].category is none)
   comparison.pinned.filter(
-    variable => not numbers.any(root => reading.is_square_of(design, variable, root))
+    variable => not numbers.has(variable)
+      or not numbers.any(root => reading.is_square_of(design, variable, root))
   )
 }
 

@@ -62,7 +62,11 @@ spec fn follows_chosen_baselines(design: Design, choices: Map<Text, Choice>) -> 
 
 pub fn Design.terms(self) -> [Term] { @expansion.terms.list }
 
-pub fn Design.outcome(self) -> Text { @expansion.response?.label() else "y" }
+pub fn Design.outcome(self) -> Text {
+  if @expansion.response is some(response) { return response.label() }
+  is_y_taken = @variables.any(variable => variable.node.sources().has("y"))
+  if is_y_taken { "(outcome)" } else { "y" }
+}
 
 // A variable can be written and then subtracted, which leaves it out of the model.
 pub fn Design.used_variables(self) -> List<Int> {
