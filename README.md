@@ -8,10 +8,19 @@ It's written in Stet, whose pages are experimental, and has only been tried in C
     stet test           # needs Node 22.15 or later, and Chromium
     stet prove
 
+## Open questions for the owner
+
+1. **Should a model with more columns than rows spell out every combination?** It does, and with many numeric columns that's slow, since each weight runs to hundreds of digits. For `y ~ .^2` on prices in cents, 121 columns on 50 rows took 16 seconds. 191 columns on 100 rows took 3.5 minutes, and then froze the page for 23 seconds. Even 37 columns on 21 rows freeze it for 3 seconds, if each number has 14 decimals. The page could say only that there are too few rows, or its exact arithmetic could be rebuilt as Wasm.
+2. **Should a row whose outcome is missing count?** It does, though R would drop it. So the page can find no duplicates where R's fit would lose a column.
+3. **Does R agree where there's no intercept, and the first category is in an interaction?** With three cities and two services, the page gives `0 + price:city + price:service` four columns. If R's `model.matrix` gives five, the rule in model/column_rules.stet is wrong.
+4. **Should more kinds of sample be read?** A field of `$8.50` or `12%` becomes a category, and so does one of `8,5` or `1,200` unless cells are separated by semicolons. A table from R's console with a city such as New York is refused.
+5. **Are `I(a * b)` and `I(b * a)` the same interaction?** They make two columns, as in R, and only sample rows show that one is redundant.
+6. **Should a comparison of rounded numbers count as exact?** It does, so `I(sqrt(a)^2 == a)` is FALSE where `a` is 2, as in R, and a column can be called redundant on the strength of that.
+
 ## Using it
 
 1. Type a formula, or pick one from **Examples**. **Notation** lists what it can contain.
-2. If you like, paste sample rows or open a CSV file. Without rows, the page guesses from each name whether it's a number or a category, and you can correct it.
+2. If you like, paste sample rows or open a CSV file. Without rows, the page guesses from each name whether it's a number or a category, and you can correct it. To leave the rows by keyboard, press Escape and then Tab.
 3. Click a level to make it the baseline.
 4. Read the coefficients, the equation for each group, or the design matrix. Under a redundant column, **Check every row** shows the arithmetic.
 
@@ -46,7 +55,7 @@ These are only tested:
 
 - reading the pasted text into rows, numbers and missing values;
 - working out a call such as `log(price)` or `I(km / minutes)`, though it's proved to be done on the right row, and an exact sum, product or inverse is proved to be right;
-- taking `8` and `8.0` for one level;
+- deciding whether a variable is a number or a category, and taking `8` and `8.0` for one level;
 - that nothing is rounded, or called a hole, without need;
 - that the search finds every redundant column, which is compared with determinants on generated matrices;
 - writing the combination and its arithmetic out.
@@ -59,7 +68,7 @@ No explanation is stored. It's proved that:
 - each term has just the columns that R's rules call for, as model/column_rules.stet states them. So a category in a term has either a column for every level but its baseline, or one for every level;
 - in a model with an intercept, a category that's a term by itself has a column for every level but the baseline. An interaction has none for the baseline either, if the rest of it is also a term, as in `price * city`.
 
-The order of the columns is only tested. So is that a click reaches the model, and that the sentences, sketches, equations, matrix and combinations on the page follow it. A large sample is checked in a worker, and its answer is compared with the current model at run time, before it's shown.
+The order of the columns and levels is only tested, and with it which level is the baseline until one is chosen. So is that a click reaches the model, and that the sentences, sketches, equations, matrix and combinations on the page follow it. A large sample is checked in a worker, and its answer is compared with the current model at run time, before it's shown. Tests run that check without a real worker.
 
 On generated formulas, tests check that choosing a baseline gives the same words and equations as listing that level first. They also carry out the comparison that each sentence is written from, and check that it gives that coefficient and no other, and has no needless condition.
 
