@@ -78,7 +78,7 @@ On generated formulas, tests check that choosing a baseline gives the same words
 - **A minus sign stays inside its parentheses,** so `a + (b - a)` keeps `a`. A 0 or a 1 may only be added, or subtracted by itself, so `(1 + a):b` is refused.
 - **An assignment before a formula,** such as `f <-` or `f =`, is skipped.
 - **A number such as `1.200` is refused if it may mean 1200.** The decimal mark is taken to be a comma if cells are separated by semicolons, and otherwise a point, unless the sample plainly uses just the other one.
-- **A table that's printed with spaces can't have spaces in its values.** A row's extra first word is taken for a label only if the other words line up under the names, or if it counts the rows. A value with a space can still pass for a label and a value, if every row has one and it's in the first field, or that field counts the rows and nothing is lined up.
+- **A table that's printed with spaces can't have spaces in its values.** A row's extra first word is taken for a label only if the other words line up under the names, or if it's a whole number that rises from row to row. Two misreadings remain, both where every row has a value with a space: if that value is in the first field, its first word is lost, and if nothing is lined up and the first field rises like labels, the fields shift.
 - **Close isn't redundant.** Logarithms, roots and exponentials are rounded, so no exact combination uses them. A yes-or-no column that's made from one, such as `I(log(km) > 1)`, still holds an exact 0 or 1. A column that earlier ones match to within `lm`'s tolerance is "too close to call", and one that they explain with an R² of 0.9999 is a "near miss". Both are worked out in floats.
 - **A row with a hole stops the check,** where R would drop it, since it might be the row that breaks a combination. A hole is a blank, a mark such as `NA`, or something like `log(0)`. One click removes those rows. A value that no column uses, such as the outcome's, isn't needed.
 - **Limits** are 500 rows, 200 terms and 200 columns. `poly`, splines, offsets and `|` aren't unpacked. The page says so in each case.

@@ -105,8 +105,9 @@ fn starts_with_labels(text: Str) -> Bool {
   if rows.all(row => word_ends(row)[1..] == names) { return true }
   if rows.all(row => word_ends(row)[0] == names[0]) { return false }
 
-  labels = rows.map(row => row.words().list()[0].to_int())
-  [0, 1].any(first => labels == List.filled_by(labels.size, at => some(first + at)))
+  // The count may skip, since rows get removed.
+  labels = rows.filter_map(row => row.words().list()[0].parse_digits(10))
+  labels.size == rows.size and labels == Set.of(labels).keys().sorted()
 }
 
 // These are counted back from the line's end, since a header's indent is easily lost in copying.

@@ -215,10 +215,17 @@ test "a printed table is read with each value in its own field, or not at all" (
   // This is the very text that R writes for another table, whose rows are labeled 1, 2 and so on.
   if labels == :unlabeled and spacing == :single_spaces and spaced == places.size { return }
 
-  found = outline(console_text(places, labels, spacing))
+  text = console_text(places, labels, spacing)
+  found = outline(text)
   is_clear = spaced == 0 and (spacing != :single_spaces or labels is :unlabeled | :counted)
   if not is_clear and found.starts_with("line ") { return }
 
   rows = List.filled_by(places.size, at => " / #{at + 1}|{places[at].printed}|#{at}.5")
   expect found == "ride|pickup_place_name|km{rows.join("")}"
+
+  // Removing a row leaves a gap in the labels.
+  for at in 0..rows.size {
+    shorter = read(text).text_without(text, [at + 2])
+    expect outline(shorter) == "ride|pickup_place_name|km{(rows[..at] + rows[at + 1..]).join("")}"
+  }
 }
