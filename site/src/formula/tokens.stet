@@ -50,9 +50,9 @@ fn read_token(edit input: scan.Scanner) -> (Kind, Text) {
 
 // TRUE and FALSE count as the numbers 1 and 0, in R's spelling or in Python's.
 table kind_of(word: Str) -> Kind {
-  "." => :symbol
+  "."                                    => :symbol
   "TRUE" or "FALSE" or "True" or "False" => :number
-  else => :name
+  else                                   => :name
 }
 
 // An unknown symbol is still a token, since the parser can say more about why it doesn't fit.
@@ -110,6 +110,7 @@ fn is_name_char(char: Char) -> Bool { char is '.' | '_' or unicode.is_word_char(
 
 // Writes a name as a formula needs it, which may be between backticks.
 pub fn write_name(name: Str) -> Text {
-  is_plain = kind_of(name) == :name and not starts_with_number(name) and name.char_list().all(is_name_char)
+  is_plain =
+    kind_of(name) == :name and not starts_with_number(name) and name.char_list().all(is_name_char)
   if is_plain { name } else { "`{name}`" }
 }

@@ -52,7 +52,9 @@ view Tally(found: Audit) {
   if redundant > 0 {
     <strong class="alarm">"{redundant.with_noun("is", "are")} redundant in the {rows}."</strong>
   } else if doubtful > 0 {
-    <span class="caution">"{doubtful.with_noun("is", "are")} too close to call in the {rows}."</span>
+    <span class="caution">
+      "{doubtful.with_noun("is", "are")} too close to call in the {rows}."
+    </span>
   } else {
     <span class.calm={found.verdicts.all(verdict => verdict is :distinct)}>
       "No exact duplicates in the {rows}."
