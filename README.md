@@ -12,10 +12,7 @@ It's written in Stet, whose pages are experimental, and has only been tried in C
 
 1. **Should a model with more columns than rows spell out every combination?** It does, and with many numeric columns that's slow, since each weight runs to hundreds of digits. For `y ~ .^2` on prices in cents, 121 columns on 50 rows took 16 seconds. 191 columns on 100 rows took 3.5 minutes, and then froze the page for 23 seconds. Even 37 columns on 21 rows freeze it for 3 seconds, if each number has 14 decimals. The page could say only that there are too few rows, or its exact arithmetic could be rebuilt as Wasm.
 2. **Should a row whose outcome is missing count?** It does, though R would drop it. So the page can find no duplicates where R's fit would lose a column.
-3. **Does R agree where there's no intercept, and the first category is in an interaction?** With three cities and two services, the page gives `0 + price:city + price:service` four columns. If R's `model.matrix` gives five, the rule in model/column_rules.stet is wrong.
-4. **Should more kinds of sample be read?** A field of `$8.50` or `12%` becomes a category, and so does one of `8,5` or `1,200` unless cells are separated by semicolons. A table from R's console with a city such as New York is refused.
-5. **Are `I(a * b)` and `I(b * a)` the same interaction?** They make two columns, as in R, and only sample rows show that one is redundant.
-6. **Should a comparison of rounded numbers count as exact?** It does, so `I(sqrt(a)^2 == a)` is FALSE where `a` is 2, as in R, and a column can be called redundant on the strength of that.
+3. **Should more kinds of sample be read?** A field of `$8.50` or `12%` becomes a category, and so does one of `8,5` or `1,200` unless cells are separated by semicolons. A table from R's console with a city such as New York is refused.
 
 ## Using it
 
@@ -75,11 +72,14 @@ On generated formulas, tests check that choosing a baseline gives the same words
 ## What it decides for you
 
 - **Columns follow R's `model.matrix`** with treatment contrasts, but are named `city[Boston]`. The rules that the proofs and tests use were written out by hand, and haven't been compared with a run of R. The baseline starts as the first level in the alphabet, ignoring case and accents, or the least if every level is a number.
+- **With no intercept, the first category keeps all its levels,** even in an interaction. So with three cities and two services, `0 + price:city + price:service` has four columns. That's still unchecked against R.
+- **`I(a * b)` and `I(b * a)` are two columns,** as in R. Only sample rows show that one is redundant.
 - **A minus sign stays inside its parentheses,** so `a + (b - a)` keeps `a`. A 0 or a 1 may only be added, or subtracted by itself, so `(1 + a):b` is refused.
 - **An assignment before a formula,** such as `f <-` or `f =`, is skipped.
 - **A number such as `1.200` is refused if it may mean 1200.** The decimal mark is taken to be a comma if cells are separated by semicolons, and otherwise a point, unless the sample plainly uses just the other one.
 - **A table that's printed with spaces can't have spaces in its values.** A row's extra first word is taken for a label only if the other words line up under the names, or if it's a whole number that rises from row to row. Two misreadings remain, both where every row has a value with a space: if that value is in the first field, its first word is lost, and if nothing is lined up and the first field rises like labels, the fields shift.
-- **Close isn't redundant.** Logarithms, roots and exponentials are rounded, so no exact combination uses them. A yes-or-no column that's made from one, such as `I(log(km) > 1)`, still holds an exact 0 or 1. A column that earlier ones match to within `lm`'s tolerance is "too close to call", and one that they explain with an R² of 0.9999 is a "near miss". Both are worked out in floats.
+- **Close isn't redundant.** Logarithms, roots and exponentials are rounded, so no exact combination uses them. A column that earlier ones match to within `lm`'s tolerance is "too close to call", and one that they explain with an R² of 0.9999 is a "near miss". Both are worked out in floats.
+- **A comparison of rounded numbers counts as exact.** `I(log(km) > 1)` holds an exact 0 or 1. So `I(sqrt(a)^2 == a)` is FALSE where `a` is 2, as in R, and a column can be called redundant on the strength of that.
 - **A row with a hole stops the check,** where R would drop it, since it might be the row that breaks a combination. A hole is a blank, a mark such as `NA`, or something like `log(0)`. One click removes those rows. A value that no column uses, such as the outcome's, isn't needed.
 - **Limits** are 500 rows, 200 terms and 200 columns. `poly`, splines, offsets and `|` aren't unpacked. The page says so in each case.
 
