@@ -72,3 +72,26 @@ test "the summary only says that there are no exact duplicates where there are n
     expect tab.texts(css(".outcome")) == ["1 is {verdict} in the 6 sample rows."]
   }
 }
+
+test "a column that needs as many columns as there are rows has too few rows, and no equation" {
+  tab = open_with("y ~ a + b + c + d", "a,b,c,d\n1,2,5,3\n2,7,1,6\n4,3,2,12")
+  expect tab.texts(css(".finding header")) == ["Redundant d = 3 × a", "Too few rows c"]
+  expect tab.texts(css(".finding .reason"))[1]
+    == "These rows can't separate it from earlier columns, though more rows might."
+  expect tab.texts(css(".coefficient .verdict")) == ["Too few rows", "Redundant"]
+  expect tab.texts(css(".coefficient .equation")) == ["d = 3 × a"]
+  expect tab.texts(css(".outcome > *"))
+    == ["1 is redundant in the 3 sample rows.", "1 has too few rows to tell."]
+}
+
+test "one more row can show that a column with too few rows is redundant" {
+  rows = "city,fee\nAustin,1\nBoston,2.5\nChicago,4"
+  tab = open_with("y ~ city + fee", rows)
+  expect tab.texts(css(".outcome")) == ["1 has too few rows to tell."]
+  expect tab.texts(css(".coefficient.too_few_rows h3")) == ["fee"]
+  expect tab.count(css(".equation")) == 0
+  enter(tab, "Sample rows", "{rows}\nAustin,1")
+  expect tab.texts(css(".outcome")) == ["1 is redundant in the 4 sample rows."]
+  expect tab.texts(css(".finding .equation"))
+    == ["fee = (Intercept) + 1.5 × city[Boston] + 3 × city[Chicago]"]
+}
