@@ -27,6 +27,10 @@ pub type Audit {
   claim every column in 0..@verdicts.size {
     if @verdicts[column] is :redundant(found) { reproduces(found, column, @rows) }
   }
+  // Any column at all could be made from as many others as there are rows, so that shows nothing.
+  claim every verdict in @verdicts {
+    if verdict is :redundant(found) { found.multiples.size < @rows.size }
+  }
 
 pub fn run(design: Design) -> Check {
   // No sample row is left out of the check, and each is there as itself, under its own line.

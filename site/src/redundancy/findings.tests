@@ -1,3 +1,4 @@
+import ./determinants { are_independent }
 import ../model/helpers { design_of }
 
 fn findings_in(formula: Str, rows: Str) -> List<Finding> {
@@ -104,4 +105,49 @@ fn worked_out(text: Str) -> Number? {
   }
 
   sum
+}
+
+test "a column that others make is redundant, unless it takes one of them for each row" (
+  first: (Few, Few, Few, Few, Few),
+  others: List<(Few, Few, Few, Few, Few)>,
+) {
+  rows: List<List<Int>> = ([first].list() + others.first_items(each(0..4))).map(
+    ((a, b, c, d, e)) => [a, b - 1, c, d - 1, e, a + c].list()
+  )
+  lines = rows.map(row => "\n{row.map(value => "{value}").join(",")}")
+  found = findings_in("0 + .", "a,b,c,d,e,f{lines.join("")}")
+  var kept = List<Int>()
+  for column in 0..6 {
+    own = found.first_where(finding => finding.column == column)
+    if are_independent(rows, kept + [column]) {
+      expect own is none or own?.severity == Severity.near
+      kept.push(column)
+      continue
+    }
+
+    // It takes a column if the rest can't make it without that one.
+    taken = kept.filter(one => are_independent(rows, kept.filter(other => other != one) + [column]))
+    expected = if taken.size == rows.size { ("Too few rows", []) } else { ("Redundant", taken) }
+    expect own.map(shown => (shown.severity.label, shown.summands.map(part => part.column)))
+      == expected
+  }
+}
+
+test "rounded or not, no equation takes a column for each row, or one that has too few rows" (
+  cells: List<(Few, Few, Few)>,
+  first_logged: Bool,
+  second_logged: Bool,
+) {
+  lines = cells.first_items(each(1..5)).map(((a, b, c)) => "\n{a + 2},{b + 5},{c + 1}")
+  (a, b) = (if first_logged { "log(a)" } else { "a" }, if second_logged { "sqrt(b)" } else { "b" })
+  found = findings_in("{a} + {b} + c + I(2 * c) + log(c) + I(c + 1)", "a,b,c{lines.join("")}")
+  short = found.filter(finding => finding.severity.label == "Too few rows")
+  for finding in found {
+    expect finding.summands.size < lines.size
+    expect not finding.summands.any(part => short.any(other => other.column == part.column))
+  }
+
+  // No more columns can pass than there are rows, and the two that c makes exactly never do.
+  unfit = found.filter(finding => finding.severity != :near).map(finding => finding.column)
+  expect lines.is_empty() or (7 - unfit.size <= lines.size and unfit.has(4) and unfit.has(6))
 }

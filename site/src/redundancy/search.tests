@@ -1,3 +1,5 @@
+import ./determinants { are_independent }
+
 fn matrix(lines: [Str]) -> List<List<Number>> {
   lines.map(line => line.words().list().map(word => number.read(word) else panic("not a number")))
 }
@@ -45,23 +47,6 @@ test "a wrong proposal is thrown out" {
 
   expect checked(proposals, matrix(["1 1", "2 2"])).size == 1
   expect checked(proposals, matrix(["1 1", "2 3"])).size == 0
-}
-
-// By cofactors, which shares nothing with elimination.
-fn determinant(square: [List<Int>]) -> Int {
-  top = square.first() else return 1
-  var total = 0
-  for at, value in top {
-    minor = determinant(square[1..].map(row => row[..at] + row[at + 1..]))
-    total += if at % 2 == 0 { value * minor } else { -value * minor }
-  }
-
-  total
-}
-
-// Columns are independent just when the determinant of their dot products isn't zero.
-fn are_independent(rows: [List<Int>], columns: [Int]) -> Bool {
-  determinant(columns.map(a => columns.map(b => rows.sum(row => row[a] * row[b])))) != 0
 }
 
 type Small = Int where -2 <= it <= 2
