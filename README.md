@@ -10,9 +10,8 @@ It's written in Stet, whose pages are experimental, and has only been tried in C
 
 ## Open questions for the owner
 
-1. **Should a model with more columns than rows spell out every combination?** It does, and with many numeric columns that's slow, since each weight runs to hundreds of digits. For `y ~ .^2` on prices in cents, 121 columns on 50 rows took 16 seconds. 191 columns on 100 rows took 3.5 minutes, and then froze the page for 23 seconds. Even 37 columns on 21 rows freeze it for 3 seconds, if each number has 14 decimals. The page could say only that there are too few rows, or its exact arithmetic could be rebuilt as Wasm.
-2. **Should a row whose outcome is missing count?** It does, though R would drop it. So the page can find no duplicates where R's fit would lose a column.
-3. **Should more kinds of sample be read?** A field of `$8.50` or `12%` becomes a category, and so does one of `8,5` or `1,200` unless cells are separated by semicolons. A table from R's console with a city such as New York is refused.
+1. **Should a row whose outcome is missing count?** It does, though R would drop it. So the page can find no duplicates where R's fit would lose a column.
+2. **Should more kinds of sample be read?** A field of `$8.50` or `12%` becomes a category, and so does one of `8,5` or `1,200` unless cells are separated by semicolons. A table from R's console with a city such as New York is refused.
 
 ## Using it
 
@@ -43,6 +42,7 @@ A search proposes combinations, and each is checked on every call, in fractions 
 
 - the check accepts a combination just when it uses only earlier columns, involves no rounded entry, and equals the column on every row of the matrix;
 - no column gets the verdict "redundant" without such a combination;
+- that combination takes fewer columns than the sample has rows, and none that has too few rows;
 - the findings that are listed as redundant are just those columns, each with the weights that were checked;
 - the matrix has one row for each row that was read from the sample, in order, under that row's line number;
 - each entry that isn't marked as rounded is exactly the product of its column's parts on that row. A number's part is its value there, from the field that the formula names. A level's part is 1 if the row has that level, and otherwise 0;
@@ -54,7 +54,7 @@ These are only tested:
 - working out a call such as `log(price)` or `I(km / minutes)`, though it's proved to be done on the right row, and an exact sum, product or inverse is proved to be right;
 - deciding whether a variable is a number or a category, and taking `8` and `8.0` for one level;
 - that nothing is rounded, or called a hole, without need;
-- that the search finds every redundant column, which is compared with determinants on generated matrices;
+- that an exact combination of earlier unrounded columns is never passed as fine, and which of "Redundant" and "Too few rows" it gets. Both are compared with determinants on generated matrices;
 - writing the combination and its arithmetic out.
 
 ### Changing a baseline updates every explanation that depends on it
@@ -78,10 +78,17 @@ On generated formulas, tests check that choosing a baseline gives the same words
 - **An assignment before a formula,** such as `f <-` or `f =`, is skipped.
 - **A number such as `1.200` is refused if it may mean 1200.** The decimal mark is taken to be a comma if cells are separated by semicolons, and otherwise a point, unless the sample plainly uses just the other one.
 - **A table that's printed with spaces can't have spaces in its values.** A row's extra first word is taken for a label only if the other words line up under the names, or if it's a whole number that rises from row to row. Two misreadings remain, both where every row has a value with a space: if that value is in the first field, its first word is lost, and if nothing is lined up and the first field rises like labels, the fields shift.
+- **A column has "Too few rows" if its combination would take as many columns as there are rows,** since any column would have one. That goes for rounded columns too. A combination is made only of columns that are neither redundant nor short of rows, so twice a column with too few rows has too few as well. The baseline can change how many columns a combination takes, and so which of the two verdicts it gets.
 - **Close isn't redundant.** Logarithms, roots and exponentials are rounded, so no exact combination uses them. A column that earlier ones match to within `lm`'s tolerance is "too close to call", and one that they explain with an R² of 0.9999 is a "near miss". Both are worked out in floats.
 - **A comparison of rounded numbers counts as exact.** `I(log(km) > 1)` holds an exact 0 or 1. So `I(sqrt(a)^2 == a)` is FALSE where `a` is 2, as in R, and a column can be called redundant on the strength of that.
 - **A row with a hole stops the check,** where R would drop it, since it might be the row that breaks a combination. A hole is a blank, a mark such as `NA`, or something like `log(0)`. One click removes those rows. A value that no column uses, such as the outcome's, isn't needed.
 - **Limits** are 500 rows, 200 terms and 200 columns. `poly`, splines, offsets and `|` aren't unpacked. The page says so in each case.
+
+## What's still slow
+
+`y ~ .^2` on 19 prices in cents makes 191 columns, and is checked in about a second, on 100 rows or on 500.
+
+A combination of many numeric columns is still slow if it takes fewer columns than there are rows, since each weight runs to hundreds of digits. That happens when a short sample repeats a row. With one of those 100 rows repeated, 92 columns are redundant: the answer took 84 seconds, and drawing it froze the page for 6. With 15 prices and 50 rows, it took 6 seconds and froze for 1. Removing the repeated row cures it.
 
 ## The code
 

@@ -35,6 +35,7 @@ code { font-family: var(--font-code); background: none; border: 0; padding: 0; o
 
 .redundant { --tone: var(--alarm) }
 .too_close, .near { --tone: var(--caution) }
+.too_few_rows { --tone: var(--muted-foreground) }
 .verdict { padding: 0.1rem 0.55rem; border-radius: 1rem; background: var(--tone); color: var(--sheet); font-size: 0.78rem; font-weight: 600; white-space: nowrap }
 
 .figures { --background: var(--sheet); margin: 0; padding: 0; background: var(--sheet); border: 1px solid var(--border); border-radius: 10px }

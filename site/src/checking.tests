@@ -1,3 +1,4 @@
+import random
 import test_tabs { BrowserTab, becomes_true, css, wait }
 import ./views/helpers { enter, open_with }
 
@@ -15,6 +16,21 @@ test "the largest model is checked on the largest sample" {
   expect tab.texts(css(".summary h2")) == ["200 columns from 4 terms"]
   expect becomes_true(10s, () => tab.is_visible("1 is redundant in the 500 sample rows."))
   expect tab.texts(css(".finding .equation")) == ["km = 2 × miles"]
+}
+
+test "a model with many more columns than rows is checked without working out their weights" {
+  set_time_limit(120s)
+  var rng = random.new(1), rows = "y" + List.filled_by(19, n => ",p{n}").join("")
+  for _ in 0..100 {
+    rows.add(
+      "\n" + List.filled_by(20, _ => "{5 + rng.below(45)}.{rng.below(100).zero_pad(2)}").join(",")
+    )
+  }
+
+  tab = open_with("y ~ .^2", rows)
+  expect becomes_true(10s, () => tab.texts(css(".outcome")) == ["91 have too few rows to tell."])
+  names = tab.texts(css(".coefficient h3"))
+  expect names.size == 191 and tab.texts(css(".coefficient.too_few_rows h3")) == names[100..]
 }
 
 test "an old verdict isn't shown while new rows are being checked" {

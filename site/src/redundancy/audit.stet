@@ -16,7 +16,7 @@ pub type Check =
 
 pub data Hole { line: Int, name: Text }
 
-pub type Verdict = distinct | redundant(Combination) | close(Approximation)
+pub type Verdict = distinct | redundant(Combination) | too_few_rows | close(Approximation)
 
 pub type Audit {
   pub readonly lines: List<Int>,
@@ -30,6 +30,12 @@ pub type Audit {
   // Any column at all could be made from as many others as there are rows, so that shows nothing.
   claim every verdict in @verdicts {
     if verdict is :redundant(found) { found.multiples.size < @rows.size }
+  }
+  // No combination uses a column that has too few rows.
+  claim every verdict in @verdicts {
+    if verdict is :redundant(found) {
+      every multiple in found.multiples { @verdicts[multiple.column] is not :too_few_rows }
+    }
   }
 
 pub fn run(design: Design) -> Check {
@@ -66,6 +72,7 @@ pub fn run(design: Design) -> Check {
 }
 
 fn judge(take lines: List<Int>, take rows: List<List<Number>>, width: Size) -> Audit {
+  require not rows.is_empty()
   claim identical(result.rows, old rows) and result.lines == old lines
   claim result.verdicts.size == width
 
@@ -78,18 +85,31 @@ fn judge(take lines: List<Int>, take rows: List<List<Number>>, width: Size) -> A
 
   var verdicts = List<Verdict>()
   for column in 0..width {
-    verdicts.push(
-      if found.get(column) is some(exact) {
-        :redundant(exact)
-      } else if close.get(column) is some(fit) {
-        :close(fit)
-      } else {
-        :distinct
-      }
-    )
+    proposed: Verdict = if found.combinations.get(column) is some(exact) {
+      :redundant(exact)
+    } else if found.too_few_rows.has(column) {
+      :too_few_rows
+    } else if close.get(column) is some(fit) {
+      :close(fit)
+    } else {
+      :distinct
+    }
+
+    // Rounded columns use up rows too, so one that the search relied on may have had too few.
+    taken = columns_in(proposed)
+    is_short = taken.size >= rows.size or taken.any(other => verdicts[other] is :too_few_rows)
+    verdicts.push(if is_short { :too_few_rows } else { proposed })
   }
 
   Audit { lines, rows, verdicts }
+}
+
+fn columns_in(verdict: Verdict) -> List<Int> {
+  match verdict {
+    :distinct | :too_few_rows => []
+    :redundant(exact) => exact.multiples.map(multiple => multiple.column)
+    :close(fit) => fit.columns()
+  }
 }
 
 fn missing_fields(design: Design) -> List<Text> {

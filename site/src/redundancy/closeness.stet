@@ -10,11 +10,15 @@ const spread_tolerance = 0.01
 // `weights` has one for each earlier column.
 pub data Approximation { weights: List<F64>, is_within_rounding: Bool }
 
+pub fn Approximation.columns(self) -> List<Int> {
+  List.filled_by(@weights.size, column => column).filter(column => @weights[column] != 0.0)
+}
+
 // A column with the directions of earlier columns taken out, and the weights on columns that make
 // it.
 data Remainder { values: List<F64>, weights: List<F64> }
 
-// A column that's none is left out, as it's already known to be redundant.
+// A column that's none is left out, as it's already known that earlier ones make it.
 pub fn find(columns: [List<F64>?]) -> Map<Int, Approximation> {
   // Each column is scaled to at most 1, so that no square can overflow.
   scales = columns.map(column => largest(column else []))

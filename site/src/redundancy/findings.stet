@@ -8,6 +8,7 @@ import ../numbers/ratio { Ratio }
 pub table Severity | label: Str {
   redundant        | "Redundant"
   too_close        | "Too close to call"
+  too_few_rows     | "Too few rows"
   near             | "Near miss"
 }
 
@@ -65,6 +66,7 @@ fn severity_of(verdict: Verdict) -> Severity? {
   match verdict {
     :distinct => none
     :redundant(_) => Severity.redundant
+    :too_few_rows => Severity.too_few_rows
     :close(fit) => if fit.is_within_rounding { Severity.too_close } else { Severity.near }
   }
 }
@@ -73,17 +75,13 @@ fn summands_of(verdict: Verdict) -> List<Summand> {
   claim if verdict is :redundant(exact) { spell_out(result, exact) }
 
   match verdict {
-    :distinct => []
+    :distinct | :too_few_rows => []
     :redundant(exact) => exact.multiples.map(multiple => Summand {
       column: multiple.column,
       weight: :exact(Ratio(multiple.times, exact.divisor)),
     })
-    :close(fit) => List
-      .filled_by(fit.weights.size, column => Summand {
-        column,
-        weight: :rounded(fit.weights[column]),
-      })
-      .filter(summand => fit.weights[summand.column] != 0.0)
+    :close(fit) =>
+      fit.columns().map(column => Summand { column, weight: :rounded(fit.weights[column]) })
   }
 }
 
@@ -92,6 +90,8 @@ fn reason_for(design: Design, severity: Severity, summands: [Summand]) -> Text {
     (:near, _) => "Earlier columns almost make this one, so its estimate may be very imprecise."
     (:too_close, _) => "This holds to within rounding, so software would probably drop the column, "
       + "but no exact combination was found."
+    (:too_few_rows, _) =>
+      "These rows can't separate it from earlier columns, though more rows might."
     (:redundant, []) => "It's 0 on every row, so the sample says nothing about its coefficient."
     (:redundant, [only]) if design.columns[only.column].term.is_intercept() =>
       "It never varies in the sample, so it can't be told apart from the intercept."

@@ -1,4 +1,5 @@
 import ./determinants { are_independent }
+import ./screening
 import ../model/helpers { design_of }
 
 fn findings_in(formula: Str, rows: Str) -> List<Finding> {
@@ -58,7 +59,7 @@ test "a weight that's too large for a float is still written" {
 
 type Few = Int where 0 <= it <= 2
 
-test "what's shown adds up on every row, and no baseline changes how much is redundant" (
+test "what's shown adds up on every row, and no baseline changes how many columns are lost" (
   rides: List<(Few, Few, Few)>,
 ) {
   cities = ["Austin", "Boston", "Chicago"]
@@ -69,8 +70,9 @@ test "what's shown adds up on every row, and no baseline changes how much is red
     model = design_of("price * city + hour + I(hour / price)", rows: rows, city: baseline)
     check = audit.run(model)
     :done(checked) = check else continue
-    exact = list(model, check).filter(finding => finding.severity == :redundant)
-    counts.add(exact.size)
+    found = list(model, check)
+    exact = found.filter(finding => finding.severity == :redundant)
+    counts.add(exact.size + found.count(finding => finding.severity == :too_few_rows))
     for finding in exact {
       expect checked.rows.all(row => total(finding.summands, row) == row[finding.column])
       expect checked.rows.all(row => worked_out(finding.working(row)) == row[finding.column])
@@ -150,4 +152,10 @@ test "rounded or not, no equation takes a column for each row, or one that has t
   // No more columns can pass than there are rows, and the two that c makes exactly never do.
   unfit = found.filter(finding => finding.severity != :near).map(finding => finding.column)
   expect lines.is_empty() or (7 - unfit.size <= lines.size and unfit.has(4) and unfit.has(6))
+}
+
+test "a weight that the screening takes for 0 still counts toward too few rows" {
+  expect findings_in("0 + a + b + c", "a,b,c\n1,0,1\n0,1,{screening.prime}")
+      .map(finding => finding.severity)
+    == [:too_few_rows]
 }

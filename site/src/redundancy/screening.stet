@@ -7,7 +7,9 @@ import big { Integer }
 pub const prime = 67_108_859
 
 pub data Leads {
-  // The columns that seem to be combinations of earlier ones.
+  // The columns that take one earlier column for each row. What isn't 0 here isn't 0 at all.
+  too_few_rows: Set<Int> = Set(),
+  // The other columns that seem to be combinations of earlier ones.
   suspects: List<Int> = [],
   // Those, and the columns that seem to make them.
   involved: Set<Int> = Set(),
@@ -23,6 +25,8 @@ pub fn screen(whole_rows: [List<Integer>], columns: [Int]) -> Leads {
     if nonzero.first_where(row => not pivot_columns.has(row)) is some(pivot) {
       clear_column(edit rows, pivot, at)
       pivot_columns[pivot] = column
+    } else if nonzero.size == rows.size {
+      leads.too_few_rows.add(column)
     } else {
       leads.suspects.push(column)
       leads.involved.add(column)

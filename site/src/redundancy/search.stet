@@ -6,9 +6,17 @@ import ./screening
 import ../numbers/number { Number }
 import ../numbers/ratio { Ratio, divide_exactly, gcd }
 
-// Gives an exact combination for each column that the earlier ones can make.
-pub fn find(rows: [List<Number>], width: Size) -> Map<Int, Combination> {
-  claim every column, found in result { reproduces(found, column, rows) }
+// Each column that the earlier ones can make is in one of these. A combination that takes a column
+// for each row is slow to work out and shows nothing, so it's skipped wherever that can be
+// foreseen.
+pub data Made { combinations: Map<Int, Combination>, too_few_rows: Set<Int> = Set() }
+
+pub fn Made.has(self, column: Int) -> Bool {
+  @combinations.has(column) or @too_few_rows.has(column)
+}
+
+pub fn find(rows: [List<Number>], width: Size) -> Made {
+  claim every column, found in result.combinations { reproduces(found, column, rows) }
 
   exact = List
     .filled_by(width, column => column)
@@ -17,10 +25,12 @@ pub fn find(rows: [List<Number>], width: Size) -> Map<Int, Combination> {
   leads = screening.screen(whole_rows, exact)
   few_rows = leads.telling_rows.map(row => whole_rows[row])
   confirmed = checked(elimination.solve(few_rows, leads.involved.keys().sorted()), rows)
-  if leads.suspects.all(column => confirmed.has(column)) { return confirmed }
+  if leads.suspects.all(column => confirmed.has(column)) {
+    return Made { combinations: confirmed, too_few_rows: leads.too_few_rows }
+  }
 
   // A false lead may have hidden a true one, so this starts again with the whole matrix.
-  checked(elimination.solve(whole_rows, exact), rows)
+  Made { combinations: checked(elimination.solve(whole_rows, exact), rows) }
 }
 
 fn checked(proposals: Map<Int, Combination>, rows: [List<Number>]) -> Map<Int, Combination> {

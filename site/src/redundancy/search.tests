@@ -6,7 +6,7 @@ fn matrix(lines: [Str]) -> List<List<Number>> {
 
 // Each redundant column, as in "c2 = 1 c0 + -1/3 c1".
 fn equations(rows: [List<Number>]) -> List<Text> {
-  find(rows, rows[0].size).map((column, found) => {
+  find(rows, rows[0].size).combinations.map((column, found) => {
     parts =
       found.multiples.map(part => "{Ratio(part.times, found.divisor).exact_text()} c{part.column}")
     "c{column} = {parts.join(" + ")}"
@@ -33,7 +33,7 @@ test "a rounded column is never redundant, and never used" {
 }
 
 test "a multiple of the screening's prime doesn't mislead the search" {
-  rows = [[1, 1, 2], [1, 1 + screening.prime, 3]].map(row => row.map(number.whole))
+  rows = [[1, 1, 2], [1, 1 + screening.prime, 3], [1, 1, 2]].map(row => row.map(number.whole))
   expect equations(rows) == ["c2 = 134217717/67108859 c0 + 1/67108859 c1"]
 }
 

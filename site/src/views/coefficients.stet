@@ -52,7 +52,12 @@ view Warnings(model: Design, column: Int, flagged: [Finding]) {
 
   if flagged.first_where(finding => finding.column == column) is some(own) {
     <p>
-      <span class="verdict">{own.severity.label}</span> " " <Equation model={model} finding={own}/>
+      <span class="verdict">{own.severity.label}</span> " "
+      if own.severity == :too_few_rows {
+        <span class="note">{own.reason}</span>
+      } else {
+        <Equation model={model} finding={own}/>
+      }
     </p>
   }
   if absorbed.first() is some(first) {

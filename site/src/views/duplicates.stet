@@ -34,7 +34,11 @@ view Evidence(model: Design, checked: Audit, finding: Finding) {
   <div class="finding {finding.severity.name}">
     <header>
       <span class="verdict">{finding.severity.label}</span>
-      <Equation model={model} finding={finding}/>
+      if finding.severity == :too_few_rows {
+        <ColumnName model={model} column={finding.column}/>
+      } else {
+        <Equation model={model} finding={finding}/>
+      }
     </header>
     <p>
       <span class="reason">{finding.reason}</span>

@@ -36,7 +36,7 @@ test "a column that's off by a cent isn't called redundant" {
 }
 
 test "a long list of findings is folded" {
-  tab = open_with("y ~ .", "a,b,c,d,e\n1,2,3,4,5")
+  tab = open_with("y ~ .", "a,b,c,d,e\n1,2,3,4,5\n1,2,3,4,5")
   expect tab.count(css(".finding")) == 3
   tab.click("Show all 5")
   expect tab.texts(css(".finding .equation")).last() == "e = 5 × (Intercept)"

@@ -34,6 +34,9 @@ pub view Matrix(model: Design, checked: Audit, flagged: [Finding]) {
       if not flagged.is_empty() {
         " Red columns are redundant, blue ones make them, and amber ones are only close."
       }
+      if flagged.any(finding => finding.severity == :too_few_rows) {
+        " Gray ones have too few rows."
+      }
     </p>
     <button
       class="small"
@@ -64,7 +67,8 @@ fn shade(flagged: [Finding], column: Int) -> HtmlName? {
   exact = flagged.filter(finding => finding.severity == :redundant)
   if exact.any(finding => finding.column == column) { return "made" }
   if not findings.absorbed_by(exact, column).is_empty() { return "maker" }
-  if flagged.any(finding => finding.column == column) { "almost-made" } else { none }
+  own = try flagged.first_where(finding => finding.column == column)
+  if own.severity == :too_few_rows { "short-of-rows" } else { "almost-made" }
 }
 
 fn as_csv(model: Design, checked: Audit) -> Text {

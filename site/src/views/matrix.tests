@@ -47,3 +47,11 @@ test "a near miss isn't shaded as redundant" {
   expect tab.texts(css("td.almost-made")) == ["20", "30.01"]
   expect tab.count(css("td.made, td.maker")) == 0
 }
+
+test "a column with too few rows isn't shaded as redundant, or as close" {
+  tab = open_with("y ~ a + b", "a,b\n1,7\n2,4")
+  tab.click(css("[role=tab]", text: "Design matrix"))
+  expect tab.texts(css("td.short-of-rows")) == ["7", "4"]
+  expect tab.count(css("td.made, td.maker, td.almost-made")) == 0
+  expect tab.screen().contains("Gray ones have too few rows.")
+}

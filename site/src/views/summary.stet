@@ -47,6 +47,7 @@ view Tally(found: Audit) {
 
   // These may be exact duplicates too, since a rounded column isn't searched.
   doubtful = found.verdicts.count(verdict => verdict is :close(fit) and fit.is_within_rounding)
+  short = found.verdicts.count(verdict => verdict is :too_few_rows)
   rows = found.rows.size.with_noun("sample row", "sample rows")
 
   if redundant > 0 {
@@ -55,10 +56,13 @@ view Tally(found: Audit) {
     <span class="caution">
       "{doubtful.with_noun("is", "are")} too close to call in the {rows}."
     </span>
-  } else {
+  } else if short == 0 {
     <span class.calm={found.verdicts.all(verdict => verdict is :distinct)}>
       "No exact duplicates in the {rows}."
     </span>
+  }
+  if short > 0 {
+    <span class="caution">"{short.with_noun("has", "have")} too few rows to tell."</span>
   }
 }
 
