@@ -1,5 +1,5 @@
 import test_tabs { css, open_tab }
-import ./helpers { enter }
+import ./helpers { enter, open_with }
 
 with test_tabs
 
@@ -65,4 +65,23 @@ test "rows that were pasted after Clear aren't lost to its Undo" {
   expect tab.value("Sample rows").starts_with("trips,price") and tab.is_visible("Undo")
   tab.click("Undo")
   expect tab.value("Sample rows") == "a\n7\n8"
+}
+
+test "a row with no outcome stops the check, since a fit would drop it" {
+  (outcome, last) = each(("trips", "NA"), ("log(trips)", "0"))
+  rows = "trips,price,surge\n410,8,0\n380,9,0\n350,11,0\n300,12,0\n{last},14,1"
+  tab = open_with("{outcome} ~ price + surge", rows)
+  expect tab.is_visible("Not checked: line 6 has no usable value for {outcome}.")
+  tab.click("Remove 1 incomplete row")
+  expect tab.texts(css(".outcome")) == ["1 is redundant in the 4 sample rows."]
+  expect tab.texts(css(".finding .equation")) == ["surge = 0"]
+}
+
+test "an outcome that the sample lacks, or leaves blank, isn't needed" {
+  rows = each(
+    "price,surge\n8,0\n9,0\n11,0\n12,0\n14,1",
+    "trips,price,surge\n,8,0\n,9,0\n,11,0\n,12,0\n,14,1",
+  )
+  tab = open_with("trips ~ price + surge", rows)
+  expect tab.texts(css(".outcome")) == ["No exact duplicates in the 5 sample rows."]
 }
