@@ -32,6 +32,10 @@ pub fn Sample.cell(self, row: Row, field: Str) -> read Cell? {
   row.cells[try @fields.find(field)]
 }
 
+pub fn Sample.has_values(self, row: Row, fields: [Text]) -> Bool {
+  fields.all(field => @cell(row, field) is some(cell) and not cell.is_missing())
+}
+
 pub fn read(text: Str) -> Sample fails Unreadable {
   separator = csv.guess_separator(text)
   records = split_at_spaces(text, separator) else split_at(text, separator)

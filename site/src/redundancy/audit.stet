@@ -50,6 +50,12 @@ pub fn run(design: Design) -> Check {
 
   claim if result is :done(audit) { audit.verdicts.size == design.columns.size }
 
+  // A fit drops a row that has no outcome, so such rows are only checked if no row has one.
+  claim if result is :done(_) and design.expansion.response is some(outcome) {
+    design.table.rows.all(row => design.table.has_values(row, outcome.sources()))
+      or not design.table.rows.any(row => design.table.has_values(row, outcome.sources()))
+  }
+
   table = design.table
   if table.rows.is_empty() { return :no_rows }
   missing = missing_fields(design)

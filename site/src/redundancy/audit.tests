@@ -84,3 +84,48 @@ test "from the pasted text on, each entry is what its column's name says" (
     }
   }
 }
+
+table Value | written: Str {
+  positive  | "4"
+  zero      | "0"
+  word      | "many"
+  blank     | ""
+  marked    | "NA"
+}
+
+fn Value.is_missing(self) -> Bool { self is :blank | :marked }
+
+fn Value.is_number(self) -> Bool { self is :positive | :zero }
+
+test "the rows that are checked are those that a fit would keep" (
+  first: (Value, Value, Value),
+  others: List<(Value, Value, Value)>,
+) {
+  rows = [first].list() + others.first_items(4)
+  outcome = each("y", "factor(y)", "log(y)", "y / z", "I(y == 'many')", "y:z", "y + w", ".", "")
+  is_given = match outcome {
+    "y + w" | "." | "" => false
+    "y / z" | "y:z" => rows.any(((y, z, _)) => not y.is_missing() and not z.is_missing())
+    else => rows.any(((y, _, _)) => not y.is_missing())
+  }
+
+  var text = "id,y,z,x", dropped = List<Int>()
+  for at, (y, z, x) in rows {
+    text.add("\n{at},{y.written},{z.written},{x.written}")
+    has_outcome = match outcome {
+      "log(y)" => y == :positive
+      "y / z" => y.is_number() and z == :positive
+      "y:z" => not y.is_missing() and not z.is_missing()
+      else => not y.is_missing()
+    }
+
+    if x.is_missing() or (is_given and not has_outcome) { dropped.push(at + 2) }
+  }
+
+  // With an intercept, an x that has one level would have no column, and so not be needed.
+  match checked("{outcome} ~ 0 + x", text) {
+    :incomplete(holes) => expect holes.map(hole => hole.line) == dropped
+    :done(_) => expect dropped.is_empty()
+    else => panic("the sample has rows, and has x")
+  }
+}
