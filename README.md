@@ -10,8 +10,7 @@ It's written in Stet, whose pages are experimental, and has only been tried in C
 
 ## Open questions for the owner
 
-1. **Should a row whose outcome is missing count?** It does, though R would drop it. So the page can find no duplicates where R's fit would lose a column.
-2. **Should more kinds of sample be read?** A field of `$8.50` or `12%` becomes a category, and so does one of `8,5` or `1,200` unless cells are separated by semicolons. A table from R's console with a city such as New York is refused.
+1. **Should more kinds of sample be read?** A field of `$8.50` or `12%` becomes a category, and so does one of `8,5` or `1,200` unless cells are separated by semicolons. A table from R's console with a city such as New York is refused.
 
 ## Using it
 
@@ -45,6 +44,7 @@ A search proposes combinations, and each is checked on every call, in fractions 
 - that combination takes fewer columns than the sample has rows, and none that has too few rows;
 - the findings that are listed as redundant are just those columns, each with the weights that were checked;
 - the matrix has one row for each row that was read from the sample, in order, under that row's line number;
+- the check is never done on a sample where some rows have a value for every field of the outcome, and others don't;
 - each entry that isn't marked as rounded is exactly the product of its column's parts on that row. A number's part is its value there, from the field that the formula names. A level's part is 1 if the row has that level, and otherwise 0;
 - every level that's in the sample is listed, so no row passes for the baseline by being overlooked.
 
@@ -52,6 +52,7 @@ These are only tested:
 
 - reading the pasted text into rows, numbers and missing values;
 - working out a call such as `log(price)` or `I(km / minutes)`, though it's proved to be done on the right row, and an exact sum, product or inverse is proved to be right;
+- that an outcome which can't be worked out, such as `log(0)`, is a hole;
 - deciding whether a variable is a number or a category, and taking `8` and `8.0` for one level;
 - that nothing is rounded, or called a hole, without need;
 - that an exact combination of earlier unrounded columns is never passed as fine, and which of "Redundant" and "Too few rows" it gets. Both are compared with determinants on generated matrices;
@@ -81,7 +82,7 @@ On generated formulas, tests check that choosing a baseline gives the same words
 - **A column has "Too few rows" if its combination would take as many columns as there are rows,** since any column would have one. That goes for rounded columns too. A combination is made only of columns that are neither redundant nor short of rows, so twice a column with too few rows has too few as well. The baseline can change how many columns a combination takes, and so which of the two verdicts it gets.
 - **Close isn't redundant.** Logarithms, roots and exponentials are rounded, so no exact combination uses them. A column that earlier ones match to within `lm`'s tolerance is "too close to call", and one that they explain with an R² of 0.9999 is a "near miss". Both are worked out in floats.
 - **A comparison of rounded numbers counts as exact.** `I(log(km) > 1)` holds an exact 0 or 1. So `I(sqrt(a)^2 == a)` is FALSE where `a` is 2, as in R, and a column can be called redundant on the strength of that.
-- **A row with a hole stops the check,** where R would drop it, since it might be the row that breaks a combination. A hole is a blank, a mark such as `NA`, or something like `log(0)`. One click removes those rows. A value that no column uses, such as the outcome's, isn't needed.
+- **A row with a hole stops the check,** where R would drop it, since it might be the row that breaks a combination. A hole is a blank, a mark such as `NA`, or something like `log(0)`. One click removes those rows. The outcome can have holes too, and may be text. It isn't needed if the sample lacks one of its fields, or if it's blank or marked as missing on every row. Nor is any other value that no column uses.
 - **Limits** are 500 rows, 200 terms and 200 columns. `poly`, splines, offsets and `|` aren't unpacked. The page says so in each case.
 
 ## What's still slow

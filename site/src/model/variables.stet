@@ -118,7 +118,7 @@ fn is_bound_to_be_category(node: Node, present: [Cell]) -> Bool? {
   if node.shape is :name(_) { none } else { false }
 }
 
-fn cell_for(node: Node, table: Sample, row: Row) -> Cell? {
+pub fn cell_for(node: Node, table: Sample, row: Row) -> Cell? {
   claim if subject_of(node).shape is :name(field) {
     if table.cell(row, field) is some(cell) and not cell.is_missing() {
       identical(result, some(cell))

@@ -3,9 +3,13 @@ import ./closeness { Approximation }
 import ./combination { Combination, reproduces }
 import ./matrix_rules { exact_product, factor, is_entry, is_row_of }
 import ./search
+import ../formula/calls
+import ../formula/syntax { Node }
 import ../model/design { Design }
 import ../model/layout { Column, Part }
+import ../model/variables
 import ../numbers/number { Number }
+import ../sample { Row, Sample }
 
 pub type Check =
   | no_rows
@@ -61,16 +65,25 @@ pub fn run(design: Design) -> Check {
   missing = missing_fields(design)
   if not missing.is_empty() { return :missing_fields(missing) }
 
+  outcome = given_outcome(design)
   var rows = List<List<Number>>(), holes = List<Hole>()
   for index, row in table.rows {
     invariant if holes.is_empty() {
       rows.size == index and every at in 0..index { is_row_of(rows[at], design, at) }
     }
 
+    invariant if holes.is_empty() and outcome is some(given) {
+      every at in 0..index { table.has_values(table.rows[at], given.sources()) }
+    }
+
     rows.push(values_on(design, index, row.line) catch hole {
       holes.push(hole)
       continue
     })
+
+    if outcome is some(given) and not has_outcome(given, table, row) {
+      holes.push(Hole { line: row.line, name: given.label() })
+    }
   }
 
   if not holes.is_empty() { return :incomplete(holes) }
@@ -121,6 +134,21 @@ fn columns_in(verdict: Verdict) -> List<Int> {
 fn missing_fields(design: Design) -> List<Text> {
   needed = design.used_variables().flat_map(variable => design.variables[variable].node.sources())
   Set.of(needed).keys().filter(field => not design.table.fields.has(field))
+}
+
+// An outcome that no row has isn't needed, since the columns don't depend on it.
+fn given_outcome(design: Design) -> Node? {
+  outcome = try design.expansion.response
+  table = design.table
+  if table.rows.any(row => table.has_values(row, outcome.sources())) { outcome } else { none }
+}
+
+fn has_outcome(outcome: Node, table: Sample, row: Row) -> Bool {
+  if not table.has_values(row, outcome.sources()) { return false }
+
+  // An outcome may be shorthand, such as a:b or a dot, which leaves nothing to work out.
+  calls.check_variable(outcome) catch _ { return true }
+  variables.cell_for(outcome, table, row) is not none
 }
 
 fn values_on(design: Design, row: Int, line: Int) -> List<Number> fails Hole {
