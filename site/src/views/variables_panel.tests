@@ -55,3 +55,26 @@ test "levels that were typed aren't lost to a reset" {
   enter(tab, "Model formula", "y ~ zone")
   expect tab.value("Levels of zone") == "a,b,c,d,e,f,g,h"
 }
+
+test "a price with a currency sign is a number, unless the signs differ" {
+  rows = "price,cents\n$8.50,850\n$9.00,900\n-$1.25,-125\n$12.00,1200"
+  tab = open_with("trips ~ price + cents", rows)
+  expect tab.texts(css(".coefficient h3")) == ["(Intercept)", "price", "cents"]
+  expect tab.texts(css(".finding .equation")) == ["cents = 100 × price"]
+  expect tab.texts(css(".remark")) == ["The $ is left off, so $8.50 is read as 8.5."]
+  enter(tab, "Sample rows", rows.replace("$9.00", "€9.00"))
+  expect tab.count(css("[aria-label=price] .levels button")) == 4
+  expect tab.texts(css(".remark"))
+    == ["It's a category because “$8.50” and “€9.00” aren't in the same unit."]
+}
+
+test "a percentage is the number before its sign" {
+  tab = open_with("y ~ share + part", "share,part\n12%,0.12\n9%,0.09\n11.5%,0.115\n20%,0.2")
+  expect tab.texts(css(".finding .equation")) == ["part = 0.01 × share"]
+  expect tab.texts(css(".remark")) == ["The % is left off, so 12% is read as 12."]
+}
+
+test "a decimal comma is read between tabs" {
+  tab = open_with("y ~ price + twice", "price\ttwice\n8,5\t17\n9\t18\n11,25\t22,5\n12\t24")
+  expect tab.texts(css(".finding .equation")) == ["twice = 2 × price"]
+}
