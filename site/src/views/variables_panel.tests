@@ -78,3 +78,26 @@ test "a decimal comma is read between tabs" {
   tab = open_with("y ~ price + twice", "price\ttwice\n8,5\t17\n9\t18\n11,25\t22,5\n12\t24")
   expect tab.texts(css(".finding .equation")) == ["twice = 2 × price"]
 }
+
+test "a card says why its amounts weren't read as numbers" {
+  set_time_limit(120s)
+  tab = open_with("y ~ a", "")
+  for (first, second, blamed) in [
+    ("$8", "9", "$8"),
+    ("8%", "£9", "£9"),
+    ("$8", "free", "free"),
+    ("8 €", "9 €", "8 €"),
+    ("¥8", "¥9", "¥8"),
+    ("R$ 8", "R$ 9", "R$ 8"),
+    ("8 USD", "9 USD", "8 USD"),
+    ("($8)", "($9)", "($8)"),
+    ("-$-8", "$9", "-$-8"),
+    ("$8%", "$9%", "$8%"),
+    ("1 200", "1 300", "1 200"),
+    ("8,5", "9.5", "8,5"),
+  ] {
+    enter(tab, "Sample rows", "id\ta\n1\t{first}\n2\t{second}")
+    remarks = tab.texts(css(".remark"))
+    expect remarks is [only] and only.starts_with("It's a category") and only.contains("“{blamed}”")
+  }
+}
