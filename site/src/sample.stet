@@ -1,6 +1,7 @@
 // Reads the sample rows, as they're pasted from a spreadsheet, a CSV file or a console.
 import csv
 import unicode
+import ./numbers/amounts { Amount, Unit }
 import ./numbers/marks { Mark }
 import ./numbers/number { Number }
 
@@ -8,7 +9,16 @@ pub const max_rows = 500
 
 const missing_marks: List<Text> = ["", "NA", "<NA>", "NaN", "nan", "N/A", "#N/A", "NULL", "."]
 
-pub data Sample { fields: List<Text> = [], rows: List<Row> = [] }
+pub data Sample { fields: List<Text> = [], rows: List<Row> = [], notations: List<Notation> = [] }
+
+// How a field's numbers are written. There's one of these for each field.
+pub type Notation =
+  // They have no sign, or some of the field's values aren't numbers at all.
+  | plain
+  // They all have this unit's sign, which is left off.
+  | signed(Unit, example: Cell)
+  // These two values are in different units, so no sign is left off.
+  | mixed(Text, Text)
 
 // A row has a cell for each field, and is known to people by its line in the text.
 pub data Row { line: Int, cells: List<Cell> }
@@ -32,6 +42,10 @@ pub fn Sample.cell(self, row: Row, field: Str) -> read Cell? {
   row.cells[try @fields.find(field)]
 }
 
+pub fn Sample.notation(self, field: Str) -> Notation {
+  @notations[@fields.find(field) else return :plain]
+}
+
 pub fn Sample.has_values(self, row: Row, fields: [Text]) -> Bool {
   fields.all(field => @cell(row, field) is some(cell) and not cell.is_missing())
 }
@@ -46,11 +60,20 @@ pub fn read(text: Str) -> Sample fails Unreadable {
 
   check_names(header)
 
-  // Where cells are separated by semicolons, a comma is the decimal mark.
+  fields = header.texts.filter(name => not name.is_empty())
+  var rows = records[1..].map(record => read_row(record, header))
+
+  // Where cells are separated by semicolons, a comma is usually the decimal mark.
   usual_mark = if separator == ';' { Mark.comma } else { Mark.point }
-  rows = records[1..].map(record => read_row(record, header, usual_mark == :comma))
-  check_marks(rows, usual_mark)
-  Sample { fields: header.texts.filter(name => not name.is_empty()), rows }
+  digits = rows.flat_map(row => row.cells.map(cell => amounts.split(cell.text).digits))
+  mark = marks.decimal_mark(digits, usual_mark)
+  var notations = List<Notation>()
+  for at in 0..fields.size {
+    notations.push(read_numbers(edit rows, at, mark, usual_mark))
+  }
+
+  check_marks(rows, mark)
+  Sample { fields, rows, notations }
 }
 
 // The text that the sample was read from, less the rows that start on `lines`.
@@ -85,7 +108,7 @@ fn split_at(text: Str, separator: csv.Separator) -> List<Record> {
 // R and pandas print a table with spaces between its cells, and a label before each row. This is
 // none if the text isn't laid out that way.
 fn split_at_spaces(text: Str, separator: csv.Separator) -> List<Record>? {
-  if text.has(separator) { return none }
+  if is_separated_by(text, separator) { return none }
 
   var records = List<Record>()
   for index, line in text.lines() {
@@ -99,6 +122,12 @@ fn split_at_spaces(text: Str, separator: csv.Separator) -> List<Record>? {
   has_extra_words = records.size > 1 and records[1..].all(record => record.texts.size == width + 1)
   if has_extra_words and starts_with_labels(text) { records[0].texts.insert(0, "") }
   records
+}
+
+// A comma inside a number, as in 8,5, doesn't show that commas separate the cells.
+fn is_separated_by(text: Str, separator: csv.Separator) -> Bool {
+  if separator != ',' { return text.has(separator) }
+  text.words().any(word => word.has(',') and not amounts.is_amount(word))
 }
 
 // A row's extra word may be its label, or half of a value such as San Jose. Labels show themselves
@@ -133,7 +162,7 @@ fn check_names(header: Record) {
 }
 
 // A field with no name holds the labels that R and pandas give to rows, so it's left out.
-fn read_row(record: Record, header: Record, has_decimal_commas: Bool) -> Row {
+fn read_row(record: Record, header: Record) -> Row {
   if record.texts.size != header.texts.size {
     found = record.texts.size.with_noun("value", "values")
     message = "It has {found}, but the header has {header.texts.size}."
@@ -142,18 +171,49 @@ fn read_row(record: Record, header: Record, has_decimal_commas: Bool) -> Row {
 
   var cells = List<Cell>()
   for index, text in record.texts {
-    if header.texts[index].is_empty() { continue }
-    digits: Text = if has_decimal_commas { text.replace(",", ".") } else { text }
-    cells.push(Cell { text, number: number.read(digits) })
+    if not header.texts[index].is_empty() { cells.push(Cell { text, number: none }) }
   }
 
   Row { line: record.line, cells }
 }
 
+// Gives a number to each of a field's cells that holds one.
+fn read_numbers(edit rows: List<Row>, at: Int, mark: Mark, usual_mark: Mark) -> Notation {
+  var first_in_unit = Map<Unit, Cell>(), has_text = false
+  for edit row in rows {
+    edit cell = row.cells[at]
+    amount = amounts.split(cell.text)
+    cell.number = number_in(amount, mark, usual_mark)
+    if cell.number is none {
+      has_text = has_text or not cell.is_missing()
+    } else if not first_in_unit.has(amount.unit) {
+      first_in_unit[amount.unit] = cell
+    }
+  }
+
+  if first_in_unit.values() is [one, other, ..] {
+    for edit row in rows {
+      if amounts.split(row.cells[at].text).unit != :plain { row.cells[at].number = none }
+    }
+
+    return :mixed(one.text, other.text)
+  }
+
+  unit = first_in_unit.keys().first() else Unit.plain
+  if has_text or unit == :plain { :plain } else { :signed(unit, first_in_unit.values()[0]) }
+}
+
+fn number_in(amount: Amount, mark: Mark, usual_mark: Mark) -> Number? {
+  // Without a sign, such a number gets the whole sample refused.
+  if amount.unit != :plain and mark.other().could_group_thousands(amount.digits) { return none }
+
+  has_decimal_commas = mark == :comma or usual_mark == :comma
+  number.read(if has_decimal_commas { amount.digits.replace(",", ".") } else { amount.digits })
+}
+
 // To read 1.200 as 1.2 where it means 1200 would make or hide a combination without a word.
-fn check_marks(rows: [Row], usual: Mark) {
-  texts = rows.flat_map(row => row.cells.map(cell => cell.text[..]))
-  other = if marks.decimal_mark(texts, usual) == :point { Mark.comma } else { Mark.point }
+fn check_marks(rows: [Row], decimal_mark: Mark) {
+  other = decimal_mark.other()
   for row in rows {
     for cell in row.cells {
       amount = cell.number else continue

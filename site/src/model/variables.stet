@@ -6,6 +6,7 @@ import ./arithmetic
 import ./category { Category }
 import ./guesses
 import ../formula/syntax { Node }
+import ../numbers/amounts
 import ../numbers/number { Number }
 import ../sample { Cell, Row, Sample }
 
@@ -96,15 +97,18 @@ fn subject_of(node: Node) -> Node {
 
 // The least and the greatest of the variable's numbers in the sample.
 pub fn Variable.range(self) -> (Number, Number)? {
-  amounts = @cells.filter_map(cell => (try cell).number)
-  (try amounts.min_by(amount => amount.to_float()), try amounts.max_by(amount => amount.to_float()))
+  values = @cells.filter_map(cell => (try cell).number)
+  (try values.min_by(value => value.to_float()), try values.max_by(value => value.to_float()))
 }
 
-// A bit of text among numbers makes them all a category, and is probably a typo.
+// A bit of text among numbers makes them all a category, and is probably a typo. So does an amount
+// that's written in a way that the page doesn't read.
 pub fn Variable.stray_text(self) -> Text? {
   present = @cells.filter_map(cell => cell)
-  words = present.filter(cell => cell.number is none)
-  if words.size * 2 < present.size { words.first()?.text } else { none }
+  unread = present.filter(cell => cell.number is none)
+  words = unread.count(cell => not amounts.looks_like_one(cell.text))
+  is_surprise = words * 2 < present.size or present.any(cell => amounts.has_a_sign(cell.text))
+  if is_surprise { unread.first()?.text } else { none }
 }
 
 fn is_comparison(node: Node) -> Bool {

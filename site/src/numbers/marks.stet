@@ -7,13 +7,17 @@ pub table Mark | written: Str {
   comma        | ","
 }
 
+pub fn Mark.other(self) -> Mark {
+  if self == :point { :comma } else { :point }
+}
+
 // This is the usual mark, unless the texts plainly use the other one and only that.
 pub fn decimal_mark(texts: [Str], usual: Mark) -> Mark {
   shown = Mark.all.filter(mark => texts.any(text => mark.is_plainly_decimal_in(text)))
   if shown is [only] { only } else { usual }
 }
 
-fn Mark.is_plainly_decimal_in(self, text: Str) -> Bool {
+pub fn Mark.is_plainly_decimal_in(self, text: Str) -> Bool {
   text.contains(@written)
     and not @could_group_thousands(text)
     and decimal.split(text.replace(@written, ".")) is not none

@@ -3,6 +3,9 @@ import ./names { ink }
 import ../model/category { Category }
 import ../model/design { Design }
 import ../model/variables { Choice, Variable }
+import ../numbers/amounts
+import ../numbers/marks { Mark }
+import ../sample { Sample }
 import ../workspace
 
 // With more levels than this, buttons would crowd out the rest of the panel.
@@ -44,6 +47,9 @@ view Settings(model: Design, index: Int) {
         kind={kind}
         on.pick={workspace.choose(@variable.label, Choice { ..@choice, baseline: value })}
       />
+    }
+    for at, text in how_it_was_read(@variable, model.table) key at {
+      <p class="note remark">{text}</p>
     }
     if remark(model, index, @choice) is some(text) { <p class="note remark">{text}</p> }
   </div>
@@ -100,15 +106,31 @@ view BaselinePicker(label: Str, kind: Category, on.pick: Text) {
   </div>
 }
 
+fn how_it_was_read(variable: Variable, table: Sample) -> List<Text> {
+  is_field = variable.subject().shape is :name(_)
+  notes = Set.of(variable.node.sources()).keys().filter_map(field => match table.notation(field) {
+    :plain => none
+    :signed(unit, example) => some(
+      "The {unit.sign} is left off, so {example.text} is read as {(try example.number).full_text()}."
+    )
+    :mixed(one, other) => {
+      result = if is_field { "It's a category" } else { "{field} isn't a number" }
+      some("{result} because “{one}” and “{other}” aren't in the same unit.")
+    }
+  })
+
+  if not notes.is_empty() { return notes }
+  stray = variable.stray_text() else return []
+  has_decimal_comma = Mark.comma.is_plainly_decimal_in(amounts.split(stray).digits)
+  aside = if has_decimal_comma { " in a sample that has decimal points" } else { "" }
+  ["It's a category because “{stray}” isn't a number{aside}."]
+}
+
 fn remark(model: Design, index: Int, choice: Choice) -> Text? {
   variable = model.variables[index]
   is_guess = variable.can_switch and not variable.has_known_levels and choice.is_category is none
   kind = variable.category
     else return if is_guess { "A guess, since no sample row has it." } else { none }
-  if variable.stray_text() is some(text) {
-    return "It's a category because “{text}” isn't a number."
-  }
-
   if kind.levels.size == 1 {
     return "With one level, there's nothing to compare. R would refuse it."
   }

@@ -1,0 +1,45 @@
+// A number as a spreadsheet shows it, which may have a currency sign in front or a % behind.
+import decimal
+
+pub table Unit | sign: Str {
+  plain        | ""
+  dollars      | "$"
+  euros        | "€"
+  pounds       | "£"
+  percent      | "%"
+}
+
+// `digits` is all but the unit's sign, whether or not that makes a number.
+pub data Amount { unit: Unit, digits: Text }
+
+pub fn split(text: Str) -> Amount {
+  if text.strip_suffix(Unit.percent.sign) is some(digits) {
+    return Amount { unit: :percent, digits }
+  }
+
+  minus = if text.starts_with("-") { "-" } else { "" }
+  for unit in [Unit.dollars, Unit.euros, Unit.pounds] {
+    rest = text[minus.size..].strip_prefix(unit.sign) else continue
+    return Amount { unit, digits: "{minus}{rest}" }
+  }
+
+  Amount { unit: :plain, digits: text }
+}
+
+// Whether it's a number, once any points and commas are ignored.
+pub fn is_amount(text: Str) -> Bool {
+  decimal.split(split(text).digits.replace(",", "").replace(".", "")) is not none
+}
+
+// Someone would expect a number of 8 € or 1 200, but not of a date, a range or a code such as A1.
+// This only decides whether the page explains itself, and never how a value is read.
+pub fn looks_like_one(text: Str) -> Bool {
+  first_digit = text.bytes.find_where(byte => byte.is_digit()) else return false
+  not text.bytes[..first_digit].any(byte => byte is 'a'..='z' | 'A'..='Z')
+    and not text.bytes[first_digit..].any(byte => byte is '-' | '/' | ':')
+}
+
+pub fn has_a_sign(text: Str) -> Bool {
+  text.bytes.any(byte => byte.is_digit())
+    and Unit.all.any(unit => unit != :plain and text.contains(unit.sign))
+}
