@@ -85,3 +85,22 @@ test "an outcome that the sample lacks, or leaves blank, isn't needed" {
   tab = open_with("trips ~ price + surge", rows)
   expect tab.texts(css(".outcome")) == ["No exact duplicates in the 5 sample rows."]
 }
+
+test "a mark between thousands stops the check, if the formula takes its field for a number" {
+  set_time_limit(120s)
+  tab = open_with("trips ~ riders + hour", "riders,hour\n900,8\n\"1,200\",3\n800,17\n900,4\n800,22")
+  expect tab.texts(css(".outcome"))
+    == ["Not checked: line 3 has 1,200 for riders. Leave out any marks between thousands."]
+  expect tab.texts(css(".coefficient h3")) == ["(Intercept)", "riders", "hour"]
+  expect tab.count(css(".remark")) == 0 and not tab.screen().contains("800 to 900")
+  for formula in ["trips ~ hour", "trips ~ factor(riders) + hour"] {
+    enter(tab, "Model formula", formula)
+    expect tab.texts(css(".outcome")) == ["No exact duplicates in the 5 sample rows."]
+  }
+
+  enter(tab, "Model formula", "trips ~ riders + hour")
+  tab.click("Category: riders")
+  expect tab.texts(css(".levels button")) == ["1,200", "800", "900"]
+  expect tab.texts(css(".outcome")) == ["No exact duplicates in the 5 sample rows."]
+  expect tab.count(css(".remark")) == 0
+}
