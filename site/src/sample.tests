@@ -268,3 +268,8 @@ test "a printed table is read with each value in its own field, or not at all" (
     expect outline(shorter) == "ride|pickup_place_name|km{(rows[..at] + rows[at + 1..]).join("")}"
   }
 }
+
+test "marks between thousands in one number show what they are in another" {
+  large = each("1.200,50", "€1.200,50", "1.200.000")
+  expect outline("a\tb\n{large}\t1.200").starts_with("line 2: 1.200 could mean 1.2 or 1200.")
+}

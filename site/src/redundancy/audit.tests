@@ -129,3 +129,36 @@ test "the rows that are checked are those that a fit would keep" (
     else => panic("the sample has rows, and has x")
   }
 }
+
+table Grouped | written: Str | separator: Str {
+  thousand    | "1,200"      | "\t"
+  negative    | "-12,000"    | " "
+  million     | "1,200,000"  | "\t"
+  dollars     | "$1,200.50"  | "\t"
+  owed        | "-$1,200"    | "\t"
+  percent     | "1,200%"     | "\t"
+  euros       | "€1.200"     | ";"
+  cents       | "1.200,50"   | ";"
+  tabbed      | "€1.200,50"  | "\t"
+  points      | "1.200.000"  | ";"
+}
+
+test "no check runs on a number with marks between thousands, and nothing else is stopped by one" {
+  (grouped, at) = (each(Grouped.all), each(0..4))
+  sign = ["$", "€"].first_where(one => grouped.written.contains(one)) else ""
+  percent = if grouped == :percent { "%" } else { "" }
+  var values: List<Text> = ["{sign}900{percent}", "{sign}7{percent}", "{sign}900{percent}"]
+  values.insert(at, grouped.written)
+  lines = List.filled_by(4, row => "\n{row * row}{grouped.separator}{values[row]}")
+  rows = "b{grouped.separator}a{lines.join("")}"
+  for formula in [
+    "a", "b:a", "I(a)", "log(a)", "I(a == 1200)", "factor(a > 8)", "factor(a) + a", "a ~ b",
+    "log(a) ~ b",
+  ] {
+    expect checked(formula, rows) is not :done(_) | :incomplete(_)
+  }
+
+  for formula in ["b", "b + a - a", "factor(a)", "C(a) + b", "factor(a) ~ b"] {
+    expect checked(formula, rows) is :done(_)
+  }
+}
