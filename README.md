@@ -10,7 +10,7 @@ It's written in Stet, whose pages are experimental, and has only been tried in C
 
 ## Open questions for the owner
 
-1. **Should more kinds of sample be read?** A field of `1,200` becomes a category, unless cells are separated by semicolons. A table from R's console with a city such as New York is refused.
+1. **Should `1,200` in the outcome stop the check?** It does, since the formula uses that field and a fit couldn't read it, though an outcome of text is fine. `factor(trips) ~ …` gets past it.
 
 ## Using it
 
@@ -50,7 +50,7 @@ A search proposes combinations, and each is checked on every call, in fractions 
 
 These are only tested:
 
-- reading the pasted text into rows, numbers and missing values, and saying why an amount wasn't read;
+- reading the pasted text into rows, numbers and missing values, saying why an amount wasn't read, and stopping at marks between thousands;
 - working out a call such as `log(price)` or `I(km / minutes)`, though it's proved to be done on the right row, and an exact sum, product or inverse is proved to be right;
 - that an outcome which can't be worked out, such as `log(0)`, is a hole;
 - deciding whether a variable is a number or a category, and taking `8` and `8.0` for one level;
@@ -79,7 +79,8 @@ On generated formulas, tests check that choosing a baseline gives the same words
 - **An assignment before a formula,** such as `f <-` or `f =`, is skipped.
 - **A field of amounts is a number** if all its values, apart from missing ones, have the same `$`, `€` or `£` in front, or all have `%` behind. A minus may come before or after the currency sign. The sign is left off, so `12%` is 12, and the variable's card says so. Nothing else is guessed: `8 €`, `¥8`, `($8)`, `1 200`, and `$8` beside `9` or `€9` make a category, and the card says why.
 - **The decimal mark** is taken to be a comma if cells are separated by semicolons, and otherwise a point, unless the sample plainly uses just the other one. So `8,5` between tabs or spaces is 8.5, but is text if the sample also has `9.5`. A sample of one field needs quotes around `"8,5"`.
-- **A number such as `1.200` is refused if it may mean 1200.**
+- **Marks between thousands stop the check,** as in `1,200` or `$1,200.50`, if the formula uses that field and it would otherwise be a number. The page names the line and the value. `factor()`, or choosing Category, makes it a category, and a field that isn't used stops nothing.
+- **A number such as `1.200` is refused if it may mean 1200,** which is where the decimal mark is a comma. So is `1,200` between semicolons, where the mark is a point. Both refuse the whole sample, whichever field they're in.
 - **A table that's printed with spaces can't have spaces in its values.** A row's extra first word is taken for a label only if the other words line up under the names, or if it's a whole number that rises from row to row. Two misreadings remain, both where every row has a value with a space: if that value is in the first field, its first word is lost, and if nothing is lined up and the first field rises like labels, the fields shift.
 - **A column has "Too few rows" if its combination would take as many columns as there are rows,** since any column would have one. That goes for rounded columns too. A combination is made only of columns that are neither redundant nor short of rows, so twice a column with too few rows has too few as well. The baseline can change how many columns a combination takes, and so which of the two verdicts it gets.
 - **Close isn't redundant.** Logarithms, roots and exponentials are rounded, so no exact combination uses them. A column that earlier ones match to within `lm`'s tolerance is "too close to call", and one that they explain with an R² of 0.9999 is a "near miss". Both are worked out in floats.

@@ -19,6 +19,8 @@ pub type Notation =
   | signed(Unit, example: Cell)
   // These two values are in different units, so no sign is left off.
   | mixed(Text, Text)
+  // They'd all be numbers but for marks between thousands, as in this one.
+  | grouped(line: Int, text: Text)
 
 // A row has a cell for each field, and is known to people by its line in the text.
 pub data Row { line: Int, cells: List<Cell> }
@@ -180,15 +182,19 @@ fn read_row(record: Record, header: Record) -> Row {
 // Gives a number to each of a field's cells that holds one.
 fn read_numbers(edit rows: List<Row>, at: Int, mark: Mark, usual_mark: Mark) -> Notation {
   var first_in_unit = Map<Unit, Cell>(), has_text = false
+  var grouped: Notation? = none
   for edit row in rows {
     edit cell = row.cells[at]
     amount = amounts.split(cell.text)
     cell.number = number_in(amount, mark, usual_mark)
-    if cell.number is none {
-      has_text = has_text or not cell.is_missing()
-    } else if not first_in_unit.has(amount.unit) {
-      first_in_unit[amount.unit] = cell
+    if cell.is_missing() { continue }
+    if cell.number is none and not marks.groups_thousands(amount.digits) {
+      has_text = true
+      continue
     }
+
+    if cell.number is none and grouped is none { grouped = Notation.grouped(row.line, cell.text) }
+    if not first_in_unit.has(amount.unit) { first_in_unit[amount.unit] = cell }
   }
 
   if first_in_unit.values() is [one, other, ..] {
@@ -199,8 +205,10 @@ fn read_numbers(edit rows: List<Row>, at: Int, mark: Mark, usual_mark: Mark) -> 
     return :mixed(one.text, other.text)
   }
 
+  if has_text { return :plain }
+  if grouped is some(found) { return found }
   unit = first_in_unit.keys().first() else Unit.plain
-  if has_text or unit == :plain { :plain } else { :signed(unit, first_in_unit.values()[0]) }
+  if unit == :plain { :plain } else { :signed(unit, first_in_unit.values()[0]) }
 }
 
 fn number_in(amount: Amount, mark: Mark, usual_mark: Mark) -> Number? {

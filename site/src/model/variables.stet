@@ -36,7 +36,7 @@ pub fn describe(node: Node, table: Sample, choice: Choice) -> Variable {
 
   cells = with_standard_numbers(table.rows.map(row => cell_for(node, table, row)))
   present = cells.filter_map(cell => cell)
-  fixed_kind = is_bound_to_be_category(node, present)
+  fixed_kind = is_bound_to_be_category(node, present, table)
   guess = if present.is_empty() { guesses.levels_for(subject_of(node).label()) } else { none }
   is_category = fixed_kind else choice.is_category else (guess is not none)
   known_levels = levels_of(node, present)
@@ -95,8 +95,9 @@ fn subject_of(node: Node) -> Node {
   }
 }
 
-// The least and the greatest of the variable's numbers in the sample.
+// The least and the greatest of the variable's numbers in the sample, if all of them were read.
 pub fn Variable.range(self) -> (Number, Number)? {
+  if @cells.any(cell => cell is some(present) and present.number is none) { return none }
   values = @cells.filter_map(cell => (try cell).number)
   (try values.min_by(value => value.to_float()), try values.max_by(value => value.to_float()))
 }
@@ -111,14 +112,19 @@ pub fn Variable.stray_text(self) -> Text? {
   if is_surprise { unread.first()?.text } else { none }
 }
 
+// True of hour and factor(hour), which take a field's values as they are.
+pub fn is_field(node: Node) -> Bool { subject_of(node).shape is :name(_) }
+
 fn is_comparison(node: Node) -> Bool {
   subject_of(node).shape is :binary(operator, _, _) and operator.is_comparison()
 }
 
 // This is none if the variable could be either a category or a number.
-fn is_bound_to_be_category(node: Node, present: [Cell]) -> Bool? {
+fn is_bound_to_be_category(node: Node, present: [Cell], table: Sample) -> Bool? {
   if node.shape is :call(function, _) and function != :as_is { return function.makes_category() }
-  if is_comparison(node) or present.any(cell => cell.number is none) { return true }
+  is_grouped = subject_of(node).shape is :name(field) and table.notation(field) is :grouped(_, _)
+  has_text = not is_grouped and present.any(cell => cell.number is none)
+  if is_comparison(node) or has_text { return true }
   if node.shape is :name(_) { none } else { false }
 }
 

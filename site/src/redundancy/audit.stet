@@ -14,6 +14,8 @@ import ../sample { Row, Sample }
 pub type Check =
   | no_rows
   | missing_fields(List<Text>)
+  // A value such as 1,200, in a field that's needed as a number.
+  | grouped(line: Int, field: Text, text: Text)
   // A combination has to hold on every row, so a row that can't be worked out stops the check.
   | incomplete(List<Hole>)
   | done(Audit)
@@ -66,6 +68,10 @@ pub fn run(design: Design) -> Check {
   if not missing.is_empty() { return :missing_fields(missing) }
 
   outcome = given_outcome(design)
+  for field in fields_of_numbers(design, outcome) {
+    if table.notation(field) is :grouped(line, text) { return :grouped(line, field, text) }
+  }
+
   var rows = List<List<Number>>(), holes = List<Hole>()
   for index, row in table.rows {
     invariant if holes.is_empty() {
@@ -134,6 +140,25 @@ fn columns_in(verdict: Verdict) -> List<Int> {
 fn missing_fields(design: Design) -> List<Text> {
   needed = design.used_variables().flat_map(variable => design.variables[variable].node.sources())
   Set.of(needed).keys().filter(field => not design.table.fields.has(field))
+}
+
+// These are all the fields that the formula uses, except where it just takes their levels.
+fn fields_of_numbers(design: Design, outcome: Node?) -> List<Text> {
+  var fields = List<Text>()
+  if outcome is some(given) {
+    is_category = given.shape is :call(function, _) and function.makes_category()
+    if not (is_category and variables.is_field(given)) { fields.append(given.sources()) }
+  }
+
+  for at in design.used_variables() {
+    variable = design.variables[at]
+    is_category = variable.category is not none
+    if not (is_category and variables.is_field(variable.node)) {
+      fields.append(variable.node.sources())
+    }
+  }
+
+  fields
 }
 
 // An outcome that no row has isn't needed, since the columns don't depend on it.

@@ -155,7 +155,7 @@ test "no check runs on a number with marks between thousands, and nothing else i
     "a", "b:a", "I(a)", "log(a)", "I(a == 1200)", "factor(a > 8)", "factor(a) + a", "a ~ b",
     "log(a) ~ b",
   ] {
-    expect checked(formula, rows) is not :done(_) | :incomplete(_)
+    expect checked(formula, rows) == :grouped(at + 2, "a", grouped.written)
   }
 
   for formula in ["b", "b + a - a", "factor(a)", "C(a) + b", "factor(a) ~ b"] {

@@ -37,6 +37,9 @@ view Outcome(check: Check) {
     :missing_fields(fields) => <span class="caution">
       "Not checked: the sample has no {fields.join(" or ")}."
     </span>
+    :grouped(line, field, text) => <span class="caution">
+      "Not checked: line {line} has {text} for {field}. Leave out any marks between thousands."
+    </span>
     :incomplete(holes) => <Holes holes={holes}/>
     :done(found) => <Tally found={found}/>
   }

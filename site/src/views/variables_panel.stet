@@ -48,8 +48,10 @@ view Settings(model: Design, index: Int) {
         on.pick={workspace.choose(@variable.label, Choice { ..@choice, baseline: value })}
       />
     }
-    for at, text in how_it_was_read(@variable, model.table) key at {
-      <p class="note remark">{text}</p>
+    for field in Set.of(@variable.node.sources()).keys() {
+      if how_it_was_read(@variable, field, model.table) is some(text) {
+        <p class="note remark">{text}</p>
+      }
     }
     if remark(model, index, @choice) is some(text) { <p class="note remark">{text}</p> }
   </div>
@@ -106,24 +108,26 @@ view BaselinePicker(label: Str, kind: Category, on.pick: Text) {
   </div>
 }
 
-fn how_it_was_read(variable: Variable, table: Sample) -> List<Text> {
-  is_field = variable.subject().shape is :name(_)
-  notes = Set.of(variable.node.sources()).keys().filter_map(field => match table.notation(field) {
-    :plain => none
-    :signed(unit, example) => some(
-      "The {unit.sign} is left off, so {example.text} is read as {(try example.number).full_text()}."
-    )
-    :mixed(one, other) => {
-      result = if is_field { "It's a category" } else { "{field} isn't a number" }
-      some("{result} because “{one}” and “{other}” aren't in the same unit.")
+fn how_it_was_read(variable: Variable, field: Str, table: Sample) -> Text? {
+  match table.notation(field) {
+    :plain => {
+      stray = try variable.stray_text()
+      has_decimal_comma = Mark.comma.is_plainly_decimal_in(amounts.split(stray).digits)
+      aside = if has_decimal_comma { " in a sample that has decimal points" } else { "" }
+      "It's a category because “{stray}” isn't a number{aside}."
     }
-  })
-
-  if not notes.is_empty() { return notes }
-  stray = variable.stray_text() else return []
-  has_decimal_comma = Mark.comma.is_plainly_decimal_in(amounts.split(stray).digits)
-  aside = if has_decimal_comma { " in a sample that has decimal points" } else { "" }
-  ["It's a category because “{stray}” isn't a number{aside}."]
+    :signed(unit, example) => {
+      value = (try example.number).full_text()
+      "The {unit.sign} is left off, so {example.text} is read as {value}."
+    }
+    :mixed(one, other) => {
+      is_field = variables.is_field(variable.node)
+      effect = if is_field { "It's a category" } else { "{field} isn't a number" }
+      "{effect} because “{one}” and “{other}” aren't in the same unit."
+    }
+    // Where this matters, it stops the check, and the summary says so.
+    :grouped(_, _) => none
+  }
 }
 
 fn remark(model: Design, index: Int, choice: Choice) -> Text? {

@@ -101,3 +101,15 @@ test "a card says why its amounts weren't read as numbers" {
     expect remarks is [only] and only.starts_with("It's a category") and only.contains("“{blamed}”")
   }
 }
+
+test "a card for a calculation says how each of its fields was read" {
+  tab = open_with(
+    "y ~ I(a * b + a) + I(c) + log(d)",
+    "a\tb\tc\td\n$-2\t5%\t1,200\t$1\n$3\t6%\t7\t2",
+  )
+  expect tab.texts(css(".remark")) == [
+    "The $ is left off, so $-2 is read as -2.",
+    "The % is left off, so 5% is read as 5.",
+    "d isn't a number because “$1” and “2” aren't in the same unit.",
+  ]
+}
