@@ -273,3 +273,16 @@ test "marks between thousands in one number show what they are in another" {
   large = each("1.200,50", "€1.200,50", "1.200.000")
   expect outline("a\tb\n{large}\t1.200").starts_with("line 2: 1.200 could mean 1.2 or 1200.")
 }
+
+const advice_on_spaces = "Values with spaces need commas or tabs between them."
+
+test "a printed table is refused at the line that has a space in a value" {
+  printed = """
+      trips price     city
+    1   410   8.5   Austin
+    2   380   9.0 New York
+    3   350  11.0   Austin
+    """
+
+  expect outline(printed) == "line 3: It has 4 values, but the header has 3. {advice_on_spaces}"
+}
