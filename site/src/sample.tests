@@ -209,11 +209,12 @@ test "a space inside a value doesn't move each value into the field before it" {
   expect outline(printed) == "line 2: It has 5 values, but the header has 4."
 }
 
-table Place | printed: Str {
-  short     | "Rome"
-  long      | "Philadelphia"
-  two_words | "San Jose"
-  moment    | "2027-01-04 08:00"
+table Place   | printed: Str {
+  short       | "Rome"
+  long        | "Philadelphia"
+  two_words   | "San Jose"
+  three_words | "Salt Lake City"
+  moment      | "2027-01-04 08:00"
 }
 
 type Labels = unlabeled | counted | picked | named
@@ -285,4 +286,33 @@ test "a printed table is refused at the line that has a space in a value" {
     """
 
   expect outline(printed) == "line 3: It has 4 values, but the header has 3. {advice_on_spaces}"
+}
+
+test "a printed table is refused at its first row with too many or too few values" (
+  before: List<Bool>,
+  after: List<Place>,
+  labels: Labels,
+  spacing: Spacing,
+) {
+  // Such labels can't be told from values, so these tables are refused even with no faulty row.
+  if spacing == :single_spaces and labels is :picked | :named { return }
+
+  sound = ([true].list() + before.first_items(2)).map(is_short => if is_short {
+    Place.short
+  } else {
+    Place.long
+  })
+
+  faulty = each(Place.two_words, Place.three_words, Place.moment)
+  (earlier, later) = each((sound, after.first_items(2)), (List<Place>(), sound))
+  count = faulty.printed.words().list().size + 2
+  expect outline(console_text(earlier + [faulty] + later, labels, spacing))
+    == "line {earlier.size + 2}: It has {count} values, but the header has 3. {advice_on_spaces}"
+
+  // R prints an empty text as nothing at all.
+  if labels is :unlabeled | :counted and spacing != :single_spaces {
+    gapped = console_text(sound + [faulty], labels, spacing)
+      .replace(faulty.printed, " ".repeat(faulty.printed.size))
+    expect outline(gapped) == "line {sound.size + 2}: It has 2 values, but the header has 3."
+  }
 }
