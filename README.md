@@ -81,7 +81,7 @@ On generated formulas, tests check that choosing a baseline gives the same words
 - **The decimal mark** is taken to be a comma if cells are separated by semicolons, and otherwise a point, unless the sample plainly uses just the other one. So `8,5` between tabs or spaces is 8.5, but is text if the sample also has `9.5`. A sample of one field needs quotes around `"8,5"`.
 - **Marks between thousands stop the check,** as in `1,200` or `$1,200.50`, if the formula uses that field and it would otherwise be a number. The page names the line and the value. `factor()`, or choosing Category, makes it a category, and a field that isn't used stops nothing.
 - **A number such as `1.200` is refused if it may mean 1200,** which is where the decimal mark is a comma. So is `1,200` between semicolons, where the mark is a point. Both refuse the whole sample, whichever field they're in.
-- **A table that's printed with spaces can't have spaces in its values.** A row's extra first word is taken for a label only if the other words line up under the names, or if it's a whole number that rises from row to row. Two misreadings remain, both where every row has a value with a space: if that value is in the first field, its first word is lost, and if nothing is lined up and the first field rises like labels, the fields shift.
+- **A table that's printed with spaces can't have spaces in its values.** It's refused at the first row that has one, with the advice to use commas or tabs. A row's extra first word is taken for a label only if the other words line up under the names, or if it's a whole number that rises from row to row. Where labels can't be made out, the first row gets the blame. Two misreadings remain, both where every row has a value with a space: if that value is in the first field, its first word is lost, and if nothing is lined up and the first field rises like labels, the fields shift.
 - **A column has "Too few rows" if its combination would take as many columns as there are rows,** since any column would have one. That goes for rounded columns too. A combination is made only of columns that are neither redundant nor short of rows, so twice a column with too few rows has too few as well. The baseline can change how many columns a combination takes, and so which of the two verdicts it gets.
 - **Close isn't redundant.** Logarithms, roots and exponentials are rounded, so no exact combination uses them. A column that earlier ones match to within `lm`'s tolerance is "too close to call", and one that they explain with an R² of 0.9999 is a "near miss". Both are worked out in floats.
 - **A comparison of rounded numbers counts as exact.** `I(log(km) > 1)` holds an exact 0 or 1. So `I(sqrt(a)^2 == a)` is FALSE where `a` is 2, as in R, and a column can be called redundant on the strength of that.

@@ -54,7 +54,9 @@ pub fn Sample.has_values(self, row: Row, fields: [Text]) -> Bool {
 
 pub fn read(text: Str) -> Sample fails Unreadable {
   separator = csv.guess_separator(text)
-  records = split_at_spaces(text, separator) else split_at(text, separator)
+  printed = split_at_spaces(text, separator)
+  is_printed = printed is not none
+  records = printed else split_at(text, separator)
   header = records.first() else return Sample {}
   if records.get(max_rows + 1) is some(extra) {
     fail Unreadable { line: extra.line, message: "The page checks up to {max_rows} rows." }
@@ -63,7 +65,7 @@ pub fn read(text: Str) -> Sample fails Unreadable {
   check_names(header)
 
   fields = header.texts.filter(name => not name.is_empty())
-  var rows = records[1..].map(record => read_row(record, header))
+  var rows = records[1..].map(record => read_row(record, header, is_printed))
 
   // Where cells are separated by semicolons, a comma is usually the decimal mark.
   usual_mark = if separator == ';' { Mark.comma } else { Mark.point }
@@ -121,7 +123,7 @@ fn split_at_spaces(text: Str, separator: csv.Separator) -> List<Record>? {
   width = (try records.first()).texts.size
   first_row_width = records.get(1)?.texts.size else width
   if width < 2 or first_row_width < width { return none }
-  has_extra_words = records.size > 1 and records[1..].all(record => record.texts.size == width + 1)
+  has_extra_words = records.any(record => record.texts.size > width)
   if has_extra_words and starts_with_labels(text) { records[0].texts.insert(0, "") }
   records
 }
@@ -137,10 +139,17 @@ fn is_separated_by(text: Str, separator: csv.Separator) -> Bool {
 fn starts_with_labels(text: Str) -> Bool {
   lines = text.lines().filter(line => not line.is_blank())
   (names, rows) = (word_ends(lines[0]), lines[1..])
-  if rows.all(row => word_ends(row)[1..] == names) { return true }
-  if rows.all(row => word_ends(row)[0] == names[0]) { return false }
+  ends = rows.map(row => word_ends(row))
 
-  // The count may skip, since rows get removed.
+  // A row of another length gets the table refused, but the labels decide which row is to blame.
+  fitting = ends.filter(row => row.size == names.size + 1)
+  is_lined_up = not fitting.is_empty() and fitting.all(row => row[1..] == names)
+  if ends.any(row => row.size <= names.size) { return is_lined_up and are_counted(rows) }
+  is_lined_up or (not ends.all(row => row[0] == names[0]) and are_counted(rows))
+}
+
+// The count may skip, since rows get removed.
+fn are_counted(rows: [Str]) -> Bool {
   labels = rows.filter_map(row => row.words().list()[0].parse_digits(10))
   labels.size == rows.size and labels == Set.of(labels).keys().sorted()
 }
@@ -164,10 +173,15 @@ fn check_names(header: Record) {
 }
 
 // A field with no name holds the labels that R and pandas give to rows, so it's left out.
-fn read_row(record: Record, header: Record) -> Row {
+fn read_row(record: Record, header: Record, is_printed: Bool) -> Row {
   if record.texts.size != header.texts.size {
-    found = record.texts.size.with_noun("value", "values")
-    message = "It has {found}, but the header has {header.texts.size}."
+    labels = if is_printed and header.texts[0].is_empty() { 1 } else { 0 }
+    (found, wanted) = (record.texts.size - labels, header.texts.size - labels)
+    var message = "It has {found.with_noun("value", "values")}, but the header has {wanted}."
+    if is_printed and found > wanted {
+      message.add(" Values with spaces need commas or tabs between them.")
+    }
+
     fail Unreadable { line: record.line, message }
   }
 

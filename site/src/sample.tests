@@ -206,7 +206,7 @@ test "a space inside a value doesn't move each value into the field before it" {
        365  11.0 8.1 2027-01-04 09:30:00
     """
 
-  expect outline(printed) == "line 2: It has 5 values, but the header has 4."
+  expect outline(printed) == "line 2: It has 5 values, but the header has 4. {advice_on_spaces}"
 }
 
 table Place   | printed: Str {
