@@ -104,3 +104,18 @@ test "a mark between thousands stops the check, if the formula takes its field f
   expect tab.texts(css(".outcome")) == ["No exact duplicates in the 5 sample rows."]
   expect tab.count(css(".remark")) == 0
 }
+
+test "while the rows have the focus, the page says how to leave them, and that works" {
+  hint = "Tab indents here. To leave the rows, press Escape and then Tab."
+  tab = open_tab("/")
+  expect not tab.is_visible(hint)
+
+  // The hint is there beside a problem too.
+  rows = each("a,b\n1,2", "a,b\n1")
+  enter(tab, "Sample rows", rows)
+  expect tab.is_focused("Sample rows") and tab.is_visible(hint)
+  tab.press("escape")
+  tab.press("tab")
+  expect not tab.is_focused("Sample rows") and not tab.is_visible(hint)
+  expect tab.value("Sample rows") == rows
+}
