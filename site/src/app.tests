@@ -55,3 +55,12 @@ test "random use never breaks the page" {
   set_time_limit(120s)
   open_tab("/").run_random_steps(60)
 }
+
+test "Tab leaves every text field, or else the page says what does" {
+  tab = open_with("y ~ zone", "")
+  expect tab.count(css("textarea, input:not([type=file])")) == 3
+  for field in ["Model formula", "Levels of zone", "Sample rows"] {
+    tab.press_in(field, "tab")
+    expect tab.is_focused(field) == tab.screen().contains("press Escape and then Tab")
+  }
+}
