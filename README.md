@@ -15,7 +15,7 @@ It's written in Stet, whose pages are experimental, and has only been tried in C
 ## Using it
 
 1. Type a formula, or pick one from **Examples**. **Notation** lists what it can contain.
-2. If you like, paste sample rows or open a CSV file. Without rows, the page guesses from each name whether it's a number or a category, and you can correct it. To leave the rows by keyboard, press Escape and then Tab.
+2. If you like, paste sample rows or open a CSV file. Without rows, the page guesses from each name whether it's a number or a category, and you can correct it. Tab indents in the rows, so press Escape and then Tab to leave them, as the page says while you're there.
 3. Click a level to make it the baseline.
 4. Read the coefficients, the equation for each group, or the design matrix. Under a redundant column, **Check every row** shows the arithmetic.
 

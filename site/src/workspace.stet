@@ -131,6 +131,6 @@ pub action open_file(file: File) {
 }
 
 // This view is here because a field can only be tied to a var in the var's own file.
-pub view RowsField(marks: [Mark]) {
-  <CodeField aria-label="Sample rows" value={edit @rows} marks={marks}/>
+pub view RowsField(marks: [Mark], ...textarea) {
+  <CodeField aria-label="Sample rows" value={edit @rows} marks={marks} .../>
 }

@@ -26,7 +26,7 @@ pub view SamplePanel() {
         "Clear"
       </button>
     </header>
-    <workspace.RowsField marks={@marks}/>
+    <workspace.RowsField marks={@marks} aria-describedby="rows-keys"/>
     if workspace.sample_problem is some(problem) {
       <p class="problem" role="alert">"Line {problem.line}: {problem.message}"</p>
     } else {
@@ -35,6 +35,7 @@ pub view SamplePanel() {
         "The rows stay in your browser."
       </p>
     }
+    <p id="rows-keys" class="note keys">"To leave the rows, press Escape and then Tab."</p>
   </uploads.DropZone>
 }
 

@@ -106,7 +106,7 @@ test "a mark between thousands stops the check, if the formula takes its field f
 }
 
 test "while the rows have the focus, the page says how to leave them, and that works" {
-  hint = "Tab indents here. To leave the rows, press Escape and then Tab."
+  hint = "To leave the rows, press Escape and then Tab."
   tab = open_tab("/")
   expect not tab.is_visible(hint)
 
