@@ -131,7 +131,7 @@ fn split_at_spaces(text: Str, separator: csv.Separator) -> List<Record>? {
 // A comma inside a number, as in 8,5, doesn't show that commas separate the cells.
 fn is_separated_by(text: Str, separator: csv.Separator) -> Bool {
   if separator != ',' { return text.has(separator) }
-  text.words().any(word => word.has(',') and not amounts.is_amount(word))
+  text.words().any(word => word.ends_with(",") or (word.has(',') and not amounts.is_amount(word)))
 }
 
 // A row's extra word may be its label, or half of a value such as San Jose. Labels show themselves

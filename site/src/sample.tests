@@ -29,6 +29,10 @@ test "a single field may have spaces in it" {
   expect outline("base fare\n2\n3") == "base fare / #2 / #3"
 }
 
+test "a comma and a space separate cells, even if the names are numbers" {
+  expect outline("2026, 2027\n1, 2") == "2026|2027 / #1|#2"
+}
+
 test "there may be no rows, or no text" {
   expect outline("price,city") == "price|city"
   expect read(" \n") == Sample {}
