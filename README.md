@@ -11,6 +11,7 @@ It's written in Stet, whose pages are experimental, and has only been tried in C
 ## Open questions for the owner
 
 1. **Should `1,200` in the outcome stop the check?** It does, since the formula uses that field and a fit couldn't read it, though an outcome of text is fine. `factor(trips) ~ …` gets past it.
+2. **Should a repeated row count toward "Too few rows"?** It does, so repeating one row of a short sample turns those columns into redundant ones, with long equations that are [slow to find](#whats-still-slow). Counting only distinct rows would cure that, but a fee that's the same on two Austin rows would then no longer be called redundant.
 
 ## Using it
 
