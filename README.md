@@ -79,7 +79,7 @@ On generated formulas, tests check that choosing a baseline gives the same words
 - **A minus sign stays inside its parentheses,** so `a + (b - a)` keeps `a`. A 0 or a 1 may only be added, or subtracted by itself, so `(1 + a):b` is refused.
 - **An assignment before a formula,** such as `f <-` or `f =`, is skipped.
 - **A field of amounts is a number** if all its values, apart from missing ones, have the same `$`, `€` or `£` in front, or all have `%` behind. A minus may come before or after the currency sign. The sign is left off, so `12%` is 12, and the variable's card says so. Nothing else is guessed: `8 €`, `¥8`, `($8)`, `1 200`, and `$8` beside `9` or `€9` make a category, and the card says why.
-- **The decimal mark** is taken to be a comma if cells are separated by semicolons, and otherwise a point, unless the sample plainly uses just the other one. So `8,5` between tabs or spaces is 8.5, but is text if the sample also has `9.5`. A sample of one field needs quotes around `"8,5"`.
+- **The decimal mark** is taken to be a comma if cells are separated by semicolons, and otherwise a point, unless the sample plainly uses just the other one. So `8,5` between tabs or spaces is 8.5, and `1,200` in that sample is then 1.2. If the sample also has `9.5`, the mark is a point, and `8,5` is text. A sample of one field needs quotes around `"8,5"`.
 - **Marks between thousands stop the check,** as in `1,200` or `$1,200.50`, if the formula uses that field and it would otherwise be a number. The page names the line and the value. `factor()`, or choosing Category, makes it a category, and a field that isn't used stops nothing.
 - **A number such as `1.200` is refused if it may mean 1200,** which is where the decimal mark is a comma. So is `1,200` between semicolons, where the mark is a point. Both refuse the whole sample, whichever field they're in.
 - **A table that's printed with spaces can't have spaces in its values.** It's refused at the first row that has one, with the advice to use commas or tabs. A row's extra first word is taken for a label only if the other words line up under the names, or if it's a whole number that rises from row to row. Where labels can't be made out, the first row gets the blame. Two misreadings remain, both where every row has a value with a space: if that value is in the first field, its first word is lost, and if nothing is lined up and the first field rises like labels, the fields shift.
