@@ -8,11 +8,6 @@ It's written in Stet, whose pages are experimental, and has only been tried in C
     stet test           # needs Node 22.15 or later, and Chromium
     stet prove
 
-## Open questions for the owner
-
-1. **Should `1,200` in the outcome stop the check?** It does, since the formula uses that field and a fit couldn't read it, though an outcome of text is fine. `factor(trips) ~ …` gets past it.
-2. **Should a repeated row count toward "Too few rows"?** It does, so repeating one row of a short sample turns those columns into redundant ones, with long equations that are [slow to find](#whats-still-slow). Counting only distinct rows would cure that, but a fee that's the same on two Austin rows would then no longer be called redundant.
-
 ## Using it
 
 1. Type a formula, or pick one from **Examples**. **Notation** lists what it can contain.
@@ -21,6 +16,19 @@ It's written in Stet, whose pages are experimental, and has only been tried in C
 4. Read the coefficients, the equation for each group, or the design matrix. Under a redundant column, **Check every row** shows the arithmetic.
 
 Your work lasts as long as the tab. **Copy link** puts all of it in a link, including the rows. Whatever replaces your work offers **Undo** for ten seconds, and so does an Undo that takes later changes with it.
+
+## Fixed effects
+
+In `trips ~ treated * post + price | city + week`, city and week are fixed effects.
+
+- **Writing them.** After one `|` come up to four, joined by `+`. Each is a field, with or without `factor()`, and its values are groups even if they're numbers. Fields joined by `^` or `:` make one fixed effect, with a group for each combination in the sample. A repeat, in any order, counts once. Anything else there, and any other `|`, is refused with a hint.
+- **Columns.** Fixed effects replace the intercept. The other columns are those of the same formula with an intercept, even after `0 +` or `- 1`. A dot leaves out their fields. A field may be on both sides of the bar, and Number, Category and its baseline apply only before it. Groups have no baseline and no coefficient cards, and don't count toward the 200 columns.
+- **Checking.** Fixed effects come before every column, and a missing value in one is a hole. Without rows, nothing is absorbed.
+  - A column that they reproduce alone is "Absorbed", by the set with the fewest groups in all, and on a tie the one written first. A column of zeros stays redundant.
+  - A column that needs earlier columns too is "Redundant", as in `fare = 2 × price + city effect`. Its fixed effects are chosen in the same way. No combination uses an absorbed column.
+  - If the fixed effects and columns so named could reproduce any column at all on these rows, the verdict is "Too few rows".
+  - A rounded column is never absorbed, but fixed effects count toward "too close to call" and "near miss".
+- **Explaining.** Each fixed effect has a card, with the columns that it helps absorb, its groups, and how many of those have just one row. An absorbed column's card says why it can't be estimated, and every other coefficient is said to be net of the fixed effects. **Check every row** shows the exact value of each row's groups. Where several sets of values would do, it shows one.
 
 ## The rules that it keeps
 
@@ -81,13 +89,15 @@ On generated formulas, tests check that choosing a baseline gives the same words
 - **A field of amounts is a number** if all its values, apart from missing ones, have the same `$`, `€` or `£` in front, or all have `%` behind. A minus may come before or after the currency sign. The sign is left off, so `12%` is 12, and the variable's card says so. Nothing else is guessed: `8 €`, `¥8`, `($8)`, `1 200`, and `$8` beside `9` or `€9` make a category, and the card says why.
 - **The decimal mark** is taken to be a comma if cells are separated by semicolons, and otherwise a point, unless the sample plainly uses just the other one. So `8,5` between tabs or spaces is 8.5, and `1,200` in that sample is then 1.2. If the sample also has `9.5`, the mark is a point, and `8,5` is text. A sample of one field needs quotes around `"8,5"`.
 - **Marks between thousands stop the check,** as in `1,200` or `$1,200.50`, if the formula uses that field and it would otherwise be a number. The page names the line and the value. `factor()`, or choosing Category, makes it a category, and a field that isn't used stops nothing.
+- **`1,200` in the outcome stops the check too,** since a fit couldn't read it, though an outcome of text is fine. `factor(trips) ~ …` gets past it.
 - **A number such as `1.200` is refused if it may mean 1200,** which is where the decimal mark is a comma. So is `1,200` between semicolons, where the mark is a point. Both refuse the whole sample, whichever field they're in.
 - **A table that's printed with spaces can't have spaces in its values.** It's refused at the first row that has one, with the advice to use commas or tabs. A row's extra first word is taken for a label only if the other words line up under the names, or if it's a whole number that rises from row to row. Where labels can't be made out, the first row gets the blame. Two misreadings remain, both where every row has a value with a space: if that value is in the first field, its first word is lost, and if nothing is lined up and the first field rises like labels, the fields shift.
 - **A column has "Too few rows" if its combination would take as many columns as there are rows,** since any column would have one. That goes for rounded columns too. A combination is made only of columns that are neither redundant nor short of rows, so twice a column with too few rows has too few as well. The baseline can change how many columns a combination takes, and so which of the two verdicts it gets.
+- **A repeated row counts as a row.** So a fee that's the same on two Austin rows is redundant, and repeating one row of a short sample turns columns with too few rows into redundant ones, which can be [slow to find](#whats-still-slow).
 - **Close isn't redundant.** Logarithms, roots and exponentials are rounded, so no exact combination uses them. A column that earlier ones match to within `lm`'s tolerance is "too close to call", and one that they explain with an R² of 0.9999 is a "near miss". Both are worked out in floats.
 - **A comparison of rounded numbers counts as exact.** `I(log(km) > 1)` holds an exact 0 or 1. So `I(sqrt(a)^2 == a)` is FALSE where `a` is 2, as in R, and a column can be called redundant on the strength of that.
 - **A row with a hole stops the check,** where R would drop it, since it might be the row that breaks a combination. A hole is a blank, a mark such as `NA`, or something like `log(0)`. One click removes those rows. The outcome can have holes too, and may be text. It isn't needed if the sample lacks one of its fields, or if it's blank or marked as missing on every row. Nor is any other value that no column uses.
-- **Limits** are 500 rows, 200 terms and 200 columns. `poly`, splines, offsets and `|` aren't unpacked. The page says so in each case.
+- **Limits** are 500 rows, 200 terms and 200 columns. `poly`, splines, offsets, random effects and instruments aren't unpacked. The page says so in each case.
 
 ## What's still slow
 
