@@ -31,7 +31,7 @@ pub type Audit {
 }
   // A column is called redundant only with an exact combination that reproduces it on every row.
   claim every column in 0..@verdicts.size {
-    if @verdicts[column] is :redundant(found) { reproduces(found, column, @rows) }
+    if @verdicts[column] is :redundant(found) { reproduces(found, column, @rows, []) }
   }
   // Any column at all could be made from as many others as there are rows, so that shows nothing.
   claim every verdict in @verdicts {

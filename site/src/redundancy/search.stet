@@ -1,6 +1,6 @@
 // Finds the redundant columns of a matrix.
 import big { Integer }
-import ./combination { Combination, reproduces }
+import ./combination { Combination, Groups, reproduces }
 import ./elimination
 import ./screening
 import ../numbers/number { Number }
@@ -16,7 +16,7 @@ pub fn Made.has(self, column: Int) -> Bool {
 }
 
 pub fn find(rows: [List<Number>], width: Size) -> Made {
-  claim every column, found in result.combinations { reproduces(found, column, rows) }
+  claim every column, found in result.combinations { reproduces(found, column, rows, []) }
 
   exact = List
     .filled_by(width, column => column)
@@ -33,12 +33,16 @@ pub fn find(rows: [List<Number>], width: Size) -> Made {
   Made { combinations: checked(elimination.solve(whole_rows, exact), rows) }
 }
 
-fn checked(proposals: Map<Int, Combination>, rows: [List<Number>]) -> Map<Int, Combination> {
-  claim every column, found in result { reproduces(found, column, rows) }
+pub fn checked(
+  proposals: Map<Int, Combination>,
+  rows: [List<Number>],
+  groups: [Groups] = [],
+) -> Map<Int, Combination> {
+  claim every column, found in result { reproduces(found, column, rows, groups) }
 
   var accepted = Map<Int, Combination>()
   for column, proposal in proposals {
-    if proposal.check(column, rows) { accepted[column] = proposal }
+    if proposal.check(column, rows, groups) { accepted[column] = proposal }
   }
 
   accepted
