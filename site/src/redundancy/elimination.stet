@@ -5,11 +5,16 @@ import ./combination { Combination, Multiple }
 import ../numbers/ratio { divide_exactly }
 
 // Looks only at `columns`, and gives a combination for each that the others before it can make.
-pub fn solve(whole_rows: [List<Integer>], columns: [Int]) -> Map<Int, Combination> {
+pub fn solve(
+  whole_rows: [List<Integer>],
+  columns: [Int],
+  unusable: Set<Int>,
+) -> Map<Int, Combination> {
   var rows = whole_rows.map(row => columns.map(column => row[column]))
   var found = Map<Int, Combination>(), kept = List<Int>(), divisor = Integer.from_int(1)
   for at, column in columns {
     if rows[kept.size..].find_where(row => not row[at].is_zero()) is some(offset) {
+      if unusable.has(column) { continue }
       rows.swap(kept.size, kept.size + offset)
       clear_column(edit rows, kept.size, at, divisor)
       divisor = rows[kept.size][at]

@@ -17,12 +17,13 @@ pub data Leads {
   telling_rows: List<Int> = [],
 }
 
-pub fn screen(whole_rows: [List<Integer>], columns: [Int]) -> Leads {
+pub fn screen(whole_rows: [List<Integer>], columns: [Int], unusable: Set<Int>) -> Leads {
   var rows = whole_rows.map(row => columns.map(column => residue(row[column])))
   var leads = Leads {}, pivot_columns = Map<Int, Int>()
   for at, column in columns {
     nonzero = List.filled_by(rows.size, row => row).filter(row => rows[row][at] != 0)
     if nonzero.first_where(row => not pivot_columns.has(row)) is some(pivot) {
+      if unusable.has(column) { continue }
       clear_column(edit rows, pivot, at)
       pivot_columns[pivot] = column
     } else if nonzero.size == rows.size {

@@ -15,22 +15,23 @@ pub fn Made.has(self, column: Int) -> Bool {
   @combinations.has(column) or @too_few_rows.has(column)
 }
 
-pub fn find(rows: [List<Number>], width: Size) -> Made {
+// A column in `unusable` may be made, but is never used to make another.
+pub fn find(rows: [List<Number>], width: Size, unusable: Set<Int> = Set()) -> Made {
   claim every column, found in result.combinations { reproduces(found, column, rows, []) }
 
   exact = List
     .filled_by(width, column => column)
     .filter(column => rows.all(row => row[column] is :exact(_)))
   whole_rows = rows.map(row => without_fractions(row))
-  leads = screening.screen(whole_rows, exact)
+  leads = screening.screen(whole_rows, exact, unusable)
   few_rows = leads.telling_rows.map(row => whole_rows[row])
-  confirmed = checked(elimination.solve(few_rows, leads.involved.keys().sorted()), rows)
+  confirmed = checked(elimination.solve(few_rows, leads.involved.keys().sorted(), unusable), rows)
   if leads.suspects.all(column => confirmed.has(column)) {
     return Made { combinations: confirmed, too_few_rows: leads.too_few_rows }
   }
 
   // A false lead may have hidden a true one, so this starts again with the whole matrix.
-  Made { combinations: checked(elimination.solve(whole_rows, exact), rows) }
+  Made { combinations: checked(elimination.solve(whole_rows, exact, unusable), rows) }
 }
 
 pub fn checked(
