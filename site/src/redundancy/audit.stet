@@ -102,11 +102,14 @@ fn judge(take lines: List<Int>, take rows: List<List<Number>>, width: Size) -> A
   claim result.verdicts.size == width
 
   found = search.find(rows, width)
-  close = closeness.find(List.filled_by(width, column => if found.has(column) {
-    none
-  } else {
-    some(rows.map(row => row[column].to_float()))
-  }))
+  close = closeness.find(
+    List.filled_by(width, column => if found.has(column) {
+      none
+    } else {
+      some(rows.map(row => row[column].to_float()))
+    }),
+    [],
+  )
 
   var verdicts = List<Verdict>()
   for column in 0..width {
