@@ -1,7 +1,8 @@
 // Expands a formula's shorthand into its terms, and keeps a record of how each one came about.
 import ./calls
+import ./fixed_effects { FixedEffects }
 import ./parser
-import ./syntax { Node, Operator }
+import ./syntax { FixedEffect, Node, Operator }
 import ./terms { Term, Terms, are_simplest_first }
 import ./tokens { Mistake, Span }
 
@@ -12,8 +13,11 @@ pub type Expansion {
   pub readonly response: Node?,
   // In the order that they're first written. A Term refers to them by position.
   pub readonly variables: List<Node> = [],
+  // Beside fixed effects these always have the intercept, though it gets no column.
   pub readonly terms: Terms,
   pub readonly steps: List<Step> = [],
+  pub readonly effects: FixedEffects = FixedEffects(),
+  pub readonly effect_steps: List<EffectStep> = [],
 }
   // A variable that's written twice has one position, so terms that differ also read differently.
   claim @variables.all_distinct(variable => variable.label())
@@ -23,22 +27,38 @@ pub data Step { written: Text, operator: Operator?, changes: List<Change> }
 pub data Change { term: Term, effect: Effect }
 pub type Effect = added | removed_later | repeated | removed | absent | out_of_reach
 
+pub data EffectStep { label: Text, is_repeat: Bool }
+
 type Expander { expansion: Expansion, fields: [Text] }
 
 // `fields` are the names in the sample's header, which is what a dot stands for.
 pub fn expand(text: Str, fields: [Text]) -> Expansion fails Mistake {
   claim if succeeds { are_simplest_first(result.terms.list) }
+  claim if succeeds and result.has_effects() { result.terms.list.any(term => term.is_intercept()) }
 
   formula = parser.parse(text)
   start = Expansion { response: formula.response, terms: Terms.of([Term.intercept()]) }
   var expander = Expander { expansion: start, fields }
+  for effect in formula.effects { expander.add_effect(effect) }
   expander.add_pieces(formula.predictors, [])
+  if expander.expansion.has_effects() { expander.expansion.terms.add(Term.intercept()) }
   Expansion { ..expander.expansion, terms: expander.expansion.terms.simplest_first() }
 }
+
+pub fn Expansion.has_effects(self) -> Bool { not @effects.list.is_empty() }
+
+// Fixed effects replace the intercept.
+pub fn Expansion.is_replaced(self, term: Term) -> Bool { @has_effects() and term.is_intercept() }
 
 pub fn Expansion.label(self, term: Term) -> Text {
   if term.is_intercept() { return "(Intercept)" }
   term.variables.map(variable => @variables[variable].label()).join(":")
+}
+
+fn Expander.add_effect(edit self, effect: FixedEffect) {
+  for field in effect.fields { @check_not_outcome(tokens.write_name(field), effect.span) }
+  is_new = @expansion.effects.add(effect)
+  @expansion.effect_steps.push(EffectStep { label: effect.label(), is_repeat: not is_new })
 }
 
 // `outside` has the terms from before the parentheses that the node is in, which a minus sign can't
@@ -76,7 +96,7 @@ fn Expander.apply(edit self, piece: Node, outside: [Term], is_subtracted: Bool =
     changes.push(Change { term, effect })
   }
 
-  check_size(@expansion.terms, piece.span)
+  check_size(@expansion.terms.list.count(term => not @expansion.is_replaced(term)), piece.span)
   sign = if is_subtracted { "- " } else { "" }
   operator = if piece.shape is :binary(outermost, _, _) { some(outermost) } else { none }
   @expansion.steps.push(Step { written: "{sign}{piece.label()}", operator, changes })
@@ -123,20 +143,24 @@ fn Expander.terms_of(edit self, node: Node) -> Terms fails Mistake {
     :quoted(_) => fail node.span.mistake("A name goes in `backticks`, and not in quotes.")
   }
 
-  check_size(found, node.span)
+  check_size(found.list.size, node.span)
   found
 }
 
 fn Expander.term_for(edit self, variable: Node) -> Term {
   calls.check_variable(variable)
   label = variable.label()
-  if @expansion.response?.label() == label {
-    fail variable.span.mistake("{label} is the outcome, so it can't also explain itself.")
-  }
+  @check_not_outcome(label, variable.span)
 
   known = @expansion.variables.find_where(other => other.label() == label)
   if known is none { @expansion.variables.push(variable) }
   Term.single(known else (@expansion.variables.size - 1))
+}
+
+fn Expander.check_not_outcome(self, label: Str, span: Span) {
+  if @expansion.response?.label() == label {
+    fail span.mistake("{label} is the outcome, so it can't also explain itself.")
+  }
 }
 
 fn Expander.other_fields(edit self, span: Span) -> Terms {
@@ -144,8 +168,8 @@ fn Expander.other_fields(edit self, span: Span) -> Terms {
     fail span.mistake("A dot means every other variable in the sample, so it needs sample rows.")
   }
 
-  outcome = @expansion.response?.sources() else []
-  others = @fields.filter(field => not outcome.has(field))
+  taken = (@expansion.response?.sources() else []) + @expansion.effects.fields()
+  others = @fields.filter(field => not taken.has(field))
 
   // One past the limit is enough to have the formula refused.
   Terms.of(others.first_items(max_terms + 1)
@@ -191,14 +215,14 @@ fn power(base: Terms, exponent: Node) -> Terms {
   var found = base
   for _ in 1..min(count, base.list.size) {
     found = interactions(base, found)
-    check_size(found, exponent.span)
+    check_size(found.list.size, exponent.span)
   }
 
   found
 }
 
-fn check_size(found: Terms, span: Span) {
-  if found.list.size > max_terms {
+fn check_size(term_count: Int, span: Span) {
+  if term_count > max_terms {
     fail span.mistake("This makes more than {max_terms} terms, which is too many to show.")
   }
 }

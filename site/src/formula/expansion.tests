@@ -84,3 +84,24 @@ test "the terms are the different sets of letters" (products: List<(Letter, List
   expected = Set.of(written.map(letters => Set.of(letters).keys().sorted()))
   expect sets.sorted() == expected.keys().sorted()
 }
+
+fn effects_in(text: Str) -> Text {
+  found = expand(text, []) catch mistake { return mistake.message }
+  found.effects.list.map(effect => effect.label()).join(" ")
+}
+
+test "a fixed effect that's repeated, in any order, counts once toward the four" {
+  expect effects_in("y ~ 1 | city^week + week:city + factor(city)") == "city^week city"
+  expect effects_in("y ~ 1 | a + b + c + a^b^c + C(a) + c:a:b:a + b^b") == "a b c a^b^c"
+  expect effects_in("trips ~ price | a + b + c + d + e").starts_with("This page unpacks up to 4")
+}
+
+test "the outcome can't be a fixed effect" {
+  expect effects_in(each("y ~ a | y", "y ~ a | b^factor(y)")).starts_with("y is the outcome")
+}
+
+test "a dot leaves out the fixed effects' fields, which may still be written" {
+  fields: List<Text> = ["a", "y", "b", "c", "d"]
+  expect terms_in("y ~ . | b + d^a", fields: fields) == "1 c"
+  expect terms_in("y ~ . + b | b", fields: fields) == "1 a c d b"
+}

@@ -51,7 +51,6 @@ test "a mistake points at its cause" {
   expect complaint("y ~ base fare").starts_with("[fare] A +, * or : is missing")
   expect complaint("y = a").starts_with("[=] Write ~")
   expect complaint("y ~ a ~ b").starts_with("[~] A formula has one ~")
-  expect complaint("y ~ a | city").starts_with("[|] This page doesn't unpack |")
   expect complaint("y ~ poly(a, 2)").starts_with("[poly] This page doesn't unpack poly(). Write")
 }
 
@@ -121,4 +120,49 @@ test "an assignment changes nothing about how the rest is read" {
 test "an equation, or an outcome that's a comparison, isn't taken for an assignment" {
   expect complaint("y = log(a) + b").starts_with("[=] Write ~")
   expect parse("change < -1 ~ a").response?.label() == "change < -1"
+}
+
+fn effects_in(text: Str) -> List<Text> { parse(text).effects.map(effect => effect.label()) }
+
+test "fixed effects are fields, with or without factor(), and joined by ^ or :" {
+  expect effects_in("y ~ a | city + factor(week)") == ["city", "week"]
+  expect effects_in("f <- y ~ a|C(city):`a|b`**as.factor(day)^city") == ["city^`a|b`^day"]
+  expect effects_in(each("a | city", "~ a | city")) == ["city"]
+  expect grouping("y ~ a + b | city") == "[a+b]"
+}
+
+test "anything else after the bar, and any other bar, gets a hint that fits" {
+  (text, start) = each(
+    ("trips ~ price |", "[] The formula stops where a fixed effect"),
+    ("trips ~ price | city^", "[] The formula stops where a fixed effect"),
+    ("trips ~ price | city * week", "[*] * doesn't join fixed effects. Write city + week"),
+    ("trips ~ price | city[hour]", "[[] This page doesn't unpack a slope for each group"),
+    ("trips ~ price + (1 | city)", "[|] This page doesn't unpack random effects"),
+    ("trips ~ log(km) + (1 + price || city)", "[|] This page doesn't unpack random effects"),
+    ("trips ~ price | week + (1 | city)", "[(] This page doesn't unpack random effects"),
+    ("trips ~ hour | city | price ~ rain", "[~] This page doesn't unpack instruments"),
+    ("trips ~ hour | price ~ rain", "[~] This page doesn't unpack instruments"),
+    ("trips ~ price | city | week", "[|] A formula has one |"),
+    ("trips ~ price || city", "[|] A formula has one |"),
+    ("trips | city ~ price", "[|] The | and its fixed effects go last"),
+    ("trips ~ | city", "[|] A variable is missing before this |"),
+    ("trips ~ I((a > 1 | b > 1))", "[|] This page doesn't read | inside a function"),
+    ("trips ~ price | log(city)", "[log] A fixed effect is just a field"),
+    ("trips ~ price | factor(city^week)", "[factor] A fixed effect is just a field"),
+    ("trips ~ price | factor(", "[factor] A fixed effect is just a field"),
+    ("trips ~ price | (city + week)", "[(] Fixed effects take no parentheses"),
+    ("trips ~ price | city - 1", "[-] Nothing can be subtracted"),
+    ("trips ~ price | city week", "[week] A + or ^ is missing"),
+    ("trips ~ price | 'city'", "['city'] A name goes in `backticks`"),
+    ("trips ~ price | city^2", "[2] After the | come only the names of fields"),
+    ("trips ~ price | 0", "[0] After the | come only the names of fields"),
+    ("trips ~ price | .", "[.] After the | come only the names of fields"),
+  )
+
+  expect complaint(text).starts_with(start)
+}
+
+test "any text after a bar is read or explained, without a panic" (picks: List<u8>) {
+  pieces = ["a", "factor", "(", ")", "+", "^", ":", "|", "~", "[", "1"]
+  expect not complaint("y ~ a | {picks.map(pick => pieces[Int(pick) % 11]).join(" ")}").is_empty()
 }

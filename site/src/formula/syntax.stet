@@ -2,8 +2,11 @@
 // call, so what `*` means depends on where it stands.
 import ./tokens { Span }
 
-pub data Formula { response: Node?, predictors: Node }
+pub data Formula { response: Node?, predictors: Node, effects: List<FixedEffect> = [] }
 pub data Node { shape: Shape, span: Span }
+
+// It has a group for each combination of its fields' values.
+pub data FixedEffect { fields: List<Text>, span: Span }
 
 pub type Shape =
   | name(Text)
@@ -48,6 +51,8 @@ pub table Function | written: Str {
 pub fn Operator.is_comparison(self) -> Bool { @precedence == Operator.equal.precedence }
 
 pub fn Function.makes_category(self) -> Bool { self is :factor | :as_factor | :categorical }
+
+pub fn FixedEffect.label(self) -> Text { @fields.map(field => tokens.write_name(field)).join("^") }
 
 // The node with standard spacing, so that two spellings of a variable get the same label.
 pub fn Node.label(self) -> Text {

@@ -1,6 +1,7 @@
 // Says which columns a model has. This is only for proofs, and layout.stet is proved against it.
 import ./layout { Column, Part }
 import ./variables { Variable }
+import ../formula/expansion { Expansion }
 import ../formula/terms { Term, same_variables_make_equal_terms }
 
 // No two columns multiply the same variables at the same levels, in whatever order.
@@ -35,11 +36,19 @@ pub spec fn all_differ(products: [List<Part>]) -> Bool {
   }
 }
 
-// A term has a column for each way to give every one of its variables a role that fits.
-pub spec fn are_the_columns_of(columns: [Column], terms: [Term], variables: [Variable]) -> Bool {
+// A term has a column for each way to give every one of its variables a role that fits. But beside
+// fixed effects, the intercept has none.
+pub spec fn are_the_columns_of(
+  columns: [Column],
+  expanded: Expansion,
+  variables: [Variable],
+) -> Bool {
+  terms = expanded.terms.list
   every column: Column {
+    is_replaced = expanded.effects.list.size > 0 and column.term.variables.size == 0
     columns.has(column)
-      == any position in 0..terms.size { belongs(column, terms, variables, position) }
+      == (not is_replaced
+        and any position in 0..terms.size { belongs(column, terms, variables, position) })
   }
 }
 

@@ -25,7 +25,9 @@ pub type Design {
   claim @variables.all_distinct(variable => variable.label)
   // The columns are all those that R's rules call for, with each category's baseline, and no
   // others.
-  claim are_the_columns_of(@columns, @expansion.terms.list, @variables)
+  claim are_the_columns_of(@columns, @expansion, @variables)
+  // Beside fixed effects, the rules are those for a formula with an intercept.
+  claim if @expansion.has_effects() { @expansion.terms.list.any(term => term.is_intercept()) }
   claim are_simplest_first(@expansion.terms.list)
   claim every variable in @variables {
     variable.is_read_from(@table) and variable.has_every_level()

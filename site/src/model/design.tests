@@ -1,4 +1,4 @@
-import ./helpers { design_of }
+import ./helpers { design_of, formula_from }
 import ./layout { TooManyColumns }
 
 fn names(model: Design) -> Text {
@@ -58,4 +58,19 @@ test "too many columns are refused, and the term is named" {
   expect design_of("city:zone:state:region:market") fails TooManyColumns {
     term: "city:zone:state:region:market",
   }
+}
+
+test "beside fixed effects, the columns are those that follow an intercept" (bits: u16) {
+  city = each("Austin", "Boston")
+  plain = design_of(formula_from(bits | 1), city: city)
+  fixed = design_of("{formula_from(bits)}{each("", " - 1")} | city + week", city: city)
+  expect fixed.columns == plain.columns[1..]
+}
+
+test "neither groups nor the intercept that they replace count toward the limits" {
+  rows = "a,b" + List.filled_by(201, n => "\n{n},{n}").join("")
+  expect design_of("factor(a) | b", rows: rows).columns.size == 200
+  expect design_of("a + factor(a) | b", rows: rows) fails TooManyColumns { term: "factor(a)" }
+  header = List.filled_by(201, n => "x{n}").join(",")
+  expect design_of(". | x0", rows: header).columns.size == 200
 }

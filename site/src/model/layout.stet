@@ -37,14 +37,15 @@ pub fn Column.part_for(self, variable: Int) -> Part? {
 pub fn columns_for(expanded: Expansion, variables: [Variable]) -> List<Column> {
   proved require are_simplest_first(expanded.terms.list)
   claim if succeeds { has_no_repeats(result) }
-  claim if succeeds { are_the_columns_of(result, expanded.terms.list, variables) }
+  claim if succeeds { are_the_columns_of(result, expanded, variables) }
 
   var columns = List<Column>()
   for position, term in expanded.terms.list {
     invariant has_no_repeats(columns)
     invariant every column: Column {
       columns.has(column)
-        == any done in 0..position { belongs(column, expanded.terms.list, variables, done) }
+        == (not expanded.is_replaced(column.term)
+          and any done in 0..position { belongs(column, expanded.terms.list, variables, done) })
     }
 
     invariant every column in columns {
@@ -52,6 +53,7 @@ pub fn columns_for(expanded: Expansion, variables: [Variable]) -> List<Column> {
         and are_for(column.parts, column.term.variables)
     }
 
+    if expanded.is_replaced(term) { continue }
     own = columns_of(expanded.terms.list, variables, position, max_columns - columns.size)
       else fail TooManyColumns { term: expanded.label(term) }
     prove every earlier in columns {
