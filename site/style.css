@@ -11,6 +11,7 @@
   --paper: light-dark(#f7f4ed, #15171b);
   --sheet: light-dark(#fff, #1e2127);
   --alarm: light-dark(#b3261e, #ff9d94);
+  --absorbed: light-dark(#6a3ab2, #cba9ff);
   --caution: light-dark(#855b00, #f0c661);
   --calm: light-dark(#23693f, #86d6a2);
 }
@@ -34,6 +35,7 @@ code { font-family: var(--font-code); background: none; border: 0; padding: 0; o
 .note { color: var(--muted-foreground); font-size: 0.85rem; overflow-wrap: anywhere }
 
 .redundant { --tone: var(--alarm) }
+.absorbed { --tone: var(--absorbed) }
 .too_close, .near { --tone: var(--caution) }
 .too_few_rows { --tone: var(--muted-foreground) }
 .verdict { padding: 0.1rem 0.55rem; border-radius: 1rem; background: var(--tone); color: var(--sheet); font-size: 0.78rem; font-weight: 600; white-space: nowrap }

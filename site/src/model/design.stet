@@ -1,6 +1,7 @@
 // A formula's terms, variables and columns, which are all that the page explains.
 import ./category { Category }
 import ./column_rules { are_the_columns_of, has_no_repeats }
+import ./grouping { Grouping }
 import ./layout { Column, Part }
 import ./variables { Choice, Variable }
 import ../formula/expansion { Expansion }
@@ -11,6 +12,8 @@ pub type Design {
   pub readonly expansion: Expansion,
   pub readonly variables: List<Variable>,
   pub readonly columns: List<Column>,
+  // One for each fixed effect.
+  pub readonly groupings: List<Grouping>,
   // The sample is kept here, so that no design can be checked against rows that aren't its own.
   // It's shared, since copying a large one at every key would slow typing down.
   pub readonly table: Frozen<Sample>,
@@ -32,6 +35,8 @@ pub type Design {
   claim every variable in @variables {
     variable.is_read_from(@table) and variable.has_every_level()
   }
+  claim @groupings.size == @expansion.effects.list.size
+    and every at, own in @groupings { own.is_read_from(@expansion.effects.list[at], @table) }
 
 pub fn build(formula: Str, table: Frozen<Sample>, choices: Map<Text, Choice>) -> Design {
   claim if succeeds { identical(result.table, table) }
@@ -43,7 +48,8 @@ pub fn build(formula: Str, table: Frozen<Sample>, choices: Map<Text, Choice>) ->
   )
 
   columns = layout.columns_for(expanded, described)
-  Design { expansion: expanded, variables: described, columns, table }
+  groupings = expanded.effects.list.map(effect => grouping.of(effect, table))
+  Design { expansion: expanded, variables: described, columns, groupings, table }
 }
 
 // A level that the person chose is the baseline, and no column measures it against another.

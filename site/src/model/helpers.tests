@@ -21,3 +21,17 @@ pub fn formula_from(bits: u16) -> Text {
 
   formula
 }
+
+// City absorbs treated, week absorbs post, and the two together absorb tenure.
+pub const three_weeks = """
+  city,week,treated,post,price,tenure,fare
+  Austin,1,0,0,8,1,17
+  Austin,2,0,0,9,2,19
+  Austin,3,0,1,12,3,25
+  Boston,1,1,0,10,5,22.5
+  Boston,2,1,0,14,6,30.5
+  Boston,3,1,1,11,7,24.5
+  Chicago,1,0,0,7,11,18
+  Chicago,2,0,0,13,12,30
+  Chicago,3,0,1,9,13,22
+  """

@@ -1,8 +1,8 @@
 // Fills the columns in from the sample rows, and gives each a verdict.
+import ./absorption
 import ./closeness { Approximation }
-import ./combination { Combination, reproduces }
+import ./combination { Combination, Groups, reproduces }
 import ./matrix_rules { exact_product, factor, is_entry, is_row_of }
-import ./search
 import ../formula/calls
 import ../formula/syntax { Node }
 import ../model/design { Design }
@@ -22,16 +22,31 @@ pub type Check =
 
 pub data Hole { line: Int, name: Text }
 
-pub type Verdict = distinct | redundant(Combination) | too_few_rows | close(Approximation)
+pub type Verdict =
+  | distinct
+  | absorbed(Combination)
+  | redundant(Combination)
+  | too_few_rows
+  | close(Approximation)
 
 pub type Audit {
   pub readonly lines: List<Int>,
   pub readonly rows: List<List<Number>>,
+  // One for each fixed effect.
+  pub readonly groups: List<Groups>,
   pub readonly verdicts: List<Verdict>,
 }
   // A column is called redundant only with an exact combination that reproduces it on every row.
   claim every column in 0..@verdicts.size {
-    if @verdicts[column] is :redundant(found) { reproduces(found, column, @rows, []) }
+    if @verdicts[column] is :redundant(found) { reproduces(found, column, @rows, @groups) }
+  }
+  // It's called absorbed only with exact values for groups that do so without any column's help.
+  claim every column in 0..@verdicts.size {
+    if @verdicts[column] is :absorbed(found) {
+      reproduces(found, column, @rows, @groups)
+        and found.multiples.is_empty()
+        and not found.effects.is_empty()
+    }
   }
   // Any column at all could be made from as many others as there are rows, so that shows nothing.
   claim every verdict in @verdicts {
@@ -55,6 +70,15 @@ pub fn run(design: Design) -> Check {
   }
 
   claim if result is :done(audit) { audit.verdicts.size == design.columns.size }
+
+  // Each row is checked in its own group of each fixed effect, so none of them is missing there.
+  claim if result is :done(audit) {
+    audit.groups.size == design.groupings.size and every effect, own in design.groupings {
+      every at in 0..design.table.rows.size {
+        own.of_row[at] == some(audit.groups[effect].of_row[at])
+      }
+    }
+  }
 
   // A fit drops a row that has no outcome, so such rows are only checked if no row has one.
   claim if result is :done(_) and design.expansion.response is some(outcome) {
@@ -82,6 +106,11 @@ pub fn run(design: Design) -> Check {
       every at in 0..index { table.has_values(table.rows[at], given.sources()) }
     }
 
+    if design.groupings.filter_map(own => own.missing_on(index)).first() is some(name) {
+      holes.push(Hole { line: row.line, name })
+      continue
+    }
+
     rows.push(values_on(design, index, row.line) catch hole {
       holes.push(hole)
       continue
@@ -93,28 +122,44 @@ pub fn run(design: Design) -> Check {
   }
 
   if not holes.is_empty() { return :incomplete(holes) }
-  :done(judge(table.rows.map(row => row.line), rows, design.columns.size))
+  groups = design.groupings.map(own => Groups {
+    count: own.groups.size,
+    of_row: own.of_row.map(group => group else panic("a row with no group is a hole")),
+  })
+
+  :done(judge(table.rows.map(row => row.line), rows, groups, design.columns.size))
 }
 
-fn judge(take lines: List<Int>, take rows: List<List<Number>>, width: Size) -> Audit {
+fn judge(
+  take lines: List<Int>,
+  take rows: List<List<Number>>,
+  take groups: List<Groups>,
+  width: Size,
+) -> Audit {
   require not rows.is_empty()
-  claim identical(result.rows, old rows) and result.lines == old lines
+  claim identical(result.rows, old rows)
+    and result.lines == old lines
+    and result.groups == old groups
   claim result.verdicts.size == width
 
-  found = search.find(rows, width)
+  found = absorption.find(rows, width, groups)
   close = closeness.find(
     List.filled_by(width, column => if found.has(column) {
       none
     } else {
       some(rows.map(row => row[column].to_float()))
     }),
-    [],
+    groups,
   )
 
   var verdicts = List<Verdict>()
   for column in 0..width {
     proposed: Verdict = if found.combinations.get(column) is some(exact) {
-      :redundant(exact)
+      if exact.multiples.is_empty() and not exact.effects.is_empty() {
+        :absorbed(exact)
+      } else {
+        :redundant(exact)
+      }
     } else if found.too_few_rows.has(column) {
       :too_few_rows
     } else if close.get(column) is some(fit) {
@@ -125,16 +170,19 @@ fn judge(take lines: List<Int>, take rows: List<List<Number>>, width: Size) -> A
 
     // Rounded columns use up rows too, so one that the search relied on may have had too few.
     taken = columns_in(proposed)
-    is_short = taken.size >= rows.size or taken.any(other => verdicts[other] is :too_few_rows)
+
+    // The exact search has already counted the rows that its fixed effects use.
+    rows_used = taken.size + if proposed is :close(fit) { fit.rows_used_by_effects } else { 0 }
+    is_short = rows_used >= rows.size or taken.any(other => verdicts[other] is :too_few_rows)
     verdicts.push(if is_short { :too_few_rows } else { proposed })
   }
 
-  Audit { lines, rows, verdicts }
+  Audit { lines, rows, groups, verdicts }
 }
 
 fn columns_in(verdict: Verdict) -> List<Int> {
   match verdict {
-    :distinct | :too_few_rows => []
+    :distinct | :absorbed(_) | :too_few_rows => []
     :redundant(exact) => exact.multiples.map(multiple => multiple.column)
     :close(fit) => fit.columns()
   }
@@ -142,7 +190,9 @@ fn columns_in(verdict: Verdict) -> List<Int> {
 
 fn missing_fields(design: Design) -> List<Text> {
   needed = design.used_variables().flat_map(variable => design.variables[variable].node.sources())
-  Set.of(needed).keys().filter(field => not design.table.fields.has(field))
+  Set.of(design.expansion.effects.fields() + needed)
+    .keys()
+    .filter(field => not design.table.fields.has(field))
 }
 
 // These are all the fields that the formula uses, except where it just takes their levels.

@@ -1,4 +1,4 @@
-import ../model/helpers { design_of }
+import ../model/helpers { design_of, three_weeks }
 
 const rides = "price,city,km\n10,Austin,2\n2.5,Boston,3\n4,Boston,7\n6,Chicago,1\n7,Austin,5"
 
@@ -153,12 +153,19 @@ test "no check runs on a number with marks between thousands, and nothing else i
   rows = "b{grouped.separator}a{lines.join("")}"
   for formula in [
     "a", "b:a", "I(a)", "log(a)", "I(a == 1200)", "factor(a > 8)", "factor(a) + a", "a ~ b",
-    "log(a) ~ b",
+    "log(a) ~ b", "a | a",
   ] {
     expect checked(formula, rows) == :grouped(at + 2, "a", grouped.written)
   }
 
-  for formula in ["b", "b + a - a", "factor(a)", "C(a) + b", "factor(a) ~ b"] {
+  for formula in ["b", "b + a - a", "factor(a)", "C(a) + b", "factor(a) ~ b", "b | a"] {
     expect checked(formula, rows) is :done(_)
   }
+}
+
+test "a fixed effect's field is needed on every row, before any column is" {
+  rows = three_weeks.replace("Austin,3,0,1,12", "Austin,NA,0,1,NA")
+  formula = each("price | city + week", "1 | city^week")
+  expect checked(formula, rows) == :incomplete([Hole { line: 4, name: "week" }])
+  expect checked("price | city^zone", three_weeks) == :missing_fields(["zone"])
 }

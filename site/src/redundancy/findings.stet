@@ -1,25 +1,36 @@
 // Turns verdicts into what's shown: an equation, the reason for it, and its arithmetic on each row.
 import ./audit { Audit, Check, Verdict }
 import ./combination { Combination }
+import ../meaning/prose
 import ../model/design { Design }
 import ../numbers/number { Number }
 import ../numbers/ratio { Ratio }
 
 pub table Severity | label: Str {
   redundant        | "Redundant"
+  absorbed         | "Absorbed"
   too_close        | "Too close to call"
   too_few_rows     | "Too few rows"
   near             | "Near miss"
 }
 
-pub data Finding { key column: Int, severity: Severity, summands: List<Summand>, reason: Text }
+// `effects` are the fixed effects that its equation names.
+pub data Finding {
+  key column: Int,
+  severity: Severity,
+  summands: List<Summand>,
+  effects: List<Int>,
+  reason: Text,
+}
+
 pub data Summand { key column: Int, weight: Number }
 
 // The exact duplicates come first.
 pub fn list(design: Design, check: Check) -> List<Finding> {
-  // What's shown as redundant is what passed the check, with the same weights, and all of it.
+  // What's shown as redundant or absorbed is what passed the check, with the same weights and fixed
+  // effects, and all of it.
   claim every finding in result {
-    if finding.severity == :redundant { is_backed_by(finding, check) }
+    if finding.severity is :redundant | :absorbed { is_backed_by(finding, check) }
   }
 
   claim if check is :done(checked) {
@@ -30,16 +41,26 @@ pub fn list(design: Design, check: Check) -> List<Finding> {
     }
   }
 
+  claim if check is :done(checked) {
+    every column, verdict in checked.verdicts {
+      if verdict is :absorbed(_) {
+        any finding in result { finding.column == column and finding.severity == :absorbed }
+      }
+    }
+  }
+
   :done(checked) = check else return []
   var found = List<Finding>()
   for column, verdict in checked.verdicts {
     severity = severity_of(verdict) else continue
     summands = summands_of(verdict)
+    effects = effects_of(verdict)
     found.push(Finding {
       column,
       severity,
       summands,
-      reason: reason_for(design, severity, summands),
+      effects,
+      reason: reason_for(design, severity, summands, effects),
     })
   }
 
@@ -48,8 +69,11 @@ pub fn list(design: Design, check: Check) -> List<Finding> {
 
 spec fn is_backed_by(finding: Finding, check: Check) -> Bool {
   :done(checked) = check else return false
-  checked.verdicts.get(finding.column) is some(:redundant(exact))
-    and spell_out(finding.summands, exact)
+  match (finding.severity, checked.verdicts.get(finding.column)) {
+    (:redundant, some(:redundant(exact))) | (:absorbed, some(:absorbed(exact))) =>
+      spell_out(finding.summands, exact) and finding.effects == exact.effects.map(own => own.effect)
+    else => false
+  }
 }
 
 spec fn spell_out(summands: [Summand], exact: Combination) -> Bool {
@@ -62,9 +86,11 @@ spec fn spell_out(summands: [Summand], exact: Combination) -> Bool {
 
 fn severity_of(verdict: Verdict) -> Severity? {
   claim (result == Severity.redundant) == (verdict is :redundant(_))
+  claim (result == Severity.absorbed) == (verdict is :absorbed(_))
 
   match verdict {
     :distinct => none
+    :absorbed(_) => Severity.absorbed
     :redundant(_) => Severity.redundant
     :too_few_rows => Severity.too_few_rows
     :close(fit) => if fit.is_within_rounding { Severity.too_close } else { Severity.near }
@@ -75,7 +101,7 @@ fn summands_of(verdict: Verdict) -> List<Summand> {
   claim if verdict is :redundant(exact) { spell_out(result, exact) }
 
   match verdict {
-    :distinct | :too_few_rows => []
+    :distinct | :absorbed(_) | :too_few_rows => []
     :redundant(exact) => exact.multiples.map(multiple => Summand {
       column: multiple.column,
       weight: :exact(Ratio(multiple.times, exact.divisor)),
@@ -85,23 +111,51 @@ fn summands_of(verdict: Verdict) -> List<Summand> {
   }
 }
 
-fn reason_for(design: Design, severity: Severity, summands: [Summand]) -> Text {
+fn effects_of(verdict: Verdict) -> List<Int> {
+  match verdict {
+    :distinct | :too_few_rows => []
+    :absorbed(exact) | :redundant(exact) => exact.effects.map(own => own.effect)
+    :close(fit) => fit.effects
+  }
+}
+
+fn reason_for(design: Design, severity: Severity, summands: [Summand], effects: [Int]) -> Text {
+  makers = makers_of(not summands.is_empty(), not effects.is_empty())
   match (severity, summands) {
-    (:near, _) => "Earlier columns almost make this one, so its estimate may be very imprecise."
+    (:absorbed, _) => why_absorbed(effects.map(effect => design.groupings[effect].label))
+    (:near, _) => "{makers} almost make this one, so its estimate may be very imprecise."
     (:too_close, _) => "This holds to within rounding, so software would probably drop the column, "
       + "but no exact combination was found."
+    (:too_few_rows, _) if design.expansion.has_effects() => "These rows can't separate it from the fixed effects and earlier columns, though more rows might."
     (:too_few_rows, _) =>
       "These rows can't separate it from earlier columns, though more rows might."
     (:redundant, []) => "It's 0 on every row, so the sample says nothing about its coefficient."
     (:redundant, [only]) if design.columns[only.column].term.is_intercept() =>
       "It never varies in the sample, so it can't be told apart from the intercept."
-    (:redundant, [only]) => "It moves in lockstep with {design.name(only.column)}, so the two can't be estimated separately."
-    (:redundant, _) => "Earlier columns already make this one, so it can't be estimated separately."
+    (:redundant, [only]) if effects.is_empty() => "It moves in lockstep with {design.name(only.column)}, so the two can't be estimated separately."
+    (:redundant, _) => "{makers} already make this one, so it can't be estimated separately."
   }
 }
 
+table makers_of(has_columns: Bool, has_effects: Bool) -> Str {
+  _     | false => "Earlier columns"
+  true  | true  => "Earlier columns and fixed effects"
+  false | true  => "Fixed effects"
+}
+
+fn why_absorbed(effects: [Text]) -> Text {
+  names = prose.listed(effects.map(label => prose.word(label, :plain))).plain_text()
+  if effects.size == 1 {
+    "It can't be estimated, because it's absorbed by {names}: it never varies within a group."
+  } else {
+    "It can't be estimated, because it's absorbed by {names} together: it's a sum of one value for each of a row's groups."
+  }
+}
+
+pub fn Severity.is_exact(self) -> Bool { self is :redundant | :absorbed }
+
 pub fn Finding.relation(self) -> Text {
-  if @severity == :redundant { "=" } else { "≈" }
+  if @severity.is_exact() { "=" } else { "≈" }
 }
 
 // What goes before a column in a sum, such as " − 2.5 × ". An exact weight is never shortened.
@@ -122,22 +176,47 @@ table sign(is_first: Bool, is_negative: Bool) -> Str {
   false | true  => " − "
 }
 
-// Writes the sum, with whatever `operand` gives for each column.
-pub fn Finding.sum_text(self, operand: fn(Int) -> Text) -> Text {
+// Writes the sum, with whatever `operand` gives for each column, and then `effects`.
+pub fn Finding.sum_text(self, operand: fn(Int) -> Text, effects: [Text] = []) -> Text {
   var text = ""
   for index, summand in @summands {
     text.add("{summand.prefix(index == 0)}{operand(summand.column)}")
+  }
+
+  for effect in effects {
+    text.add(if text.is_empty() { effect } else { " + {effect}" })
   }
 
   if text.is_empty() { "0" } else { text }
 }
 
 // The sum with one row's numbers put in.
-pub fn Finding.working(self, row: [Number]) -> Text {
-  @sum_text(column => if row[column].is_negative() {
-    "({row[column].full_text()})"
-  } else {
-    row[column].full_text()
+pub fn Finding.working(self, row: [Number], group_values: [Number] = []) -> Text {
+  @sum_text(
+    column => as_operand(row[column]),
+    effects: group_values.map(value => as_operand(value)),
+  )
+}
+
+fn as_operand(value: Number) -> Text {
+  if value.is_negative() { "({value.full_text()})" } else { value.full_text() }
+}
+
+// The value of row `at`'s group, for each fixed effect that the column's equation names. There can
+// be a great many, so they're only put in lowest terms when they're shown.
+pub fn group_values(checked: Audit, column: Int, at: Int) -> List<Number> {
+  claim if checked.verdicts.get(column) is some(:absorbed(exact) | :redundant(exact)) {
+    result.size == exact.effects.size and every position, own in exact.effects {
+      result[position] is :exact(shown)
+        and own.on_row(checked.groups, at) is some(value)
+        and shown.is_worth(value.value(), exact.divisor.value())
+    }
+  }
+
+  :absorbed(exact) | :redundant(exact) = checked.verdicts[column] else return []
+  exact.effects.map(own => {
+    value = own.on_row(checked.groups, at) else panic("the check found a value for every row")
+    Number.exact(Ratio(value, exact.divisor))
   })
 }
 

@@ -1,6 +1,7 @@
 import ./determinants { are_independent }
+import ./ranks { Expected, random_panel }
 import ./screening
-import ../model/helpers { design_of }
+import ../model/helpers { design_of, three_weeks }
 
 fn findings_in(formula: Str, rows: Str) -> List<Finding> {
   model = design_of(formula, rows: rows)
@@ -10,7 +11,10 @@ fn findings_in(formula: Str, rows: Str) -> List<Finding> {
 fn equations(formula: Str, rows: Str) -> List<Text> {
   model = design_of(formula, rows: rows)
   findings_in(formula, rows).map(finding => {
-    sum = finding.sum_text(column => model.name(column))
+    sum = finding.sum_text(
+      column => model.name(column),
+      effects: finding.effects.map(effect => "{model.groupings[effect].label} effect"),
+    )
     "{finding.severity.label}: {model.name(finding.column)} {finding.relation()} {sum}"
   })
 }
@@ -158,4 +162,76 @@ test "a weight that the screening takes for 0 still counts toward too few rows" 
   expect findings_in("0 + a + b + c", "a,b,c\n1,0,1\n0,1,{screening.prime}")
       .map(finding => finding.severity)
     == [:too_few_rows]
+}
+
+test "a column is absorbed by the fixed effects that it needs, and no equation uses it" {
+  expect equations("trips ~ treated * post + price | city + week", three_weeks)
+    == ["Absorbed: treated = city effect", "Absorbed: post = week effect"]
+  expect equations("trips ~ tenure + price + fare | city + week", three_weeks)
+    == ["Redundant: fare = 2 × price + city effect", "Absorbed: tenure = city effect + week effect"]
+  expect equations(
+    "treated + price + I(price + treated) + I(0 * price) + I(2 * price) | week + city",
+    three_weeks,
+  )
+    == [
+      "Redundant: I(price + treated) = price + city effect",
+      "Redundant: I(0 * price) = 0",
+      "Redundant: I(2 * price) = 2 × price",
+      "Absorbed: treated = city effect",
+    ]
+}
+
+test "a column that's rounded, or off by a hair, is never absorbed" {
+  rows = three_weeks.replace(",13,22", ",13.000000001,22")
+  expect equations(
+    each("tenure + price + fare | city + week", "price + fare + tenure | city + week"),
+    rows,
+  )
+    == [
+      "Redundant: fare = 2 × price + city effect",
+      "Too close to call: tenure ≈ city effect + week effect",
+    ]
+  expect equations("log(week) + price | city + week", rows)
+    == ["Too close to call: log(week) ≈ week effect"]
+  expect equations("tenure | city + week", three_weeks.replace(",13,22", ",13.01,22"))
+    == ["Near miss: tenure ≈ city effect + week effect"]
+}
+
+test "fixed effects that could make any column leave too few rows, for a rounded one too" {
+  formula = "trips ~ treated + {each("price", "log(price)")} | city^week + week:city + factor(city)"
+  expect findings_in(formula, three_weeks).map(finding => (finding.severity, finding.effects))
+    == [(:absorbed, [1]), (:too_few_rows, [])]
+}
+
+test "from the pasted text on, the verdicts are the model's, and what's shown adds up" (seed: u32) {
+  panel = random_panel(seed)
+  effects = List.filled_by(panel.groups.size, effect => "g{effect}")
+  lines = List.filled_by(panel.columns[0].size, row => {
+    cells =
+      panel.columns.map(column => "{column[row]}e-1") + panel.groups.map(own => "{own.of_row[row]}")
+    "\n{cells.join(",")}"
+  })
+
+  model =
+    design_of(". | {effects.join(" + ")}", rows: "a,b,c,d,e,{effects.join(",")}{lines.join("")}")
+  check = audit.run(model)
+  :done(checked) = check else panic("the check didn't run")
+  found = list(model, check)
+  for column, expected in panel.expected() {
+    own = found.first_where(finding => finding.column == column and finding.severity != :near)
+    match expected {
+      :fine => expect own is none
+      :too_few_rows => expect own?.severity == Severity.too_few_rows
+      :made(named, taken) => {
+        shown = own else panic("it was passed as fine")
+        is_absorbed = taken.is_empty() and not named.is_empty()
+        expect shown.severity == if is_absorbed { Severity.absorbed } else { Severity.redundant }
+        expect shown.effects == named and shown.summands.map(part => part.column) == taken
+        for at, row in checked.rows {
+          expect worked_out(shown.working(row, group_values: group_values(checked, column, at)))
+            == row[column]
+        }
+      }
+    }
+  }
 }

@@ -1,7 +1,7 @@
-// The columns that earlier ones make, each with the evidence.
+// The columns that fixed effects or earlier columns make, each with the evidence.
 import fields
 import extra/data_table
-import ./names { ColumnName }
+import ./names { ColumnName, EffectName }
 import ../model/design { Design }
 import ../redundancy/audit { Audit }
 import ../redundancy/findings { Finding }
@@ -9,7 +9,7 @@ import ../redundancy/findings { Finding }
 // Any more would push the explanations off the screen.
 const shown_at_first = 3
 
-data Working { line: Int, sum: Text, value: Text }
+data Working { line: Int, groups: Text, sum: Text, value: Text }
 Working is fields.Fields
 
 pub view Duplicates(model: Design, checked: Audit, found: [Finding]) {
@@ -43,7 +43,7 @@ view Evidence(model: Design, checked: Audit, finding: Finding) {
     <p>
       <span class="reason">{finding.reason}</span>
       " "
-      if finding.severity == :redundant {
+      if finding.severity.is_exact() {
         <button
           class="link"
           aria-label="Check every row of {model.name(finding.column)}"
@@ -54,7 +54,7 @@ view Evidence(model: Design, checked: Audit, finding: Finding) {
         </button>
       }
     </p>
-    if @is_open and finding.severity == :redundant {
+    if @is_open and finding.severity.is_exact() {
       <RowByRow model={model} checked={checked} finding={finding}/>
     }
   </div>
@@ -64,26 +64,26 @@ pub view Equation(model: Design, finding: Finding) {
   <code class="equation">
     <ColumnName model={model} column={finding.column}/>
     " {finding.relation()} "
-    if finding.summands.is_empty() { "0" }
+    if finding.summands.is_empty() and finding.effects.is_empty() { "0" }
     for index, summand in finding.summands {
       "{summand.prefix(index == 0)}"
       <ColumnName model={model} column={summand.column}/>
+    }
+    for index, effect in finding.effects key index {
+      if index > 0 or not finding.summands.is_empty() { " + " }
+      <EffectName model={model} effect={effect}/>
     }
   </code>
 }
 
 view RowByRow(model: Design, checked: Audit, finding: Finding) {
-  live rows = List.filled_by(checked.rows.size, at => Working {
-    line: checked.lines[at],
-    sum: finding.working(checked.rows[at]),
-    value: "= {checked.rows[at][finding.column].full_text()}",
-  })
-
+  live rows = List.filled_by(checked.rows.size, at => working_on(model, checked, finding, at))
   live columns = [
     data_table.column("line", "Line", sortable: false),
+    data_table.column("groups", "Its groups", sortable: false, cell_class: "wrap"),
     data_table.column("sum", "The combination", sortable: false, cell_class: "wrap"),
     data_table.column("value", model.name(finding.column), sortable: false),
-  ]
+  ].filter(column => column.field != "groups" or not finding.effects.is_empty())
   live table = data_table.table(@rows, row => "{row.line}", @columns)
 
   <data_table.Table
@@ -93,4 +93,20 @@ view RowByRow(model: Design, checked: Audit, finding: Finding) {
     class="figures"
   />
   if @table.page_count > 1 { <data_table.Footer table={@table}/> }
+}
+
+fn working_on(model: Design, checked: Audit, finding: Finding, at: Int) -> Working {
+  values = findings.group_values(checked, finding.column, at)
+  groups = List.filled_by(values.size, position => {
+    effect = finding.effects[position]
+    own = model.groupings[effect]
+    "{own.label}[{own.group_name(checked.groups[effect].of_row[at])}] = {values[position].full_text()}"
+  })
+
+  Working {
+    line: checked.lines[at],
+    groups: groups.join(", "),
+    sum: finding.working(checked.rows[at], group_values: values),
+    value: "= {checked.rows[at][finding.column].full_text()}",
+  }
 }

@@ -1,5 +1,6 @@
 import test_tabs { css, open_tab }
 import ./helpers { enter, open_with }
+import ../model/helpers as models
 
 with test_tabs
 
@@ -94,4 +95,48 @@ test "one more row can show that a column with too few rows is redundant" {
   expect tab.texts(css(".outcome")) == ["1 is redundant in the 4 sample rows."]
   expect tab.texts(css(".finding .equation"))
     == ["fee = (Intercept) + 1.5 × city[Boston] + 3 × city[Chicago]"]
+}
+
+test "an absorbed column is counted apart, and comes with the value of each row's group" {
+  tab = open_with("trips ~ treated * post + price | city + week", models.three_weeks)
+  expect tab.texts(css(".summary h2")) == ["4 columns from 4 terms, and 2 fixed effects"]
+  expect tab.texts(css(".outcome")) == ["2 are absorbed in the 9 sample rows."]
+  expect tab.texts(css(".finding header"))
+    == ["Absorbed treated = city effect", "Absorbed post = week effect"]
+  tab.click("Check every row of treated")
+  expect tab.texts(css(".finding td:nth-child(2)"))
+    == ["Austin] = 0", "Boston] = 1", "Chicago] = 0"].flat_map(end => List.filled(3, "city[{end}"))
+}
+
+test "a redundant column's check adds its groups' values to its columns" {
+  tab = open_with("trips ~ tenure + price + fare | city + week", models.three_weeks)
+  expect tab.texts(css(".outcome > *"))
+    == ["1 is absorbed in the 9 sample rows.", "1 is redundant in the 9 sample rows."]
+  expect tab.texts(css(".finding .equation"))
+    == ["fare = 2 × price + city effect", "tenure = city effect + week effect"]
+  expect tab.texts(css(".finding .reason"))[1].contains("absorbed by city and week together")
+  tab.click("Check every row of fare")
+  expect tab.texts(css(".finding td")).chunks(12).map(cells => cells[..4].join(" | ")) == [
+    "2 | city[Austin] = 1 | 2 × 8 + 1 | = 17",
+    "5 | city[Boston] = 2.5 | 2 × 10 + 2.5 | = 22.5",
+    "8 | city[Chicago] = 4 | 2 × 7 + 4 | = 18",
+  ]
+  enter(tab, "Sample rows", models.three_weeks.replace(",13,22", ",13.000000001,22"))
+  expect tab.texts(css(".finding header"))[1]
+    == "Too close to call tenure ≈ city effect + week effect"
+  expect tab.count(css(".absorbed")) == 0
+}
+
+test "a hole in a fixed effect stops the check, and without rows nothing is absorbed" {
+  rows = models.three_weeks.replace("Austin,3", "Austin,NA")
+  tab = open_with("trips ~ treated * post + price | city + week", rows)
+  expect tab.is_visible("Not checked: line 4 has no usable value for week.")
+  tab.click("Remove 1 incomplete row")
+  expect tab.is_visible("2 are absorbed in the 8 sample rows.")
+  tab.click("Clear")
+  expect tab.texts(css(".summary h2")) == ["4 columns from 4 terms, and 2 fixed effects"]
+  expect tab.texts(css(".coefficient h3"))
+    == ["treated[yes]", "post[yes]", "price", "treated[yes]:post[yes]"]
+  expect tab.count(css(".absorbed")) == 0
+  expect tab.is_visible("The page needs rows to tell which columns the fixed effects absorb.")
 }

@@ -56,3 +56,7 @@ pub view Sentence(prose: Prose) {
     }
   }
 }
+
+pub view EffectName(model: Design, effect: Int) {
+  <span class="effect-name"><code>{model.groupings[effect].label}</code>" effect"</span>
+}

@@ -3,3 +3,4 @@ h2 { font-size: 1.5rem }
 .alarm { color: var(--alarm) }
 .caution { color: var(--caution) }
 .calm { color: var(--calm) }
+.absorption { color: var(--absorbed) }

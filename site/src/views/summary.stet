@@ -5,12 +5,15 @@ import ../workspace
 
 pub view Summary(model: Design, check: Check?) {
   width = model.columns.size
+  terms = model.terms().count(term => not model.expansion.is_replaced(term))
+  effects = model.groupings.size
 
   <div class="summary" role="status">
     <h2>
       {width.with_noun("column", "columns")}
       " from "
-      {model.terms().size.with_noun("term", "terms")}
+      {terms.with_noun("term", "terms")}
+      if effects > 0 { ", and {effects.with_noun("fixed effect", "fixed effects")}" }
     </h2>
     <p class="outcome">
       if check is some(finished) {
@@ -19,6 +22,9 @@ pub view Summary(model: Design, check: Check?) {
         "Checking the sample rows…"
       }
     </p>
+    if effects > 0 and check is some(:no_rows) {
+      <p class="note">"The page needs rows to tell which columns the fixed effects absorb."</p>
+    }
     if check is some(:done(found)) and found.rows.size < width {
       <p class="note shortage">
         "{width} columns need at least {width} rows to be told apart, "
@@ -46,6 +52,7 @@ view Outcome(check: Check) {
 }
 
 view Tally(found: Audit) {
+  absorbed = found.verdicts.count(verdict => verdict is :absorbed(_))
   redundant = found.verdicts.count(verdict => verdict is :redundant(_))
 
   // These may be exact duplicates too, since a rounded column isn't searched.
@@ -53,13 +60,16 @@ view Tally(found: Audit) {
   short = found.verdicts.count(verdict => verdict is :too_few_rows)
   rows = found.rows.size.with_noun("sample row", "sample rows")
 
+  if absorbed > 0 {
+    <strong class="absorption">"{absorbed.with_noun("is", "are")} absorbed in the {rows}."</strong>
+  }
   if redundant > 0 {
     <strong class="alarm">"{redundant.with_noun("is", "are")} redundant in the {rows}."</strong>
   } else if doubtful > 0 {
     <span class="caution">
       "{doubtful.with_noun("is", "are")} too close to call in the {rows}."
     </span>
-  } else if short == 0 {
+  } else if short == 0 and absorbed == 0 {
     <span class.calm={found.verdicts.all(verdict => verdict is :distinct)}>
       "No exact duplicates in the {rows}."
     </span>
