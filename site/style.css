@@ -33,6 +33,7 @@ code { font-family: var(--font-code); background: none; border: 0; padding: 0; o
 .pile { display: grid; grid-template-columns: minmax(0, 1fr); gap: 0.75rem; padding: 0 }
 .sheet { background: var(--sheet); border: 1px solid var(--border); border-radius: 12px; padding: 1rem }
 .note { color: var(--muted-foreground); font-size: 0.85rem; overflow-wrap: anywhere }
+.kind { color: var(--muted-foreground); font-size: 0.72rem; letter-spacing: 0.06em; text-transform: uppercase }
 
 .redundant { --tone: var(--alarm) }
 .absorbed { --tone: var(--absorbed) }

@@ -11,6 +11,8 @@ pub type Reading =
   | linked(variable: Int, other: Int)
   // No comparison was found that leaves out this other column's coefficient.
   | overlapping(column: Int)
+  // It would be a starting point, but the fixed effects have taken those over.
+  | overlapping_effects
 
 // Fix `groups`, `pinned` and `held`, and take the difference that each move makes to the
 // prediction, one inside another. What's left is the coefficient.
@@ -30,6 +32,7 @@ pub fn of(design: Design, position: Int) -> Reading {
   moves = column.parts.filter(part => part.role == :amount)
     + column.parts.filter(part => part.role is :compared(_))
 
+  if moves.is_empty() and design.expansion.has_effects() { return :overlapping_effects }
   for move in moves {
     if linked_to(design, move.variable).first() is some(other) {
       return as_parabola(design, move.variable, other) else :linked(move.variable, other)

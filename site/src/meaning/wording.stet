@@ -10,6 +10,17 @@ import ../numbers/number
 pub data Explanation { title: Text, sentence: Prose, tips: List<Prose> = [] }
 
 pub fn explain(design: Design, found: Reading) -> Explanation {
+  plain = without_effects(design, found)
+  if not design.expansion.has_effects() { return plain }
+  names = listed(design.groupings.map(own => word(own.label, :variable)))
+  noun = word(if design.groupings.size == 1 { "fixed effect" } else { "fixed effects" }, :plain)
+  Explanation {
+    ..plain,
+    sentence: fill("_ This is net of the _ _.", [plain.sentence, names, noun]),
+  }
+}
+
+fn without_effects(design: Design, found: Reading) -> Explanation {
   match found {
     :comparison(comparison) => Explanation {
       title: title_of(comparison),
@@ -47,7 +58,23 @@ pub fn explain(design: Design, found: Reading) -> Explanation {
         word(design.name(column), :variable),
       ]),
     }
+    :overlapping_effects => Explanation {
+      title: "No meaning alone",
+      sentence: fill(
+        "It isn't a comparison by itself, because fixed effects set the starting points.",
+        [],
+      ),
+    }
   }
+}
+
+pub fn allowance(design: Design, effect: Int) -> Prose {
+  fields = design.groupings[effect].fields.map(field => word(field.label, :variable))
+  group = if fields is [only] { only } else { fill("combination of _", [listed(fields)]) }
+  fill(
+    "Each _ gets its own starting point for _. That allows for anything, measured or not, that's the same throughout such a group.",
+    [group, outcome(design)],
+  )
 }
 
 // Says what the column holds.

@@ -124,3 +124,24 @@ test "a sentence keeps the outcome apart, and names each baseline that it depend
       == involved.filter(variable => model.variables[variable].category is not none).sorted()
   }
 }
+
+test "beside fixed effects, each coefficient means what it does beside an intercept, net of them" (
+  bits: u16,
+) {
+  city = each("Austin", "Chicago")
+  plain = design_of(formula_from(bits | 1), city: city)
+  fixed = design_of("{formula_from(bits)} | city + zone:week", city: city)
+  for column in 0..fixed.columns.size {
+    before = explained(plain, column + 1).sentence
+      .plain_text()
+      .replace("(Intercept) covers the same ground", "fixed effects set the starting points")
+    expect explained(fixed, column).sentence.plain_text()
+      == "{before} This is net of the city and zone^week fixed effects."
+  }
+}
+
+test "a coefficient that isn't a plain comparison is net of the fixed effects too" {
+  formula = each("a + I(a^2)", "a + log(a)", "city:service")
+  expect said("y ~ {formula} | week", each(0, 1))
+    .ends_with(". This is net of the week fixed effect.")
+}

@@ -66,3 +66,9 @@ pub fn Grouping.group_name(self, group: Int) -> Text { @groups[group].join(", ")
 pub fn Grouping.missing_on(self, row: Int) -> Text? {
   @fields.first_where(field => field.cells[row] is none)?.label
 }
+
+pub fn Grouping.lone_rows(self) -> Int {
+  var sizes = List.filled(@groups.size, 0)
+  for group in @of_row.filter_map(own => own) { sizes[group] += 1 }
+  sizes.count(size => size == 1)
+}

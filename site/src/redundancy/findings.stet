@@ -221,7 +221,7 @@ pub fn group_values(checked: Audit, column: Int, at: Int) -> List<Number> {
 }
 
 // The columns that software would drop, and whose effect would then land partly on this one.
-pub fn absorbed_by(found: [Finding], column: Int) -> List<Int> {
+pub fn dropped_onto(found: [Finding], column: Int) -> List<Int> {
   found
     .filter(
       finding => finding.severity != :near

@@ -4,7 +4,6 @@ ol { display: grid; grid-template-columns: minmax(0, 1fr); gap: 0.6rem; margin: 
 .words { display: grid; gap: 0.35rem }
 header { display: flex; flex-wrap: wrap; align-items: baseline; gap: 0.1rem 0.8rem }
 h3 { font-size: 1rem; font-weight: 600 }
-.kind { color: var(--muted-foreground); font-size: 0.72rem; letter-spacing: 0.06em; text-transform: uppercase }
 .meaning { font: 1.12rem / 1.5 var(--font-heading); overflow-wrap: anywhere }
 .flagged { border-color: var(--tone) }
 .shared { color: var(--caution) }

@@ -1,14 +1,21 @@
 // A card for each column, which says what its coefficient would mean.
 import ./duplicates { Equation }
+import ./effects { EffectCard }
 import ./names { Beta, ColumnName, Sentence }
 import ./sketch { Sketch }
+import ../meaning/prose
 import ../meaning/reading
-import ../meaning/wording
+import ../meaning/wording { Explanation }
 import ../model/design { Design }
-import ../redundancy/findings { Finding }
+import ../redundancy/findings { Finding, Severity }
 
-pub view Coefficients(model: Design, flagged: [Finding]) {
-  if model.columns.is_empty() {
+pub view Coefficients(model: Design, flagged: [Finding], is_checked: Bool) {
+  for effect in 0..model.groupings.size {
+    <EffectCard model={model} effect={effect} flagged={flagged} is_checked={is_checked}/>
+  }
+  if model.columns.is_empty() and model.expansion.has_effects() {
+    <p class="empty">"There's no coefficient to explain. Add a variable before the |."</p>
+  } else if model.columns.is_empty() {
     <p class="empty">"This formula makes no columns. Add a variable, or 1 for an intercept."</p>
   } else {
     <p class="note">
@@ -24,8 +31,13 @@ pub view Coefficients(model: Design, flagged: [Finding]) {
 
 view Card(model: Design, column: Int, flagged: [Finding]) {
   live found = reading.of(model, column)
-  live explanation = wording.explain(model, @found)
-  live severity = flagged.first_where(finding => finding.column == column)?.severity
+  live own = flagged.first_where(finding => finding.column == column)
+  live severity = @own?.severity
+  live explanation = if @own is some(finding) and finding.severity == :absorbed {
+    Explanation { title: "Can't be estimated", sentence: prose.word(finding.reason, :plain) }
+  } else {
+    wording.explain(model, @found)
+  }
 
   <li class="sheet coefficient {@severity?.name else ""}" class.flagged={@severity is not none}>
     <Beta column={column}/>
@@ -43,12 +55,14 @@ view Card(model: Design, column: Int, flagged: [Finding]) {
       </p>
       <Warnings model={model} column={column} flagged={flagged}/>
     </div>
-    if @found is :comparison(comparison) { <Sketch model={model} moves={comparison.moves}/> }
+    if @severity != Severity.absorbed and @found is :comparison(comparison) {
+      <Sketch model={model} moves={comparison.moves}/>
+    }
   </li>
 }
 
 view Warnings(model: Design, column: Int, flagged: [Finding]) {
-  absorbed = findings.absorbed_by(flagged, column)
+  dropped = findings.dropped_onto(flagged, column)
 
   if flagged.first_where(finding => finding.column == column) is some(own) {
     <p>
@@ -60,8 +74,8 @@ view Warnings(model: Design, column: Int, flagged: [Finding]) {
       }
     </p>
   }
-  if absorbed.first() is some(first) {
-    others = if absorbed.size > 1 { " and {absorbed.size - 1} more" } else { "" }
+  if dropped.first() is some(first) {
+    others = if dropped.size > 1 { " and {dropped.size - 1} more" } else { "" }
     <p class="note shared">
       "In this sample, once software drops {model.name(first)}{others}, "
       "this coefficient takes on that effect too."

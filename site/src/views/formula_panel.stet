@@ -64,15 +64,33 @@ view Unfolding(model: Design) {
         </ul>
       </li>
     }
+    if model.expansion.has_effects() {
+      <li class="step">
+        <p><code>"|"</code><small>"fixed effects"</small></p>
+        <ul>
+          for at, step in model.expansion.effect_steps key at {
+            <li class="term" class.kept={not step.is_repeat}>
+              <b><code>{step.label}</code></b>
+              <small>
+                {if step.is_repeat { fate(:repeated, 0) } else { "no columns" }}
+              </small>
+            </li>
+          }
+        </ul>
+      </li>
+    }
   </ol>
 }
 
 view Chip(model: Design, change: Change) {
   width = model.columns.count(column => column.term == change.term)
+  is_replaced = model.expansion.is_replaced(change.term)
 
-  <li class="term" class.kept={change.effect == :added}>
+  <li class="term" class.kept={change.effect == :added and not is_replaced}>
     <b><TermName model={model} term={change.term}/></b>
-    <small>{fate(change.effect, width)}</small>
+    <small>
+      {if is_replaced { "replaced by fixed effects" } else { fate(change.effect, width) }}
+    </small>
   </li>
 }
 

@@ -69,3 +69,27 @@ test "a formula with too many columns is refused" {
   tab.type("Model formula", "y ~ zone:state:region:market:month")
   expect tab.has_text(css(".complaint"), "takes this past 200 columns")
 }
+
+test "a fixed effect that's written in two orders is kept once, and the intercept is replaced" {
+  tab = open_tab("/")
+  enter(
+    tab,
+    "Model formula",
+    "trips ~ {each("", "0 + ", "1 + ")}price | city^hour + hour:city + factor(city)",
+  )
+  expect tab.texts(css(".kept b")) == ["price", "city^hour", "city"]
+  expect tab.texts(css(".term small")) == [
+    "replaced by fixed effects",
+    "1 column",
+    "no columns",
+    "already there, kept once",
+    "no columns",
+  ]
+}
+
+test "a fifth fixed effect is pointed at" {
+  tab = open_tab("/")
+  enter(tab, "Model formula", "trips ~ price | a + b + c + d + e")
+  expect tab.texts(css("mark")) == ["e"]
+    and tab.has_text(css(".complaint"), "up to 4 fixed effects")
+}

@@ -66,7 +66,7 @@ pub view Matrix(model: Design, checked: Audit, flagged: [Finding]) {
 fn shade(flagged: [Finding], column: Int) -> HtmlName? {
   exact = flagged.filter(finding => finding.severity == :redundant)
   if exact.any(finding => finding.column == column) { return "made" }
-  if not findings.absorbed_by(exact, column).is_empty() { return "maker" }
+  if not findings.dropped_onto(exact, column).is_empty() { return "maker" }
   own = try flagged.first_where(finding => finding.column == column)
   if own.severity == :too_few_rows { "short-of-rows" } else { "almost-made" }
 }
