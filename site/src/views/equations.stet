@@ -1,11 +1,12 @@
 // The model written out for each group, which shows how the coefficients add up.
-import ./names { Beta, Sentence, VariableName }
+import ./names { Beta, EffectName, Sentence, VariableName }
 import ../meaning/groups { Summand }
 import ../meaning/wording
 import ../model/design { Design }
 
 pub view Equations(model: Design) {
   live listing = groups.list(model)
+  effects = model.groupings.size
 
   <p class="note">
     "Within a group, each yes-or-no column is just 0 or 1, "
@@ -19,9 +20,13 @@ pub view Equations(model: Design) {
         <dd>
           <code>{model.outcome()}</code>
           " = "
-          if group.summands.is_empty() { "0" }
+          if group.summands.is_empty() and effects == 0 { "0" }
+          for effect in 0..effects {
+            if effect > 0 { " + " }
+            <EffectName model={model} effect={effect}/>
+          }
           for at, summand in group.summands key at {
-            if at > 0 { " + " }
+            if at > 0 or effects > 0 { " + " }
             <Product model={model} summand={summand}/>
           }
         </dd>

@@ -1,5 +1,5 @@
 import test_tabs { css, open_tab }
-import ./helpers { open_with }
+import ./helpers { enter, open_with }
 
 with test_tabs
 
@@ -28,4 +28,15 @@ test "the page says when groups are left out" {
   tab.click("Equations by group")
   expect tab.count(css("dd")) == 60
   expect tab.has_text(css("[role=tabpanel]"), "Only the first 60 groups are shown.")
+}
+
+test "each fixed effect is one summand, and makes no groups of equations" {
+  tab = open_with("y ~ a * post | city + week^zone", "")
+  tab.click("Equations by group")
+  expect tab.texts(css("dd")) == [
+    "y = city effect + week^zone effect + β0·a",
+    "y = city effect + week^zone effect + β1 + (β0 + β2)·a",
+  ]
+  enter(tab, "Model formula", "y ~ 1 | city")
+  expect tab.texts(css("dd")) == ["y = city effect"]
 }

@@ -6,3 +6,4 @@ button { flex-shrink: 0 }
 .matrix :global(td.maker) { background: color-mix(in srgb, #3b8fe0 14%, var(--sheet)) }
 .matrix :global(td.almost-made) { background: color-mix(in srgb, #e0a92b 20%, var(--sheet)) }
 .matrix :global(td.short-of-rows) { background: color-mix(in srgb, var(--muted-foreground) 16%, var(--sheet)) }
+.matrix :global(td.absorbed) { background: color-mix(in srgb, var(--absorbed) 16%, var(--sheet)) }

@@ -1,5 +1,6 @@
 import test_tabs { css, open_tab }
 import ./helpers { enter, open_with }
+import ../model/helpers as models
 
 with test_tabs
 
@@ -54,4 +55,19 @@ test "a column with too few rows isn't shaded as redundant, or as close" {
   expect tab.texts(css("td.short-of-rows")) == ["7", "4"]
   expect tab.count(css("td.made, td.maker, td.almost-made")) == 0
   expect tab.screen().contains("Gray ones have too few rows.")
+}
+
+test "the matrix and its download have each row's groups, before the columns" {
+  tab = open_with("trips ~ treated + price + fare | week + city", models.three_weeks)
+  tab.click(css("[role=tab]", text: "Design matrix"))
+  expect tab.texts(css(".matrix th"))
+    == ["Line", "week group", "city group", "treated", "price", "fare"]
+  expect tab.texts(css(".matrix td"))[24..30] == ["6", "2", "Boston", "1", "14", "30.5"]
+  expect tab.texts(css("td.absorbed")).join(" ") == "0 0 0 1 1 1 0 0 0"
+  expect tab.texts(css("td.maker"))[..4] == ["Austin", "8", "Austin", "9"]
+  enter(tab, "Model formula", "trips ~ price | city^post")
+  expect tab.texts(css(".matrix td"))[6..9] == ["4", "Austin, 1", "12"]
+  tab.click("Download CSV")
+  rows = csv.rows(tab.downloads()[0].text(), ',').map(row => row.join("/"))
+  expect rows[..4] == ["city^post group/price", "Austin, 0/8", "Austin, 0/9", "Austin, 1/12"]
 }

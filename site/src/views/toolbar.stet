@@ -19,6 +19,8 @@ table Notation | written: Str    | meaning: Str {
   factor       | "factor(a)"     | "Treats numbers as a category. So does C(a)."
   as_is        | "I(a^2)"        | "Plain arithmetic, or a comparison such as I(hour >= 17)."
   log          | "log(a)"        | "Also log2, log10, log1p, sqrt, exp and abs."
+  bar          | "a | b + c"     | "Up to four fixed effects, here b and c, in place of the intercept. A dot leaves them out."
+  combined     | "a | b^c"       | "One fixed effect, with a group for each combination of b and c. So is b:c."
 }
 
 pub view Toolbar() {

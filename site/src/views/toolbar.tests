@@ -41,3 +41,13 @@ test "the notation's guide opens and closes" {
   tab.press("escape")
   expect not tab.is_visible("Short for a + b + a:b.")
 }
+
+test "fixed effects have an example of difference in differences, and are in the notation" {
+  tab = open_tab("/")
+  pick(tab, "Difference in differences, with fixed effects")
+  expect tab.texts(css(".finding .equation"))
+    == ["treated[yes] = city effect", "post[yes] = week effect"]
+  expect tab.texts(css(".coefficient .kind")).last() == "Difference in differences"
+  tab.click("Notation")
+  expect tab.is_visible("a | b + c") and tab.is_visible("a | b^c")
+}
