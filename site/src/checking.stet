@@ -5,7 +5,8 @@ import ./model/design { Design }
 import ./redundancy/audit { Check }
 import ./workspace
 
-// In rows times columns squared, which is how the work grows.
+// In rows times columns squared, which is how the work grows. A group costs about what a column
+// does.
 const max_instant_work = 30_000
 
 data Answer { question: Design, check: Check }
@@ -33,5 +34,6 @@ task check_large_sample {
 }
 
 fn is_large(model: Design) -> Bool {
-  model.table.rows.size * model.columns.size.pow(2) > max_instant_work
+  width = model.columns.size + model.groupings.sum(own => own.groups.size)
+  model.table.rows.size * width.pow(2) > max_instant_work
 }

@@ -90,3 +90,35 @@ test "of several baselines that are chosen while a check is under way, the last 
   wait(10s)
   expect tab.texts(css(".finding .equation")) == [fee_against_z1()]
 }
+
+fn cents(edit rng: random.Rng) -> Text { "{5 + rng.below(45)}.{rng.below(100).zero_pad(2)}" }
+
+test "250 drivers are one fixed effect, which is checked while typing goes on" {
+  set_time_limit(120s)
+  var rng = random.new(7), rows = "driver,week,age,price"
+  for driver in 0..250 {
+    (age, first) = (21 + rng.below(45), rng.below(25))
+    for week in [first, (first + 1 + rng.below(24)) % 25] {
+      rows.add("\n{driver},{week + 1},{age},{cents(edit rng)}")
+    }
+  }
+
+  tab = open_with("trips ~ price + age | driver + week", rows)
+  expect tab.is_visible("Checking the sample rows…")
+  expect tab.texts(css(".coefficient h3")) == ["price", "age"]
+  expect becomes_true(10s, () => tab.is_visible("1 is absorbed in the 500 sample rows."))
+  expect tab.texts(css(".finding header")) == ["Absorbed age = driver effect"]
+  expect tab.texts(css(".groups"))[0].starts_with("It has 250 groups, none with just one row.")
+}
+
+test "beside fixed effects too, columns with too few rows don't have their weights worked out" {
+  set_time_limit(120s)
+  var rng = random.new(1), rows = "city,week" + List.filled_by(19, n => ",p{n}").join("")
+  for row in 0..100 {
+    rows.add("\n{row / 10},{row % 10},{List.filled_by(19, _ => cents(edit rng)).join(",")}")
+  }
+
+  // The 20 groups use up 19 rows, which leaves 81 for the 190 columns.
+  tab = open_with("y ~ .^2 | city + week", rows)
+  expect becomes_true(10s, () => tab.texts(css(".outcome")) == ["109 have too few rows to tell."])
+}
