@@ -145,3 +145,7 @@ test "a coefficient that isn't a plain comparison is net of the fixed effects to
   expect said("y ~ {formula} | week", each(0, 1))
     .ends_with(". This is net of the week fixed effect.")
 }
+
+test "an outcome that isn't named isn't called y if a fixed effect is" {
+  expect said("~ x | y", 0).contains("expected (outcome) is")
+}
