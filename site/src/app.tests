@@ -1,4 +1,5 @@
 import test_tabs { css, open_tab }
+import ./model/helpers as models
 import ./views/helpers { enter, open_with }
 
 with test_tabs
@@ -45,6 +46,16 @@ test "every part fits a phone" {
   tab.resize(360, 740)
   tab.click("Make Chicago the baseline of city")
   tab.click("Check every row of price:city[Boston]")
+  for section in ["Coefficients", "Equations by group", "Design matrix"] {
+    tab.click(css("[role=tab]", text: section))
+    expect not tab.overflows_horizontally(css("html"))
+  }
+}
+
+test "fixed effects fit a phone too" {
+  tab = open_with("trips ~ price + tenure | city^treated + week^post", models.three_weeks)
+  tab.resize(360, 740)
+  tab.click("Check every row of tenure")
   for section in ["Coefficients", "Equations by group", "Design matrix"] {
     tab.click(css("[role=tab]", text: section))
     expect not tab.overflows_horizontally(css("html"))

@@ -80,7 +80,7 @@ view RowByRow(model: Design, checked: Audit, finding: Finding) {
   live rows = List.filled_by(checked.rows.size, at => working_on(model, checked, finding, at))
   live columns = [
     data_table.column("line", "Line", sortable: false),
-    data_table.column("groups", "Its groups", sortable: false, cell_class: "wrap"),
+    data_table.column("groups", "Its groups", sortable: false),
     data_table.column("sum", "The combination", sortable: false, cell_class: "wrap"),
     data_table.column("value", model.name(finding.column), sortable: false),
   ].filter(column => column.field != "groups" or not finding.effects.is_empty())
