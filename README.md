@@ -1,6 +1,6 @@
 # Regression Formula Unpacked
 
-A web page that expands a formula such as `trips ~ price * city + hour` into the columns that it really creates, and says what each coefficient would mean. Given sample rows, it also shows which columns are exact combinations of earlier ones. It has no server, and doesn't fit the model.
+A web page that expands a formula such as `trips ~ price * city + hour` into the columns that it really creates, and says what each coefficient would mean. Given sample rows, it also shows which columns are exact combinations of earlier ones, and which are absorbed by [fixed effects](#fixed-effects). It has no server, and doesn't fit the model.
 
 It's written in Stet, whose pages are experimental, and has only been tried in Chromium.
 
@@ -13,7 +13,7 @@ It's written in Stet, whose pages are experimental, and has only been tried in C
 1. Type a formula, or pick one from **Examples**. **Notation** lists what it can contain.
 2. If you like, paste sample rows or open a CSV file. Without rows, the page guesses from each name whether it's a number or a category, and you can correct it. Tab indents in the rows, so press Escape and then Tab to leave them, as the page says while you're there.
 3. Click a level to make it the baseline.
-4. Read the coefficients, the equation for each group, or the design matrix. Under a redundant column, **Check every row** shows the arithmetic.
+4. Read the coefficients, the equation for each group, or the design matrix. Under a redundant or absorbed column, **Check every row** shows the arithmetic.
 
 Your work lasts as long as the tab. **Copy link** puts all of it in a link, including the rows. Whatever replaces your work offers **Undo** for ten seconds, and so does an Undo that takes later changes with it.
 
@@ -40,18 +40,20 @@ It's proved that:
 
 - `a:b` and `b:a` make the same term, and no two terms have the same variables;
 - no two columns multiply the same variables at the same levels;
-- no two variables have the same name, and nor do two levels of a category.
+- no two variables have the same name, and nor do two levels of a category;
+- no two fixed effects have the same fields, in whatever order, and there are at most four.
 
 Reading the formula, giving two spellings such as `log( a )` and `log(a)` one name, and expanding the shorthand into terms are only tested. The expansion is compared with a plain definition of R's rules, on every formula that joins up to three letters, 0s and 1s, and on generated ones that nest `+`, `-`, `*`, `/`, `:`, `%in%`, `^` and parentheses.
 
-### A column is called redundant only with an exact combination that reproduces it on every sample row
+### A column is called redundant or absorbed only with an exact combination that reproduces it on every sample row
 
-A search proposes combinations, and each is checked on every call, in fractions of any size. It's proved that:
+A combination has a weight for each of its columns, and a value for each group of its fixed effects. A search proposes combinations, and each is checked on every call, in fractions of any size. It's proved that:
 
 - the check accepts a combination just when it uses only earlier columns, involves no rounded entry, and equals the column on every row of the matrix;
-- no column gets the verdict "redundant" without such a combination;
-- that combination takes fewer columns than the sample has rows, and none that has too few rows;
-- the findings that are listed as redundant are just those columns, each with the weights that were checked;
+- no column gets the verdict "redundant" or "absorbed" without such a combination, and an absorbed one's has fixed effects and no columns;
+- a redundant one's takes fewer columns than the sample has rows, and none that has too few rows;
+- the findings that are listed as redundant or absorbed are just those columns, each with the weights and fixed effects that were checked, and the values given for a row's groups are those that were checked;
+- two rows are checked in the same group just when they have the same value in each of the fixed effect's fields, and the check is never done if a row lacks one;
 - the matrix has one row for each row that was read from the sample, in order, under that row's line number;
 - the check is never done on a sample where some rows have a value for every field of the outcome, and others don't;
 - each entry that isn't marked as rounded is exactly the product of its column's parts on that row. A number's part is its value there, from the field that the formula names. A level's part is 1 if the row has that level, and otherwise 0;
@@ -62,9 +64,11 @@ These are only tested:
 - reading the pasted text into rows, numbers and missing values, saying why an amount wasn't read, and stopping at marks between thousands;
 - working out a call such as `log(price)` or `I(km / minutes)`, though it's proved to be done on the right row, and an exact sum, product or inverse is proved to be right;
 - that an outcome which can't be worked out, such as `log(0)`, is a hole;
-- deciding whether a variable is a number or a category, and taking `8` and `8.0` for one level;
+- deciding whether a variable is a number or a category, and taking `8` and `8.0` for one level or group;
 - that nothing is rounded, or called a hole, without need;
 - that an exact combination of earlier unrounded columns is never passed as fine, and which of "Redundant" and "Too few rows" it gets. Both are compared with determinants on generated matrices;
+- that a column which fixed effects and earlier unrounded columns reproduce is never passed as fine, which of "Absorbed", "Redundant" and "Too few rows" it gets, which fixed effects are named, and that no combination uses an absorbed column. All are compared, on generated samples of up to ten rows, with a slow model that writes every group out as a column;
+- counting a fixed effect's groups with just one row, and counting fixed effects toward "too close to call" and "near miss";
 - writing the combination and its arithmetic out.
 
 ### Changing a baseline updates every explanation that depends on it
@@ -72,7 +76,7 @@ These are only tested:
 No explanation is stored. It's proved that:
 
 - a chosen level is its category's baseline, for as long as it's one of its levels;
-- each term has just the columns that R's rules call for, as model/column_rules.stet states them. So a category in a term has either a column for every level but its baseline, or one for every level;
+- each term has just the columns that R's rules call for, as model/column_rules.stet states them. So a category in a term has either a column for every level but its baseline, or one for every level. Beside fixed effects, the rules are those for a model with an intercept, and the intercept alone has no column;
 - in a model with an intercept, a category that's a term by itself has a column for every level but the baseline. An interaction has none for the baseline either, if the rest of it is also a term, as in `price * city`.
 
 The order of the columns and levels is only tested, and with it which level is the baseline until one is chosen. So is that a click reaches the model, and that the sentences, sketches, equations, matrix and combinations on the page follow it. A large sample is checked in a worker, and its answer is compared with the current model at run time, before it's shown. Tests run that check without a real worker.
@@ -94,10 +98,13 @@ On generated formulas, tests check that choosing a baseline gives the same words
 - **A table that's printed with spaces can't have spaces in its values.** It's refused at the first row that has one, with the advice to use commas or tabs. A row's extra first word is taken for a label only if the other words line up under the names, or if it's a whole number that rises from row to row. Where labels can't be made out, the first row gets the blame. Two misreadings remain, both where every row has a value with a space: if that value is in the first field, its first word is lost, and if nothing is lined up and the first field rises like labels, the fields shift.
 - **A column has "Too few rows" if its combination would take as many columns as there are rows,** since any column would have one. That goes for rounded columns too. A combination is made only of columns that are neither redundant nor short of rows, so twice a column with too few rows has too few as well. The baseline can change how many columns a combination takes, and so which of the two verdicts it gets.
 - **A repeated row counts as a row.** So a fee that's the same on two Austin rows is redundant, and repeating one row of a short sample turns columns with too few rows into redundant ones, which can be [slow to find](#whats-still-slow).
-- **Close isn't redundant.** Logarithms, roots and exponentials are rounded, so no exact combination uses them. A column that earlier ones match to within `lm`'s tolerance is "too close to call", and one that they explain with an R² of 0.9999 is a "near miss". Both are worked out in floats.
+- **Between sets of fixed effects with as many groups,** the one written first is the one whose earliest member comes first, and then its next. So `a + d` comes before `b + c`, and before `b` alone.
+- **A fixed effect's groups are read as `factor()` reads levels.** So `007` and `7` are one group in a field of numbers, and `1,200` there stops nothing. `C()` and `as.factor()` do as well as `factor()`. The outcome can't be a fixed effect, just as it can't be a term.
+- **Without rows, names before the bar are guessed at as usual,** so `treated` makes the column `treated[yes]`.
+- **Close isn't redundant.** Logarithms, roots and exponentials are rounded, so no exact combination uses them. A column that earlier ones match to within `lm`'s tolerance is "too close to call", and one that they explain with an R² of 0.9999 is a "near miss". Both are worked out in floats. Their equations name the fixed effects with the fewest groups that come that close, and no columns if fixed effects do so alone.
 - **A comparison of rounded numbers counts as exact.** `I(log(km) > 1)` holds an exact 0 or 1. So `I(sqrt(a)^2 == a)` is FALSE where `a` is 2, as in R, and a column can be called redundant on the strength of that.
 - **A row with a hole stops the check,** where R would drop it, since it might be the row that breaks a combination. A hole is a blank, a mark such as `NA`, or something like `log(0)`. One click removes those rows. The outcome can have holes too, and may be text. It isn't needed if the sample lacks one of its fields, or if it's blank or marked as missing on every row. Nor is any other value that no column uses.
-- **Limits** are 500 rows, 200 terms and 200 columns. `poly`, splines, offsets, random effects and instruments aren't unpacked. The page says so in each case.
+- **Limits** are 500 rows, 200 terms, 200 columns and four fixed effects. An intercept that fixed effects replace isn't counted. `poly`, splines, offsets, random effects and instruments aren't unpacked. The page says so in each case.
 
 ## What's still slow
 
@@ -105,15 +112,19 @@ On generated formulas, tests check that choosing a baseline gives the same words
 
 A combination of many numeric columns is still slow if it takes fewer columns than there are rows, since each weight runs to hundreds of digits. That happens when a short sample repeats a row. With one of those 100 rows repeated, 92 columns are redundant: the answer took 84 seconds, and drawing it froze the page for 6. With 15 prices and 50 rows, it took 6 seconds and froze for 1. Removing the repeated row cures it.
 
+Fixed effects for 250 drivers and 25 weeks, on 500 rows, take half a second with two columns, and two seconds with 190. Four fixed effects with 120 groups each, assigned at random, take under two seconds with a few columns.
+
+Two things are slow with fixed effects. Four that are so tangled took 6 to 20 seconds with nearly 200 columns. And quotients such as `I(1 / price)` have long common denominators: 190 of those took 14 seconds beside two fixed effects, and 11 took 7 seconds beside four tangled ones. All of that is done in a worker. No run froze the page for over half a second, which is about what 190 columns cost without a bar.
+
 ## The code
 
 It's all in site/src. The first five folders have no state or views. model/column_rules.stet and redundancy/matrix_rules.stet only say what's to be proved, and never run. Commit proofs/, where `stet prove` keeps the proofs that were slow to find.
 
 | | |
 |-|-|
-| formula/ | From text to terms |
+| formula/ | From text to terms and fixed effects |
 | numbers/ | Exact fractions, numbers that remember being rounded, and how a spreadsheet writes them |
-| model/ | Variables, baselines and columns |
+| model/ | Variables, baselines, columns and groups |
 | meaning/ | The comparison that each coefficient equals, and its words |
 | redundancy/ | The search for combinations, and the check that decides |
 | workspace.stet, checking.stet, sharing.stet | The page's state |
