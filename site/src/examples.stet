@@ -8,14 +8,14 @@ const fares: Str = embed "examples/fares.csv"
 const promotion: Str = embed "examples/promotion.csv"
 const rollout: Str = embed "examples/rollout.csv"
 
-pub table Example | title: Str                       | formula: Str {
-  slopes          | "A price slope for each city"    | "trips ~ price * city + hour"
-  promotion       | "Difference in differences"      | "trips ~ group * period"
-  rollout | "Difference in differences, with fixed effects" | "trips ~ treated * post + price | city + week"
-  fixed_effects   | "Fixed effects swallow a fee"    | "trips ~ city + price + airport_fee"
-  hidden_sum      | "A fare that's a hidden sum"     | "tip ~ km + minutes + fare"
-  elasticities    | "Elasticities, city by city"     | "log(trips) ~ 0 + city / log(price)"
-  twice           | "One interaction, written twice" | "wait ~ surge * zone + zone:surge"
+pub table Example | title: Str                                      | formula: Str {
+  slopes          | "A price slope for each city"                   | "trips ~ price * city + hour"
+  promotion       | "Difference in differences"                     | "trips ~ group * period"
+  rollout         | "Difference in differences, with fixed effects" | "trips ~ treated * post + price | city + week"
+  fixed_effects   | "Fixed effects swallow a fee"                   | "trips ~ city + price + airport_fee"
+  hidden_sum      | "A fare that's a hidden sum"                    | "tip ~ km + minutes + fare"
+  elasticities    | "Elasticities, city by city"                    | "log(trips) ~ 0 + city / log(price)"
+  twice           | "One interaction, written twice"                | "wait ~ surge * zone + zone:surge"
 }
 
 pub fn Example.draft(self) -> Draft {
@@ -29,7 +29,7 @@ pub fn Example.draft(self) -> Draft {
 table rows_for(example: Example) -> Str {
   :slopes                         => three_cities
   :promotion                      => promotion
-  :rollout => rollout
+  :rollout                        => rollout
   :fixed_effects or :elasticities => airport_fee
   :hidden_sum                     => fares
   :twice                          => ""

@@ -72,7 +72,8 @@ pub fn Design.terms(self) -> [Term] { @expansion.terms.list }
 
 pub fn Design.outcome(self) -> Text {
   if @expansion.response is some(response) { return response.label() }
-  is_y_taken = @variables.any(variable => variable.node.sources().has("y")) or @expansion.effects.fields().has("y")
+  is_y_taken = @variables.any(variable => variable.node.sources().has("y"))
+    or @expansion.effects.fields().has("y")
   if is_y_taken { "(outcome)" } else { "y" }
 }
 

@@ -36,7 +36,11 @@ pub view Results(model: Design, check: Check?) {
   </tabs.Tabs>
   <tabs.Panel id="results" class="pile">
     match @section {
-      :coefficients => <Coefficients model={model} flagged={@flagged} is_checked={check is some(:done(_))}/>
+      :coefficients => <Coefficients
+        model={model}
+        flagged={@flagged}
+        is_checked={check is some(:done(_))}
+      />
       :equations => <Equations model={model}/>
       :matrix => if check is some(:done(checked)) {
         <Matrix model={model} checked={checked} flagged={@flagged}/>

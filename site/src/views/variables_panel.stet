@@ -16,7 +16,11 @@ pub view VariablesPanel(model: Design) {
 
   <section class="sheet">
     <h2>"Variables and baselines"</h2>
-    if used.is_empty() { <p class="note">"This formula has no variables{if model.expansion.has_effects() { " before the |" } else { "" }}."</p> }
+    if used.is_empty() {
+      <p class="note">
+        "This formula has no variables{if model.expansion.has_effects() { " before the |" } else { "" }}."
+      </p>
+    }
     for index in used key model.variables[index].label { <Settings model={model} index={index}/> }
   </section>
 }
