@@ -27,8 +27,9 @@ In `trips ~ treated * post + price | city + week`, city and week are fixed effec
   - A column that they reproduce alone is "Absorbed", by the set with the fewest groups in all, and on a tie the one written first. A column of zeros stays redundant.
   - A column that needs earlier columns too is "Redundant", as in `fare = 2 × price + city effect`. Its fixed effects are chosen in the same way. No combination uses an absorbed column.
   - If the fixed effects and columns so named could reproduce any column at all on these rows, the verdict is "Too few rows".
-  - A rounded column is never absorbed, but fixed effects count toward "too close to call" and "near miss".
-- **Explaining.** Each fixed effect has a card, with the columns that it helps absorb, its groups, and how many of those have just one row. An absorbed column's card says why it can't be estimated, and every other coefficient is said to be net of the fixed effects. **Check every row** shows the exact value of each row's groups. Where several sets of values would do, it shows one.
+  - A rounded column, such as one with a logarithm, root or exponential in it, is "Absorbed" if it never varies within a group of one fixed effect. That's the one with the fewest groups, and on a tie the one written first, and it can't be one whose groups all have just one row.
+  - A rounded column that needs two fixed effects together, or earlier columns, is at most "too close to call". Fixed effects count toward that, and toward "near miss".
+- **Explaining.** Each fixed effect has a card, with the columns that it helps absorb, its groups, and how many of those have just one row. An absorbed column's card says why it can't be estimated, and every other coefficient is said to be net of the fixed effects. **Check every row** shows the exact value of each row's groups. Where several sets of values would do, it shows one. A rounded column's are written as in `city[Austin] = log(960000) ≈ 13.77`.
 
 ## The rules that it keeps
 
