@@ -1,6 +1,7 @@
 // Works out something like log(price) or I(km / minutes) for one sample row.
 import ../formula/calls
 import ../formula/syntax { Function, Node, Operator }
+import ../numbers/expression { Expression }
 import ../numbers/number { Number }
 import ../sample { Cell, Row, Sample }
 
@@ -28,6 +29,21 @@ pub fn evaluate(node: Node, table: Sample, row: Row) -> Number? {
     :binary(operator, left, right) =>
       operate(operator, try evaluate(left, table, row), try evaluate(right, table, row))
     :quoted(_) | :dot => none
+  }
+}
+
+// Puts in the row's numbers, and works out only the parts that need no rounding. The node has to
+// have a value on this row.
+pub fn unrounded(node: Node, table: Sample, row: Row) -> Expression {
+  if evaluate(node, table, row) is some(:exact(value)) { return :exact(value) }
+
+  match node.shape {
+    :group(inner) | :call(:as_is, inner) => unrounded(inner, table, row)
+    :negative(inner) => :negative(unrounded(inner, table, row))
+    :call(function, argument) => :call(function, unrounded(argument, table, row))
+    :binary(operator, left, right) =>
+      :binary(operator, unrounded(left, table, row), unrounded(right, table, row))
+    :name(_) | :number(_) | :quoted(_) | :dot => panic("a number that's been read is exact")
   }
 }
 

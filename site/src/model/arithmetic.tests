@@ -36,6 +36,32 @@ test "a fraction that's too long to keep is marked as rounded" {
   expect value_of("I((1 + 1e-200) * (a + 1e-200))") == "≈4"
 }
 
+fn unrounded_text(text: Str) -> Text {
+  table = sample.read("a,b,city\n4,0.5,Austin")
+  unrounded(parser.parse(text).predictors, table, table.rows[0]).text()
+}
+
+test unrounded_text {
+  "I(a * b)"                       => "2"
+  "log(a / 3)"                     => "log(4/3)"
+  "I((city == 'Austin') + exp(b))" => "1 + exp(0.5)"
+  "I((log(a) - b) * (a / 3))"      => "(log(4) − 0.5) × (4/3)"
+  "I(log(a) - b - (b - log1p(a)))" => "log(4) − 0.5 − (0.5 − log1p(4))"
+  "I(a / (sqrt(a) * b))"           => "4 / (sqrt(4) × 0.5)"
+  "I((a^b)^-b)"                    => "(4^0.5)^(-0.5)"
+  "I(-(log(a) + b))"               => "−(log(4) + 0.5)"
+  "I((-log(a))^2)"                 => "(−log(4))^2"
+  "I(b^2000)"                      => "0.5^2000"
+}
+
+test "the longest numbers that can be read are still exact" {
+  digits = "7".repeat(60)
+  written = each("{digits}e-330", "{digits}e248", "1e-330", "1e308")
+  table = sample.read("a\n{written}")
+  node = parser.parse("log1p(a)").predictors
+  expect unrounded(node, table, table.rows[0]) is :call(:log1p, :exact(_))
+}
+
 test "what has no answer is a hole, and never 0" {
   expect value_of(each("I(gap * 0)", "I(gap == 'x')", "I(gap != 'x')", "I(city + 1)")) == "hole"
   expect value_of(each("I(a / no)", "log(no)", "sqrt(-a)", "exp(1000)", "I(absent)")) == "hole"
