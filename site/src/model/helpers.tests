@@ -35,3 +35,18 @@ pub const three_weeks = """
   Chicago,2,0,0,13,12,30
   Chicago,3,0,1,9,13,22
   """
+
+// Each city has one population and one fare for a kilometer, each region one tax, and each week one
+// price of fuel.
+pub const populations = """
+  city,region,week,population,tax,fuel,price,km,fare
+  Austin,South,1,960000,6,3.1,8,2,3
+  Austin,South,2,960000,6,3.4,9,4,6
+  Austin,South,3,960000,6,3.2,12,6,9
+  Boston,North,1,650000,9,3.1,10,3,6
+  Boston,North,2,650000,9,3.4,14,5,10
+  Boston,North,3,650000,9,3.2,11,8,16
+  Chicago,North,1,2700000,9,3.1,7,4,7
+  Chicago,North,2,2700000,9,3.4,13,2,3.5
+  Chicago,North,3,2700000,9,3.2,9,8,14
+  """

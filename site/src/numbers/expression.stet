@@ -8,6 +8,15 @@ pub type Expression =
   | call(Function, Expression)
   | binary(Operator, Expression, Expression)
 
+// A factor of 1 is left out, and a factor of 0 leaves nothing else.
+pub fn Expression.times(take self, take other: Expression) -> Expression {
+  if @is_exactly(0) or other.is_exactly(1) { return self }
+  if @is_exactly(1) or other.is_exactly(0) { return other }
+  :binary(:star, self, other)
+}
+
+fn Expression.is_exactly(self, value: Int) -> Bool { self == :exact(Ratio.whole(value)) }
+
 pub fn Expression.text(self) -> Text {
   match self {
     :exact(value) => value.exact_text()

@@ -2,6 +2,7 @@
 import ./absorption
 import ./closeness { Approximation }
 import ./combination { Combination, Groups, reproduces }
+import ./constancy
 import ./matrix_rules { exact_product, factor, is_entry, is_row_of }
 import ../formula/calls
 import ../formula/syntax { Node }
@@ -25,9 +26,13 @@ pub data Hole { line: Int, name: Text }
 pub type Verdict =
   | distinct
   | absorbed(Combination)
+  // It's absorbed too, but it's rounded, so no fractions could be the values of its groups.
+  | constant_within(effect: Int)
   | redundant(Combination)
   | too_few_rows
   | close(Approximation)
+
+pub fn Verdict.is_absorbed(self) -> Bool { self is :absorbed(_) | :constant_within(_) }
 
 pub type Audit {
   pub readonly lines: List<Int>,
@@ -127,24 +132,31 @@ pub fn run(design: Design) -> Check {
     of_row: own.of_row.map(group => group else panic("a row with no group is a hole")),
   })
 
-  :done(judge(table.rows.map(row => row.line), rows, groups, design.columns.size))
+  absorbers = List.filled_by(design.columns.size, column => {
+    is_rounded = rows.any(row => row[column] is :rounded(_))
+    if is_rounded { constancy.absorber(design, column, groups) } else { none }
+  })
+
+  :done(judge(table.rows.map(row => row.line), rows, groups, absorbers))
 }
 
+// `absorbers` has an item for each column, which is none unless it's rounded and absorbed.
 fn judge(
   take lines: List<Int>,
   take rows: List<List<Number>>,
   take groups: List<Groups>,
-  width: Size,
+  absorbers: [Int?],
 ) -> Audit {
   require not rows.is_empty()
   claim identical(result.rows, old rows)
     and result.lines == old lines
     and result.groups == old groups
-  claim result.verdicts.size == width
+  claim result.verdicts.size == absorbers.size
 
+  width = absorbers.size
   found = absorption.find(rows, width, groups)
   close = closeness.find(
-    List.filled_by(width, column => if found.has(column) {
+    List.filled_by(width, column => if found.has(column) or absorbers[column] is not none {
       none
     } else {
       some(rows.map(row => row[column].to_float()))
@@ -154,7 +166,9 @@ fn judge(
 
   var verdicts = List<Verdict>()
   for column in 0..width {
-    proposed: Verdict = if found.combinations.get(column) is some(exact) {
+    proposed: Verdict = if absorbers[column] is some(effect) {
+      :constant_within(effect)
+    } else if found.combinations.get(column) is some(exact) {
       if exact.multiples.is_empty() and not exact.effects.is_empty() {
         :absorbed(exact)
       } else {
@@ -182,7 +196,7 @@ fn judge(
 
 fn columns_in(verdict: Verdict) -> List<Int> {
   match verdict {
-    :distinct | :absorbed(_) | :too_few_rows => []
+    :distinct | :absorbed(_) | :constant_within(_) | :too_few_rows => []
     :redundant(exact) => exact.multiples.map(multiple => multiple.column)
     :close(fit) => fit.columns()
   }
@@ -251,7 +265,7 @@ fn entry(design: Design, column: Int, row: Int, line: Int) -> Number fails Hole 
   product
 }
 
-fn value_of(design: Design, part: Part, row: Int) -> Number? {
+pub fn value_of(design: Design, part: Part, row: Int) -> Number? {
   claim if result is some(value) {
     matrix_rules.has_value(design, part, row)
       and if value is :exact(own) {

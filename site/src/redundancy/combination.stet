@@ -20,6 +20,11 @@ pub data GroupValues { effect: Int, values: List<Integer> }
 // How a fixed effect divides the rows. Its groups are numbered from 0.
 pub data Groups { count: Size, of_row: List<Int> }
 
+// The first row of the group that row `at` is in.
+pub fn Groups.first_with(self, at: Int) -> Int {
+  @of_row.find(@of_row[at]) else panic("a row is in its own group")
+}
+
 // The combination uses only earlier columns, and equals the target column on every row. `groups`
 // has an item for each fixed effect.
 pub spec fn reproduces(

@@ -43,7 +43,7 @@ pub fn list(design: Design, check: Check) -> List<Finding> {
 
   claim if check is :done(checked) {
     every column, verdict in checked.verdicts {
-      if verdict is :absorbed(_) {
+      if verdict is :absorbed(_) | :constant_within(_) {
         any finding in result { finding.column == column and finding.severity == :absorbed }
       }
     }
@@ -72,6 +72,8 @@ spec fn is_backed_by(finding: Finding, check: Check) -> Bool {
   match (finding.severity, checked.verdicts.get(finding.column)) {
     (:redundant, some(:redundant(exact))) | (:absorbed, some(:absorbed(exact))) =>
       spell_out(finding.summands, exact) and finding.effects == exact.effects.map(own => own.effect)
+    (:absorbed, some(:constant_within(effect))) =>
+      finding.summands.is_empty() and finding.effects == [effect]
     else => false
   }
 }
@@ -86,11 +88,11 @@ spec fn spell_out(summands: [Summand], exact: Combination) -> Bool {
 
 fn severity_of(verdict: Verdict) -> Severity? {
   claim (result == Severity.redundant) == (verdict is :redundant(_))
-  claim (result == Severity.absorbed) == (verdict is :absorbed(_))
+  claim (result == Severity.absorbed) == (verdict is :absorbed(_) | :constant_within(_))
 
   match verdict {
     :distinct => none
-    :absorbed(_) => Severity.absorbed
+    :absorbed(_) | :constant_within(_) => Severity.absorbed
     :redundant(_) => Severity.redundant
     :too_few_rows => Severity.too_few_rows
     :close(fit) => if fit.is_within_rounding { Severity.too_close } else { Severity.near }
@@ -101,7 +103,7 @@ fn summands_of(verdict: Verdict) -> List<Summand> {
   claim if verdict is :redundant(exact) { spell_out(result, exact) }
 
   match verdict {
-    :distinct | :absorbed(_) | :too_few_rows => []
+    :distinct | :absorbed(_) | :constant_within(_) | :too_few_rows => []
     :redundant(exact) => exact.multiples.map(multiple => Summand {
       column: multiple.column,
       weight: :exact(Ratio(multiple.times, exact.divisor)),
@@ -115,6 +117,7 @@ fn effects_of(verdict: Verdict) -> List<Int> {
   match verdict {
     :distinct | :too_few_rows => []
     :absorbed(exact) | :redundant(exact) => exact.effects.map(own => own.effect)
+    :constant_within(effect) => [effect]
     :close(fit) => fit.effects
   }
 }

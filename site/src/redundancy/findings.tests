@@ -1,7 +1,7 @@
 import ./determinants { are_independent }
 import ./ranks { Expected, random_panel }
 import ./screening
-import ../model/helpers { design_of, three_weeks }
+import ../model/helpers { design_of, populations, three_weeks }
 
 fn findings_in(formula: Str, rows: Str) -> List<Finding> {
   model = design_of(formula, rows: rows)
@@ -181,7 +181,7 @@ test "a column is absorbed by the fixed effects that it needs, and no equation u
     ]
 }
 
-test "a column that's rounded, or off by a hair, is never absorbed" {
+test "a column that's off by a hair is never absorbed" {
   rows = three_weeks.replace(",13,22", ",13.000000001,22")
   expect equations(
     each("tenure + price + fare | city + week", "price + fare + tenure | city + week"),
@@ -191,10 +191,101 @@ test "a column that's rounded, or off by a hair, is never absorbed" {
       "Redundant: fare = 2 × price + city effect",
       "Too close to call: tenure ≈ city effect + week effect",
     ]
-  expect equations("log(week) + price | city + week", rows)
-    == ["Too close to call: log(week) ≈ week effect"]
   expect equations("tenure | city + week", three_weeks.replace(",13,22", ",13.01,22"))
     == ["Near miss: tenure ≈ city effect + week effect"]
+}
+
+test "a rounded column is absorbed by a fixed effect within whose groups it never varies" {
+  expect equations("log(week) + price | city + week", three_weeks)
+    == ["Absorbed: log(week) = week effect"]
+  expect equations(
+    "log(trips) ~ log(price) + log(population) + sqrt(fuel) | city + week",
+    populations,
+  ) == ["Absorbed: log(population) = city effect", "Absorbed: sqrt(fuel) = week effect"]
+  expect equations("trips ~ log(price) * log(population) | city", populations)
+    == ["Absorbed: log(population) = city effect"]
+  expect equations("exp(tax):I(population^0.5) + I(2^fuel) | city + week", populations)
+    == ["Absorbed: I(2^fuel) = week effect", "Absorbed: exp(tax):I(population^0.5) = city effect"]
+}
+
+test "a rounded column names the fixed effect with the fewest groups, or else the first" {
+  expect equations("trips ~ log(tax) + log(fare / km) | city + region", populations)
+    == ["Absorbed: log(tax) = region effect", "Absorbed: log(fare/km) = city effect"]
+  (first, second) = each(("city", "population"), ("population", "city"))
+  expect equations("log(tax) | city^week + {first} + {second}", populations)
+    == ["Absorbed: log(tax) = {first} effect"]
+}
+
+test "a rounded column that's 0 throughout a group doesn't vary there" {
+  rows = "city,price,open\nA,2,0\nA,3,0\nB,5,1\nB,5,1"
+  expect equations("log(price):open | city", rows) == ["Absorbed: log(price):open = city effect"]
+  expect equations("log(price):I(0 * open) | city", rows)
+    == ["Redundant: log(price):I(0 * open) = 0"]
+}
+
+test "a rounded column that varies on one row isn't absorbed, even if its floats are all alike" {
+  with_last = "{populations.strip_suffix("2700000,9,3.2,9,8,14") else panic("the last row")}"
+  formula = "trips ~ log(population) | city"
+  expect equations(formula, "{with_last}3500000,9,3.2,9,8,14").is_empty()
+  expect equations(formula, "{with_last}{each("2700001", "2700000.00000000000001")},9,3.2,9,8,14")
+    == ["Too close to call: log(population) ≈ city effect"]
+  expect equations("exp(-a) | city", "city,a\nA,1000\nA,2000\nB,1\nB,1")
+    == ["Too close to call: exp(-a) ≈ city effect"]
+}
+
+test "a rounded column isn't absorbed by two fixed effects, by lone rows, or with no bar" {
+  expect equations(
+    "trips ~ log(fuel / population) | city + week{each("", " + city^week")}",
+    populations,
+  ) == ["Too close to call: log(fuel/population) ≈ city effect + week effect"]
+  expect findings_in("trips ~ log(price) | city^week", populations).map(finding => finding.severity)
+    == [:too_few_rows]
+  expect equations("trips ~ log(population) + city", populations).map(text => text.cut_text(" ≈").0)
+    == ["Too close to call: city[Chicago]"]
+}
+
+test "no equation uses a rounded column that's absorbed, and the exact ones stay as they were" {
+  formula =
+    "log(population) + population + log(price) + log(price * population) + km + I(km + tax) | city"
+  expect equations(formula, populations) == [
+    "Redundant: I(km + tax) = km + city effect",
+    "Absorbed: log(population) = city effect",
+    "Absorbed: population = city effect",
+    "Too close to call: log(price * population) ≈ log(price) + city effect",
+  ]
+}
+
+test "the logarithm of a field is absorbed just if one fixed effect gives each group one value" (
+  seed: u32,
+) {
+  panel = random_panel(seed)
+  effects = List.filled_by(panel.groups.size, effect => "g{effect}")
+  height = panel.columns[0].size
+  lines = List.filled_by(height, row => {
+    cells = panel.columns.map(column => "{column[row] + 10_000}")
+      + panel.groups.map(own => "{own.of_row[row]}")
+    "\n{cells.join(",")}"
+  })
+
+  found = findings_in(
+    "log(a) + log(b) + log(c) + log(d) + log(e) | {effects.join(" + ")}",
+    "a,b,c,d,e,{effects.join(",")}{lines.join("")}",
+  )
+  for column, values in panel.columns {
+    var named = List<Int>(), fewest = height
+    for effect, own in panel.groups {
+      pairs = Set.of(List.filled_by(height, row => (own.of_row[row], values[row])))
+      if pairs.size == own.count < fewest {
+        named = [effect]
+        fewest = own.count
+      }
+    }
+
+    absorbed = found.filter(finding => finding.column == column and finding.severity == :absorbed)
+    expect absorbed.flat_map(finding => finding.effects) == named
+    expect named.is_empty()
+      or not found.any(finding => finding.summands.any(part => part.column == column))
+  }
 }
 
 test "fixed effects that could make any column leave too few rows, for a rounded one too" {

@@ -3,7 +3,9 @@ import fields
 import extra/data_table
 import ./names { ColumnName, EffectName }
 import ../model/design { Design }
+import ../numbers/number
 import ../redundancy/audit { Audit }
+import ../redundancy/constancy
 import ../redundancy/findings { Finding }
 
 // Any more would push the explanations off the screen.
@@ -96,11 +98,13 @@ view RowByRow(model: Design, checked: Audit, finding: Finding) {
 }
 
 fn working_on(model: Design, checked: Audit, finding: Finding, at: Int) -> Working {
+  if checked.verdicts[finding.column] is :constant_within(effect) {
+    return rounded_working_on(model, checked, finding.column, effect, at)
+  }
+
   values = findings.group_values(checked, finding.column, at)
   groups = List.filled_by(values.size, position => {
-    effect = finding.effects[position]
-    own = model.groupings[effect]
-    "{own.label}[{own.group_name(checked.groups[effect].of_row[at])}] = {values[position].full_text()}"
+    "{group_on(model, checked, finding.effects[position], at)} = {values[position].full_text()}"
   })
 
   Working {
@@ -109,4 +113,28 @@ fn working_on(model: Design, checked: Audit, finding: Finding, at: Int) -> Worki
     sum: finding.working(checked.rows[at], group_values: values),
     value: "= {checked.rows[at][finding.column].full_text()}",
   }
+}
+
+// A group's value is written as on its first row. A few digits alone could hide a difference.
+fn rounded_working_on(model: Design, checked: Audit, column: Int, effect: Int, at: Int) -> Working {
+  first = checked.groups[effect].first_with(at)
+  value = constancy.exact_entry(model, column, first).text()
+  roughly = if checked.rows[first][column] is :rounded(size) {
+    " ≈ {number.rough_text(size)}"
+  } else {
+    ""
+  }
+
+  Working {
+    line: checked.lines[at],
+    groups: "{group_on(model, checked, effect, at)} = {value}{roughly}",
+    sum: value,
+    value: "= {constancy.exact_entry(model, column, at).text()}",
+  }
+}
+
+// A name such as city[Austin].
+fn group_on(model: Design, checked: Audit, effect: Int, at: Int) -> Text {
+  own = model.groupings[effect]
+  "{own.label}[{own.group_name(checked.groups[effect].of_row[at])}]"
 }

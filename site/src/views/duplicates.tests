@@ -108,6 +108,45 @@ test "an absorbed column is counted apart, and comes with the value of each row'
     == ["Austin] = 0", "Boston] = 1", "Chicago] = 0"].flat_map(end => List.filled(3, "city[{end}"))
 }
 
+test "a rounded column is counted as absorbed, and its groups' values are written exactly" {
+  tab = open_with(
+    "log(trips) ~ log(price) + log(population) + sqrt(fuel) | city + week",
+    models.populations,
+  )
+  expect tab.texts(css(".outcome")) == ["2 are absorbed in the 9 sample rows."]
+  expect tab.texts(css(".finding header"))
+    == ["Absorbed log(population) = city effect", "Absorbed sqrt(fuel) = week effect"]
+  tab.click("Check every row of log(population)")
+  expect tab.texts(css(".finding td:nth-child(2)"))
+    == [
+      "city[Austin] = log(960000) ≈ 13.77",
+      "city[Boston] = log(650000) ≈ 13.38",
+      "city[Chicago] = log(2700000) ≈ 14.81",
+    ].flat_map(text => List<Text>.filled(3, text))
+  expect tab.texts(css(".finding td"))[32..].join(" | ")
+    == "10 | city[Chicago] = log(2700000) ≈ 14.81 | log(2700000) | = log(2700000)"
+}
+
+test "an absorbed interaction with a rounded part follows the baseline" {
+  tab = open_with("trips ~ log(population) * region | city", models.populations)
+  for (baseline, other, austin, boston) in [
+    ("North", "South", "log(960000) ≈ 13.77", "0"),
+    ("South", "North", "0", "log(650000) ≈ 13.38"),
+  ] {
+    tab.click("Make {baseline} the baseline of region")
+    expect tab.texts(css(".finding header"))
+      == ["log(population)", "region[{other}]", "log(population):region[{other}]"].map(
+        name => "Absorbed {name} = city effect"
+      )
+    if baseline == "North" {
+      tab.click("Check every row of log(population):region[South]")
+    }
+
+    expect tab.texts(css(".finding td:nth-child(2)"))[2..4]
+      == ["city[Austin] = {austin}", "city[Boston] = {boston}"]
+  }
+}
+
 test "a redundant column's check adds its groups' values to its columns" {
   tab = open_with("trips ~ tenure + price + fare | city + week", models.three_weeks)
   expect tab.texts(css(".outcome > *"))

@@ -29,6 +29,22 @@ test "each fixed effect has one card, and an absorbed column has a reason in pla
     == ["It helps absorb treated and tenure.", "It helps absorb tenure."]
 }
 
+test "a rounded column that's absorbed has the same cards and shade as any other" {
+  tab = open_with(
+    "log(trips) ~ log(price) + log(population) + sqrt(fuel) | city + week",
+    models.populations,
+  )
+  expect tab.texts(css(".absorbs"))
+    == ["It helps absorb log(population).", "It helps absorb sqrt(fuel)."]
+  expect tab.texts(css(".coefficient.flagged h3")) == ["log(population)", "sqrt(fuel)"]
+  expect tab.texts(css(".absorbed .meaning")) == ["city", "week"].map(
+    name => "It can't be estimated, because it's absorbed by {name}: it never varies within a group."
+  )
+  expect tab.count(css(".sketch")) == 1 and tab.count(css(".shared")) == 0
+  tab.click(css("[role=tab]", text: "Design matrix"))
+  expect tab.texts(css("td.absorbed"))[..2] == ["≈13.77", "≈1.761"]
+}
+
 test "a baseline applies before the bar, and what's absorbed follows it" {
   tab = open_with("trips ~ {each("", "0 + ")}price * city | city", models.three_weeks)
   for (baseline, other) in [("Austin", "Boston"), ("Boston", "Austin")] {

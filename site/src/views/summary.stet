@@ -52,7 +52,7 @@ view Outcome(check: Check) {
 }
 
 view Tally(found: Audit) {
-  absorbed = found.verdicts.count(verdict => verdict is :absorbed(_))
+  absorbed = found.verdicts.count(verdict => verdict.is_absorbed())
   redundant = found.verdicts.count(verdict => verdict is :redundant(_))
 
   // These may be exact duplicates too, since a rounded column isn't searched.
