@@ -4,6 +4,7 @@ import ./audit
 import ./combination { Groups }
 import ../model/arithmetic
 import ../model/design { Design }
+import ../numbers/algebra
 import ../numbers/expression { Expression }
 import ../numbers/ratio { Ratio }
 
@@ -19,7 +20,11 @@ pub fn absorber(design: Design, column: Int, groups: [Groups]) -> Int? {
 fn never_varies(design: Design, column: Int, groups: Groups) -> Bool {
   for at in 0..groups.of_row.size {
     first = groups.first_with(at)
-    if first < at and exact_entry(design, column, first) != exact_entry(design, column, at) {
+    if first < at
+        and not algebra.are_equal(
+          exact_entry(design, column, first),
+          exact_entry(design, column, at),
+        ) {
       return false
     }
   }

@@ -223,6 +223,15 @@ test "a rounded column that's 0 throughout a group doesn't vary there" {
     == ["Redundant: log(price):I(0 * open) = 0"]
 }
 
+test "a rounded column is absorbed if it never varies, even though its parts and its floats do" {
+  column = each("I(log(fare) - log(km))", "sqrt(fare):I(km^-0.5)", "log(population):fare:I(1/km)")
+  expect equations("{column} | week + city", populations) == ["Absorbed: {column} = city effect"]
+  expect equations(
+    "log1p(tolls):price | city",
+    "city,tolls,price\nA,0,8\nA,0,9\nA,4,0\nB,3,1\nB,1,2",
+  ) == ["Absorbed: log1p(tolls):price = city effect"]
+}
+
 test "a rounded column that varies on one row isn't absorbed, even if its floats are all alike" {
   with_last = "{populations.strip_suffix("2700000,9,3.2,9,8,14") else panic("the last row")}"
   formula = "trips ~ log(population) | city"

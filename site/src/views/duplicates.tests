@@ -127,6 +127,13 @@ test "a rounded column is counted as absorbed, and its groups' values are writte
     == "10 | city[Chicago] = log(2700000) ≈ 14.81 | log(2700000) | = log(2700000)"
 }
 
+test "a row that reaches its group's value from other numbers shows its own" {
+  tab = open_with("trips ~ I(log(fare) - log(km)) | city", models.populations)
+  tab.click("Check every row of I(log(fare) - log(km))")
+  expect tab.texts(css(".finding td"))[4..8].join(" | ")
+    == "3 | city[Austin] = log(3) − log(2) ≈ 0.4055 | log(3) − log(2) | = log(6) − log(4)"
+}
+
 test "an absorbed interaction with a rounded part follows the baseline" {
   tab = open_with("trips ~ log(population) * region | city", models.populations)
   for (baseline, other, austin, boston) in [
