@@ -132,11 +132,7 @@ pub fn run(design: Design) -> Check {
     of_row: own.of_row.map(group => group else panic("a row with no group is a hole")),
   })
 
-  absorbers = List.filled_by(design.columns.size, column => {
-    is_rounded = rows.any(row => row[column] is :rounded(_))
-    if is_rounded { constancy.absorber(design, column, groups) } else { none }
-  })
-
+  absorbers = constancy.absorbers(design, rows, groups)
   :done(judge(table.rows.map(row => row.line), rows, groups, absorbers))
 }
 

@@ -4,27 +4,48 @@ import ./audit
 import ./combination { Groups }
 import ../model/arithmetic
 import ../model/design { Design }
+import ../model/layout { Part }
 import ../numbers/algebra
 import ../numbers/expression { Expression }
+import ../numbers/number { Number }
 import ../numbers/ratio { Ratio }
 
-// A fixed effect with a group for each row would do for any column, so it shows nothing.
-pub fn absorber(design: Design, column: Int, groups: [Groups]) -> Int? {
-  List
-    .filled_by(groups.size, effect => effect)
-    .filter(effect => groups[effect].count < design.table.rows.size)
-    .filter(effect => never_varies(design, column, groups[effect]))
-    .min_by(effect => (groups[effect].count, effect))
+// There's an item for each column, which is none unless it's rounded and absorbed.
+pub fn absorbers(design: Design, rows: [List<Number>], groups: [Groups]) -> List<Int?> {
+  rounded = List
+    .filled_by(design.columns.size, column => column)
+    .filter(column => rows.any(row => row[column] is :rounded(_)))
+
+  // Many columns share a part, and a product can't vary unless one of its parts does.
+  parts = Set.of(rounded.flat_map(column => design.columns[column].parts)).keys()
+  steady = groups.map(own => parts.filter(part => never_varies(design, [part], own)))
+  List.filled_by(design.columns.size, column => if rounded.has(column) {
+    absorber(design, design.columns[column].parts, groups, steady)
+  } else {
+    none
+  })
 }
 
-fn never_varies(design: Design, column: Int, groups: Groups) -> Bool {
+// `steady` lists, for each fixed effect, the parts that never vary within its groups.
+fn absorber(design: Design, parts: [Part], groups: [Groups], steady: [List<Part>]) -> Int? {
+  // A fixed effect with a group for each row would do for any column, so it shows nothing.
+  var best: Int? = none, fewest: Int = design.table.rows.size
+  for effect, own in groups {
+    if own.count >= fewest { continue }
+    if parts.all(part => steady[effect].has(part)) or never_varies(design, parts, own) {
+      best = effect
+      fewest = own.count
+    }
+  }
+
+  best
+}
+
+fn never_varies(design: Design, parts: [Part], groups: Groups) -> Bool {
   for at in 0..groups.of_row.size {
     first = groups.first_with(at)
-    if first < at
-        and not algebra.are_equal(
-          exact_entry(design, column, first),
-          exact_entry(design, column, at),
-        ) {
+    if first == at { continue }
+    if not algebra.are_equal(product_on(design, parts, first), product_on(design, parts, at)) {
       return false
     }
   }
@@ -32,22 +53,14 @@ fn never_varies(design: Design, column: Int, groups: Groups) -> Bool {
   true
 }
 
-// The product of the column's parts on row `at`, with nothing rounded.
-pub fn exact_entry(design: Design, column: Int, at: Int) -> Expression {
+// The product of the parts on row `at`, with nothing rounded.
+pub fn product_on(design: Design, parts: [Part], at: Int) -> Expression {
   var product = Expression.exact(Ratio.whole(1))
-  for part in design.columns[column].parts {
-    product = product.times(
-      if audit.value_of(design, part, at) is some(:exact(value)) {
-        :exact(value)
-      } else {
-        arithmetic.unrounded(
-          design.variables[part.variable].node,
-          design.table,
-          design.table.rows[at],
-        )
-      }
-    )
-  }
-
+  for part in parts { product = product.times(part_on(design, part, at)) }
   product
+}
+
+fn part_on(design: Design, part: Part, at: Int) -> Expression {
+  if audit.value_of(design, part, at) is some(:exact(value)) { return :exact(value) }
+  arithmetic.unrounded(design.variables[part.variable].node, design.table, design.table.rows[at])
 }

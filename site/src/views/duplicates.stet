@@ -118,7 +118,8 @@ fn working_on(model: Design, checked: Audit, finding: Finding, at: Int) -> Worki
 // A group's value is written as on its first row. A few digits alone could hide a difference.
 fn rounded_working_on(model: Design, checked: Audit, column: Int, effect: Int, at: Int) -> Working {
   first = checked.groups[effect].first_with(at)
-  value = constancy.exact_entry(model, column, first).text()
+  parts = model.columns[column].parts
+  value = constancy.product_on(model, parts, first).text()
   roughly = if checked.rows[first][column] is :rounded(size) {
     " ≈ {number.rough_text(size)}"
   } else {
@@ -129,7 +130,7 @@ fn rounded_working_on(model: Design, checked: Audit, column: Int, effect: Int, a
     line: checked.lines[at],
     groups: "{group_on(model, checked, effect, at)} = {value}{roughly}",
     sum: value,
-    value: "= {constancy.exact_entry(model, column, at).text()}",
+    value: "= {constancy.product_on(model, parts, at).text()}",
   }
 }
 
