@@ -3,6 +3,7 @@ import ./absorption
 import ./closeness { Approximation }
 import ./combination { Combination, Groups, reproduces }
 import ./constancy
+import ./constancy_rules { is_absorber_of }
 import ./matrix_rules { exact_product, factor, is_entry, is_row_of }
 import ../formula/calls
 import ../formula/syntax { Node }
@@ -33,6 +34,10 @@ pub type Verdict =
   | close(Approximation)
 
 pub fn Verdict.is_absorbed(self) -> Bool { self is :absorbed(_) | :constant_within(_) }
+
+spec fn absorber_in(verdict: Verdict) -> Int? {
+  if verdict is :constant_within(effect) { effect } else { none }
+}
 
 pub type Audit {
   pub readonly lines: List<Int>,
@@ -75,6 +80,13 @@ pub fn run(design: Design) -> Check {
   }
 
   claim if result is :done(audit) { audit.verdicts.size == design.columns.size }
+
+  // A rounded column is absorbed just when it never varies within one fixed effect's groups.
+  claim if result is :done(audit) {
+    every column, verdict in audit.verdicts {
+      is_absorber_of(absorber_in(verdict), design, column, audit.rows, audit.groups)
+    }
+  }
 
   // Each row is checked in its own group of each fixed effect, so none of them is missing there.
   claim if result is :done(audit) {
@@ -148,6 +160,7 @@ fn judge(
     and result.lines == old lines
     and result.groups == old groups
   claim result.verdicts.size == absorbers.size
+  claim every column, verdict in result.verdicts { absorber_in(verdict) == absorbers[column] }
 
   width = absorbers.size
   found = absorption.find(rows, width, groups)

@@ -2,6 +2,7 @@
 // entries stand for, since two that differ can round to the same float.
 import ./audit
 import ./combination { Groups }
+import ./constancy_rules { is_absorber_of, is_best, is_constant }
 import ../model/arithmetic
 import ../model/design { Design }
 import ../model/layout { Part }
@@ -10,29 +11,47 @@ import ../numbers/expression { Expression }
 import ../numbers/number { Number }
 import ../numbers/ratio { Ratio }
 
-// There's an item for each column, which is none unless it's rounded and absorbed.
-pub fn absorbers(design: Design, rows: [List<Number>], groups: [Groups]) -> List<Int?> {
-  rounded = List
-    .filled_by(design.columns.size, column => column)
-    .filter(column => rows.any(row => row[column] is :rounded(_)))
+// Whether a part is constant within a fixed effect's groups, for each pair that's been tried.
+type Known = Map<(Int, Part), Bool>
 
-  // Many columns share a part, and a product can't vary unless one of its parts does.
-  parts = Set.of(rounded.flat_map(column => design.columns[column].parts)).keys()
-  steady = groups.map(own => parts.filter(part => never_varies(design, [part], own)))
-  List.filled_by(design.columns.size, column => if rounded.has(column) {
-    absorber(design, design.columns[column].parts, groups, steady)
-  } else {
-    none
-  })
+spec fn is_right(known: Known, design: Design, groups: [Groups]) -> Bool {
+  every pair, answer in known {
+    groups.get(pair.0) is some(own) and answer == is_constant(design, [pair.1], own)
+  }
 }
 
-// `steady` lists, for each fixed effect, the parts that never vary within its groups.
-fn absorber(design: Design, parts: [Part], groups: [Groups], steady: [List<Part>]) -> Int? {
+// There's an item for each column, which is none unless it's rounded and absorbed.
+pub fn absorbers(design: Design, rows: [List<Number>], groups: [Groups]) -> List<Int?> {
+  proved require rows.all(row => row.size == design.columns.size)
+  claim result.size == design.columns.size
+  claim every column, named in result { is_absorber_of(named, design, column, rows, groups) }
+
+  var known = Known(), found = List<Int?>()
+  for column, own in design.columns {
+    invariant is_right(known, design, groups)
+    invariant found.size == column
+    invariant every at, named in found { is_absorber_of(named, design, at, rows, groups) }
+
+    is_rounded = rows.any(row => row[column] is :rounded(_))
+    found.push(if is_rounded { absorber(design, own.parts, groups, edit known) } else { none })
+  }
+
+  found
+}
+
+fn absorber(design: Design, parts: [Part], groups: [Groups], edit known: Known) -> Int? {
+  proved require is_right(known, design, groups)
+  claim is_best(result, design, parts, groups) and is_right(known, design, groups)
+
   // A fixed effect with a group for each row would do for any column, so it shows nothing.
   var best: Int? = none, fewest: Int = design.table.rows.size
   for effect, own in groups {
+    invariant is_best(best, design, parts, groups[..effect]) and is_right(known, design, groups)
+    invariant fewest == if best is some(at) { groups[at].count } else { design.table.rows.size }
+
     if own.count >= fewest { continue }
-    if parts.all(part => steady[effect].has(part)) or never_varies(design, parts, own) {
+    if no_part_varies(design, parts, groups, effect, edit known)
+        or never_varies(design, parts, own) {
       best = effect
       fewest = own.count
     }
@@ -41,7 +60,34 @@ fn absorber(design: Design, parts: [Part], groups: [Groups], steady: [List<Part>
   best
 }
 
+// A product can't vary unless one of its parts does, and many columns share a part.
+fn no_part_varies(
+  design: Design,
+  parts: [Part],
+  groups: [Groups],
+  effect: Int,
+  edit known: Known,
+) -> Bool {
+  proved require is_right(known, design, groups) and 0 <= effect < groups.size
+  claim result == parts.all(part => is_constant(design, [part], groups[effect]))
+  claim is_right(known, design, groups)
+
+  for part in parts {
+    invariant is_right(known, design, groups)
+
+    if not known.has((effect, part)) {
+      known[(effect, part)] = never_varies(design, [part], groups[effect])
+    }
+
+    if not known[(effect, part)] { return false }
+  }
+
+  true
+}
+
 fn never_varies(design: Design, parts: [Part], groups: Groups) -> Bool {
+  claim result == is_constant(design, parts, groups)
+
   for at in 0..groups.of_row.size {
     first = groups.first_with(at)
     if first == at { continue }
