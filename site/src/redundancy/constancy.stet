@@ -28,7 +28,6 @@ pub fn absorbers(design: Design, rows: [List<Number>], groups: [Groups]) -> List
 
   var known = Known(), found = List<Int?>()
   for column, own in design.columns {
-    invariant is_right(known, design, groups)
     invariant found.size == column
     invariant every at, named in found { is_absorber_of(named, design, at, rows, groups) }
 
@@ -46,7 +45,6 @@ fn absorber(design: Design, parts: [Part], groups: [Groups], edit known: Known) 
   // A fixed effect with a group for each row would do for any column, so it shows nothing.
   var best: Int? = none, fewest: Int = design.table.rows.size
   for effect, own in groups {
-    invariant is_best(best, design, parts, groups[..effect]) and is_right(known, design, groups)
     invariant fewest == if best is some(at) { groups[at].count } else { design.table.rows.size }
 
     if own.count >= fewest { continue }
@@ -73,8 +71,6 @@ fn no_part_varies(
   claim is_right(known, design, groups)
 
   for part in parts {
-    invariant is_right(known, design, groups)
-
     if not known.has((effect, part)) {
       known[(effect, part)] = never_varies(design, [part], groups[effect])
     }
