@@ -51,9 +51,9 @@ Reading the formula, giving two spellings such as `log( a )` and `log(a)` one na
 A combination has a weight for each of its columns, and a value for each group of its fixed effects. A search proposes combinations, and each is checked on every call, in fractions of any size. It's proved that:
 
 - the check accepts a combination just when it uses only earlier columns, involves no rounded entry, and equals the column on every row of the matrix;
-- no column gets the verdict "redundant" or "absorbed" without such a combination, and an absorbed one's has fixed effects and no columns;
+- no column gets the verdict "redundant" without such a combination, and nor does an unrounded one get "absorbed". An absorbed one's has fixed effects and no columns;
 - a redundant one's takes fewer columns than the sample has rows, and none that has too few rows;
-- the findings that are listed as redundant or absorbed are just those columns, each with the weights and fixed effects that were checked, and the values given for a row's groups are those that were checked;
+- the findings that are listed as redundant or absorbed are just those columns, each with the weights and fixed effects that were checked, and the fractions given for a row's groups are those that were checked;
 - two rows are checked in the same group just when they have the same value in each of the fixed effect's fields, and the check is never done if a row lacks one;
 - the matrix has one row for each row that was read from the sample, in order, under that row's line number;
 - the check is never done on a sample where some rows have a value for every field of the outcome, and others don't;
@@ -71,6 +71,13 @@ These are only tested:
 - that a column which fixed effects and earlier unrounded columns reproduce is never passed as fine, which of "Absorbed", "Redundant" and "Too few rows" it gets, which fixed effects are named, and that no combination uses an absorbed column. All are compared, on generated samples of up to ten rows, with a slow model that writes every group out as a column;
 - counting a fixed effect's groups with just one row, and counting fixed effects toward "too close to call" and "near miss";
 - writing the combination and its arithmetic out.
+
+A rounded column has no such fractions, so the exact values that its entries stand for, such as `log(960000)`, are compared by algebra. Floats have no say. It's proved that:
+
+- a rounded column is absorbed just when some fixed effect has fewer groups than there are rows, and the algebra finds every row equal to the first of its group, either as a whole or part by part;
+- of those fixed effects, the one that's checked and listed has the fewest groups, and on a tie is the first.
+
+The algebra itself is only tested: against whole numbers on products of logarithms, roots and exponentials, against floats on generated expressions, and on values that differ though their floats don't. So is putting a row's numbers into an expression, writing it out, and that no "too close to call" or "near miss" uses an absorbed column.
 
 ### Changing a baseline updates every explanation that depends on it
 
@@ -103,6 +110,9 @@ On generated formulas, tests check that choosing a baseline gives the same words
 - **A fixed effect's groups are read as `factor()` reads levels.** So `007` and `7` are one group in a field of numbers, and `1,200` there stops nothing. `C()` and `as.factor()` do as well as `factor()`. The outcome can't be a fixed effect, just as it can't be a term.
 - **Without rows, names before the bar are guessed at as usual,** so `treated` makes the column `treated[yes]`.
 - **Close isn't redundant.** Logarithms, roots and exponentials are rounded, so no exact combination uses them. A column that earlier ones match to within `lm`'s tolerance is "too close to call", and one that they explain with an R² of 0.9999 is a "near miss". Both are worked out in floats. Their equations name the fixed effects with the fewest groups that come that close, and no columns if fixed effects do so alone.
+- **"Never varies" is about exact values.** So `log(population)` isn't absorbed if one row's population differs in the twentieth digit, and `I(log(fare) - log(km))` is absorbed if the fare for a kilometer never varies, whatever the floats say. The algebra knows the usual laws of logarithms, roots and powers, but no method can see every equality. Where rows have different numbers, it misses some, such as `log(36) / log(6)` and `log(100) / log(10)`, and it gives up on a product of over 200 terms. Such a column is left to the floats, and so is usually "too close to call".
+- **A rounded column of zeros is absorbed,** such as `log(a)` where `a` is always 1, since it never varies. One that's exactly 0, as after multiplying by 0, stays redundant.
+- **A fixed effect whose groups all have one row changes no rounded column's verdict.** That's usually "Too few rows", but a column that city and week come close to together is still "too close to call" beside `city^week`.
 - **A comparison of rounded numbers counts as exact.** `I(log(km) > 1)` holds an exact 0 or 1. So `I(sqrt(a)^2 == a)` is FALSE where `a` is 2, as in R, and a column can be called redundant on the strength of that.
 - **A row with a hole stops the check,** where R would drop it, since it might be the row that breaks a combination. A hole is a blank, a mark such as `NA`, or something like `log(0)`. One click removes those rows. The outcome can have holes too, and may be text. It isn't needed if the sample lacks one of its fields, or if it's blank or marked as missing on every row. Nor is any other value that no column uses.
 - **Limits** are 500 rows, 200 terms, 200 columns and four fixed effects. An intercept that fixed effects replace isn't counted. `poly`, splines, offsets, random effects and instruments aren't unpacked. The page says so in each case.
@@ -115,16 +125,18 @@ A combination of many numeric columns is still slow if it takes fewer columns th
 
 Fixed effects for 250 drivers and 25 weeks, on 500 rows, take half a second with two columns, and two seconds with 190. Four fixed effects with 120 groups each, assigned at random, take under two seconds with a few columns.
 
+190 absorbed products of logarithms, on 500 rows, take under two seconds. A variable such as `I(log(fare) - log(km))`, which needs algebra on every row, adds about 0.15 seconds on 500 rows. With few groups and columns that's done on the spot, and so holds up typing.
+
 Two things are slow with fixed effects. Four that are so tangled took 6 to 20 seconds with nearly 200 columns. And quotients such as `I(1 / price)` have long common denominators: 190 of those took 14 seconds beside two fixed effects, and 11 took 7 seconds beside four tangled ones. All of that is done in a worker. No run froze the page for over half a second, which is about what 190 columns cost without a bar.
 
 ## The code
 
-It's all in site/src. The first five folders have no state or views. model/column_rules.stet and redundancy/matrix_rules.stet only say what's to be proved, and never run. Commit proofs/, where `stet prove` keeps the proofs that were slow to find.
+It's all in site/src. The first five folders have no state or views. model/column_rules.stet, redundancy/matrix_rules.stet and redundancy/constancy_rules.stet only say what's to be proved, and never run. Commit proofs/, where `stet prove` keeps the proofs that were slow to find.
 
 | | |
 |-|-|
 | formula/ | From text to terms and fixed effects |
-| numbers/ | Exact fractions, numbers that remember being rounded, and how a spreadsheet writes them |
+| numbers/ | Exact fractions, numbers that remember being rounded, the algebra that compares what they stand for, and how a spreadsheet writes them |
 | model/ | Variables, baselines, columns and groups |
 | meaning/ | The comparison that each coefficient equals, and its words |
 | redundancy/ | The search for combinations, and the check that decides |

@@ -219,6 +219,7 @@ test "a rounded column names the fixed effect with the fewest groups, or else th
 test "a rounded column that's 0 throughout a group doesn't vary there" {
   rows = "city,price,open\nA,2,0\nA,3,0\nB,5,1\nB,5,1"
   expect equations("log(price):open | city", rows) == ["Absorbed: log(price):open = city effect"]
+  expect equations("log(open^0) | city", rows) == ["Absorbed: log(open^0) = city effect"]
   expect equations("log(price):I(0 * open) | city", rows)
     == ["Redundant: log(price):I(0 * open) = 0"]
 }
