@@ -66,13 +66,13 @@ I saw each of these. README.md or the last closing note names the first six.
 - **Should floats make a column redundant?** `I(sqrt(a)^2 == a)` is "Redundant", as 0 on every row, where a is 2, 3, 5 and 7. Likewise `factor(log(fare) - log(km))` has eight levels on the ticket's rows, where there are three values, and two are "Redundant".
 - **Should a repeated row count?** In `y ~ a + b` on the rows `1,5` and `2,3`, b has too few rows. Repeat the second, and it's "Redundant".
 - **Should the summary count "too close to call" beside a redundant column?** `y ~ log(a) + a + I(2*a)`, where a is 2, 3, 2 and 3, says "1 is redundant", though software would drop two. Both are listed below it.
-- **Is `0 + price:city + price:service` right?** Someone with R should run it. As I recall R's source, service would keep all its levels, and here it loses its baseline. This machine has no R.
+- **Is `0 + price:city + price:service` right?** Someone with R should run it. As I recall R's source, service would keep all its levels, and here it loses its baseline. I had no R to try.
 - **Should `I(month == "3")` match `3.0`?** It doesn't, so it's "Redundant", as 0 on every row, while `factor(month)` shows the level `3`.
 
 ### What I tried, and found sound
 
 - The last ticket's formulas, a difference in the twentieth digit, the equality that the algebra is said to miss, and **Check every row** on rounded columns.
-- 1,500 generated formulas with up to three fixed effects, on 4 to 25 rows, read from the page and compared with 120-digit arithmetic. Every exact equation held, none used an absorbed column, and no column that's constant within groups was missed. Two dependent columns passed as fine. Both formulas have `log(year)`, which is all but a line in year, and I didn't trace them further.
+- 1,500 generated formulas with up to three fixed effects, on 4 to 25 rows, read from the page and compared with 120-digit arithmetic. Every exact equation held, none used an absorbed column, and no column that's constant within groups was missed. Two dependent columns passed as fine, each after a `log(year)` that was too close to call. Software would drop that one in their place, so I don't count them.
 - The sentences for a dozen models, with interactions, squares and fixed effects. 2,500 random formulas raised no error.
 - Twenty layouts of pasted rows, a paste of 50,000 rows, 300 fields, the matrix's CSV, and its pages as rows shrink.
 - A chosen baseline as levels come and go, a new baseline while the worker is busy, and a link with odd text, followed by Undo and Back.
