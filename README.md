@@ -33,7 +33,7 @@ In `trips ~ treated * post + price | city + week`, city and week are fixed effec
 
 ## The rules that it keeps
 
-The proofs are about values. No proof says what's drawn, so tests in a browser read that back. Nor does one say that the page never panics, or that it accepts a formula or a sample.
+The proofs cover what the page works out, and not what it draws, which tests in a browser read back. No proof says that the page never crashes, that it answers quickly, or that it accepts a formula or a sample.
 
 ### The same interaction written in two orders appears only once
 
@@ -48,46 +48,57 @@ Reading the formula, giving two spellings such as `log( a )` and `log(a)` one na
 
 ### A column is called redundant or absorbed only with an exact combination that reproduces it on every sample row
 
-A combination has a weight for each of its columns, and a value for each group of its fixed effects. A search proposes combinations, and each is checked on every call, in fractions of any size. It's proved that:
+A combination has a weight for each of its columns, and a value for each group of its fixed effects. A search proposes combinations, and each is checked on every call, in exact fractions. A value such as `log(price)` is *rounded*, and has no such fraction, so a rounded column is absorbed by a rule of its own, which comes last here.
 
-- the check accepts a combination just when it uses only earlier columns, involves no rounded entry, and equals the column on every row of the matrix;
-- no column gets the verdict "redundant" without such a combination, and nor does an unrounded one get "absorbed". An absorbed one's has fixed effects and no columns;
-- a redundant one's takes fewer columns than the sample has rows, and none that has too few rows;
-- the findings that are listed as redundant or absorbed are just those columns, each with the weights and fixed effects that were checked, and the fractions given for a row's groups are those that were checked;
-- two rows are checked in the same group just when they have the same value in each of the fixed effect's fields, and the check is never done if a row lacks one;
+About the verdicts, it's proved that:
+
+- the check accepts a combination just when it uses only earlier columns, involves no rounded value, and equals the column on every row;
+- no column is called redundant without such a combination, and no unrounded column is called absorbed without one that's made of fixed effects alone;
+- a redundant column's combination takes fewer columns than the sample has rows, and takes no column whose verdict is "Too few rows";
+- the list of findings has every redundant or absorbed column, and calls no other column so. It gives the very weights, fixed effects and values of groups that were checked.
+
+About the rows that are checked, it's proved that:
+
 - the matrix has one row for each row that was read from the sample, in order, under that row's line number;
-- the check is never done on a sample where some rows have a value for every field of the outcome, and others don't;
-- each entry that isn't marked as rounded is exactly the product of its column's parts on that row. A number's part is its value there, from the field that the formula names. A level's part is 1 if the row has that level, and otherwise 0;
-- every level that's in the sample is listed, so no row passes for the baseline by being overlooked.
+- each unrounded entry is exactly the product of its column's parts on that row. A number's part is its value in the field that the formula names. A level's part is 1 if the row has that level, and otherwise 0;
+- every level in the sample is listed, so no row passes for the baseline by being overlooked;
+- two rows are in the same group just when they have the same value in each of the fixed effect's fields;
+- nothing is checked if a row is missing one of those values, or if some rows have every field of the outcome and others are missing one.
+
+All of that is about the rows as the page read them. If it misreads a number, or doesn't know a mark such as `null` for a missing value, the verdict can be wrong for your data. REVIEWS.md has cases of both.
 
 These are only tested:
 
 - reading the pasted text into rows, numbers and missing values, saying why an amount wasn't read, and stopping at marks between thousands;
+- deciding whether a variable is a number or a category, and which numbers are the same level or group, as `8` and `8.0` are;
 - working out a call such as `log(price)` or `I(km / minutes)`, though it's proved to be done on the right row, and an exact sum, product or inverse is proved to be right;
-- that an outcome which can't be worked out, such as `log(0)`, is a hole;
-- deciding whether a variable is a number or a category, and taking `8` and `8.0` for one level or group;
-- that nothing is rounded, or called a hole, without need;
-- that an exact combination of earlier unrounded columns is never passed as fine, and which of "Redundant" and "Too few rows" it gets. Both are compared with determinants on generated matrices;
-- that a column which fixed effects and earlier unrounded columns reproduce is never passed as fine, which of "Absorbed", "Redundant" and "Too few rows" it gets, which fixed effects are named, and that no combination uses an absorbed column. All are compared, on generated samples of up to ten rows, with a slow model that writes every group out as a column;
-- counting a fixed effect's groups with just one row, and counting fixed effects toward "too close to call" and "near miss";
-- writing the combination and its arithmetic out.
+- that an outcome which can't be worked out, such as `log(0)`, stops the check, and that no value is rounded or stops the check without need;
+- that a column which fixed effects or earlier unrounded columns reproduce is never passed as fine;
+- which of "Absorbed", "Redundant" and "Too few rows" such a column gets, which fixed effects are named, and that no equation uses an absorbed column;
+- counting a fixed effect's groups, and those with just one row;
+- the verdicts "too close to call" and "near miss";
+- writing an equation and its arithmetic out.
 
-A rounded column has no such fractions, so the exact values that its entries stand for, such as `log(960000)`, are compared by algebra. Floats have no say. It's proved that:
+Tests compare the exact verdicts with determinants on generated matrices, and with a slow model that writes every group out as a column, on generated samples of up to ten rows.
 
-- a rounded column is absorbed just when some fixed effect has fewer groups than there are rows, and the algebra finds every row equal to the first of its group, either as a whole or part by part;
-- of those fixed effects, the one that's checked and listed has the fewest groups, and on a tie is the first.
+For a rounded column, algebra compares the exact values that its entries stand for, such as `log(960000)`. Taking the algebra's answers and the counts of groups as right, it's proved that:
 
-The algebra itself is only tested: against whole numbers on products of logarithms, roots and exponentials, against floats on generated expressions, and on values that differ though their floats don't. So is putting a row's numbers into an expression, writing it out, and that no "too close to call" or "near miss" uses an absorbed column.
+- the column is absorbed just when some fixed effect has fewer groups than there are rows, and within each group the column never varies, or none of its parts does;
+- of those fixed effects, the one that's named has the fewest groups, and on a tie is the first.
+
+The algebra is only tested, and so is putting a row's numbers into it. It's tested against whole numbers on products of logarithms, roots and exponentials, against floats on generated expressions, and on values that differ though their floats don't.
+
+Floats do decide a comparison of rounded numbers, as in `I(log(km) > 1)`, and the levels of a `factor()` of them. The result then counts as exact, so a column can be called redundant or absorbed on the strength of it.
 
 ### Changing a baseline updates every explanation that depends on it
 
-No explanation is stored. It's proved that:
+The proofs cover the baseline and the columns. That the explanations follow them is only tested, though none is stored: each is written afresh from the current baseline. It's proved that:
 
 - a chosen level is its category's baseline, for as long as it's one of its levels;
-- each term has just the columns that R's rules call for, as model/column_rules.stet states them. So a category in a term has either a column for every level but its baseline, or one for every level. Beside fixed effects, the rules are those for a model with an intercept, and the intercept alone has no column;
+- each term has just the columns that R's rules call for, as model/column_rules.stet states them. So a category in a term has either a column for every level but its baseline, or one for every level. Beside fixed effects, the rules are those for a model with an intercept, and the intercept alone has no column. The rules haven't been compared with a run of R;
 - in a model with an intercept, a category that's a term by itself has a column for every level but the baseline. An interaction has none for the baseline either, if the rest of it is also a term, as in `price * city`.
 
-The order of the columns and levels is only tested, and with it which level is the baseline until one is chosen. So is that a click reaches the model, and that the sentences, sketches, equations, matrix and combinations on the page follow it. A large sample is checked in a worker, and its answer is compared with the current model at run time, before it's shown. Tests run that check without a real worker.
+The order of the columns and levels is only tested, and with it which level is the baseline until one is chosen. So is that a click reaches the model, and that the sentences, sketches, equations, matrix and combinations on the page follow it. A large sample is checked in a background worker. Before an answer is shown, the page checks that it's for the current formula, rows and baselines. Tests try that without a real worker.
 
 On generated formulas, tests check that choosing a baseline gives the same words and equations as listing that level first. They also carry out the comparison that each sentence is written from, and check that it gives that coefficient and no other, and has no needless condition.
 
