@@ -76,3 +76,72 @@ I saw each of these. README.md or the last closing note names the first six.
 - The sentences for a dozen models, with interactions, squares and fixed effects. 2,500 random formulas raised no error.
 - Twenty layouts of pasted rows, a paste of 50,000 rows, 300 fields, the matrix's CSV, and its pages as rows shrink.
 - A chosen baseline as levels come and go, a new baseline while the worker is busy, and a link with odd text, followed by Undo and Back.
+
+## 2027-01-08, second review, at 10f81c8
+
+Three more bugs, each seen in the built page in Chromium. The code hasn't changed since the review above, so its four stand too. I had no R or pandas, so the printed tables are typed in their layouts.
+
+### Bugs, worst first
+
+**1. A printed table with a space in a name, or with an empty field, is read one field off, without a word.** Use `trips ~ price + fee` on either of these, the first as pandas prints it and the second as R does:
+
+```
+   trips  price  fee pickup zone
+0    412    8.5    5     Airport
+1    365   11.0    5    Downtown
+2    448    9.0    5     Airport
+3    301   14.0    5     Midtown
+```
+
+```
+  trips price fee coupon
+1   412   8.5   5
+2   365  11.0   5
+3   448   9.0   5
+4   301  14.0   5
+```
+
+- Right: `fee = 5 × (Intercept)`, as with the name `pickup_zone`, or else a refusal, as when one row has a coupon. README.md says that just two misreadings remain, "both where every row has a value with a space". No value here has one.
+- Seen: "No exact duplicates in the 4 sample rows", and no remark. In the design matrix, price is 412, 365, 448 and 301, and fee holds the prices.
+- It also makes a false "Redundant", which SPEC.md rules out. Swap the first table's price and fee columns, and `trips ~ price` gives `price = 5 × (Intercept)`, though price runs from 8.5 to 14.
+
+**2. A category of many levels, beside a number that's fixed for each level, takes from 40 seconds to 6 minutes.** Use `y ~ zone + lat` on these 500 rows, whose floats are written in full:
+
+```python
+import random; random.seed(1)
+lat = [random.uniform(30, 40) for _ in range(190)]
+print("zone,lat,fare,km,minutes")
+for i in range(500):
+    print(f"z{i % 190},{lat[i % 190]},{random.uniform(5, 60):.2f},{random.uniform(1, 30)},{random.uniform(3, 60)}")
+```
+
+- Right: lat is redundant, in a second or two. `y ~ lat | zone` takes 0.4 seconds, and `y ~ zone + I(fare/km) + I(fare/minutes)` takes 1.3. It's the model of the example "Fixed effects swallow a fee", with more levels, and README.md doesn't list it as slow.
+- Seen: "Checking the sample rows…" for 37 and 52 seconds in two runs, and for 39 more after a change of baseline. With `+ I(fare/km) + I(fare/minutes)`, which have no part in the equation, it took 349 seconds. The answers were right.
+- It's like bug 3 above, so try both after a fix. But this needs no interaction, and another baseline didn't help.
+
+**3. One stray word in a large sample's numbers blanks the page, and nothing points to it.** Use `trips ~ price` on:
+
+```python
+print("trips,price")
+for i in range(300): print(f"{i % 50},{'n/a' if i == 99 else 5 + i / 4}")
+```
+
+- Right: the page names the value or its line. On the first 150 rows it says "It's a category because “n/a” isn't a number", and README.md promises such a card for an amount that isn't read. With `NA` it names line 101.
+- Seen: only "price takes this past 200 columns, which is too many to show", under the formula, and "Type a formula" in place of the results. Price has no card, and nothing says that it became a category, or why. A number makes one column, so the message sends the user to the formula, which is sound.
+
+### For the owner to decide
+
+I saw each of these. README.md names the first.
+
+- **Should a printed table's fields shift silently?** Under `ride km zone`, the rows `1 4 San Jose`, `2 7 New York`, `3 5 San Jose` and `4 9 San Jose` give ride the kilometers, and make km a category of `San` and `New`.
+- **Should a quote in a field that isn't used swallow rows?** Between tabs, ditto marks (`"`) in two rows' notes join those rows into one. If the second is the only row where fee varies within a city, fee is "Absorbed". That's how CSV reads quotes, but the only sign is a count of 4 rows for 5.
+- **Should `==` compare a number with text silently?** `I(promo == TRUE)` on `T` and `F` is "Redundant", as 0 on every row, with no remark. So is `I(p == 8)` where p is written `8 €`.
+- **Which formula should stay up during a typo?** Type `y ~ a` and then `y ~ .` with no rows, paste rows, and add a `+`. The page goes back to `y ~ a`, though it was just showing `y ~ .`.
+
+### What I tried, and found sound
+
+- 4,000 generated samples of odd cells, separators and spaces, under ten formulas, with the three tabs and **Check every row** opened. None raised an error.
+- Files with a byte-order mark, CR LF or UTF-16, the same file twice, and **Remove incomplete rows** on rows that span lines. A file of nearly 1 MB came back whole from its link.
+- A Markdown table, a tibble, a totals row and the same CSV twice. Each got a remark or wasn't checked.
+- Six replacements in a row, each with its Undo, and Undo out of order. The list of many baselines as levels change, and after a reload.
+- A quick formula after six abandoned slow checks, which took half a second. Sums of 290 parts in the worker. The sentences for seven models whose variables share a field.
