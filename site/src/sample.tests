@@ -320,3 +320,41 @@ test "a printed table is refused at its first row with too many or too few value
     expect outline(gapped) == "line {sound.size + 2}: It has 2 values, but the header has 3."
   }
 }
+
+const spaced_name = """
+     trips  fee  price pickup zone
+  0    412    5    8.5     Airport
+  1    365    5   11.0    Downtown
+  2    448    5    9.0     Airport
+  3    301    5   14.0     Midtown
+  """
+
+const empty_field = """
+    trips price fee coupon
+  1   412   8.5   5
+  2   365  11.0   5
+  3   448   9.0   5
+  4   301  14.0   5
+  """
+
+test "labels aren't read as values where a name has a space, or a field is empty" {
+  padded = empty_field.lines().map(line => line.pad_end(24)).join("\n")
+  printed = each(spaced_name, empty_field, padded[..])
+
+  // The header's indent is easily lost in copying.
+  expect outline(each(printed, printed.trim()))
+    == "line 1: It has more names than a row has values. Names with spaces, and empty fields, "
+      + "need commas or tabs between them."
+}
+
+test "with a name for each field, those tables are read, with or without their labels" {
+  expect outline(spaced_name.replace("pickup zone", "pickup_zone"))
+    .starts_with("trips|fee|price|pickup_zone / #412|#5|#8.5|Airport / #365|#5|#11|Downtown")
+
+  expected = "trips|price|fee / #412|#8.5|#5 / #365|#11|#5 / #448|#9|#5 / #301|#14|#5"
+  expect outline(empty_field.replace(" coupon", "")) == expected
+
+  indent = each("    ", "   ", "")
+  rows = empty_field.lines()[1..].map(line => "{indent}{line[4..]}")
+  expect outline("  trips price fee\n{rows.join("\n")}") == expected
+}
