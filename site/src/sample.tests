@@ -358,3 +358,106 @@ test "with a name for each field, those tables are read, with or without their l
   rows = empty_field.lines()[1..].map(line => "{indent}{line[4..]}")
   expect outline("  trips price fee\n{rows.join("\n")}") == expected
 }
+
+table Heading | written: Str {
+  letter      | "x"
+  word        | "price"
+  long        | "pickup_place"
+  two_words   | "pickup zone"
+  three_words | "km to go"
+}
+
+table Filling | on_even_rows: Str | on_odd_rows: Str {
+  digits      | "5"               | "7"
+  decimals    | "8.5"             | "11.25"
+  hundreds    | "412"             | "365"
+  places      | "Rome"            | "Philadelphia"
+  nothing     | ""                | ""
+}
+
+data Field { heading: Heading, filling: Filling }
+
+// Each field is as wide as its longest text, unless the table is ragged.
+type Setting = to_right | to_left | text_to_left | ragged
+
+fn Field.texts(self, at: Int, height: Size) -> List<Text> {
+  values = List.filled_by(height, row => "{[@filling.on_even_rows, @filling.on_odd_rows][row % 2]}")
+  ["{@heading.written}{at}"].list() + values
+}
+
+fn typeset(
+  fields: [Field],
+  height: Size,
+  labels: Labels,
+  setting: Setting,
+  gap: Str,
+) -> List<Text> {
+  var lines = List.filled_by(height + 1, line => match labels {
+    :unlabeled => ""
+    :counted => "{if line == 0 { " " } else { "{line}" }}{gap}"
+    :picked => "{if line == 0 { "   " } else { "{400 - 7 * line}" }}{gap}"
+    :named => "{if line == 0 { "    " } else { "cab{line}" }}{gap}"
+  })
+
+  for at, field in fields {
+    texts = field.texts(at, height)
+    width = if setting == :ragged { 0 } else { texts.map(text => text.size).max() else 0 }
+    is_to_left = setting == :to_left or (setting == :text_to_left and field.filling == :places)
+    for line, text in texts {
+      if at > 0 { lines[line].add(gap) }
+      lines[line].add(if is_to_left { text.pad_end(width) } else { text.pad_start(width) })
+    }
+  }
+
+  lines
+}
+
+fn is_read_rightly(found: Sample, fields: [Field], height: Size) -> Bool {
+  List.filled_by(
+    found.fields.size,
+    at => [found.fields[at]].list() + found.rows.map(row => row.cells[at].text),
+  ) == List.filled_by(fields.size, at => fields[at].texts(at, height))
+}
+
+type Height = Int where 1 <= it <= 4
+
+test "whatever its names and empty fields, a labeled table is read rightly or gets the advice" (
+  first: Heading,
+  others: List<Field>,
+  height: Height,
+) {
+  var fields = others.first_items(4).list()
+  fields.insert(each(0, fields.size), Field { heading: first, filling: :hundreds })
+  lines = typeset(
+    fields,
+    height,
+    each(Labels.counted, Labels.picked, Labels.named),
+    each(Setting.to_right, Setting.to_left, Setting.text_to_left),
+    each(" ", "  "),
+  )
+
+  // Under a header of one word, each line is one value, which may have spaces.
+  if not lines[0].trim().has(' ') { return }
+  text = each(lines, lines.map(line => "{line.trim_end()}")).join("\n")
+  found = read(text) catch problem {
+    expect problem.message.ends_with("need commas or tabs between them.")
+    return
+  }
+
+  expect is_read_rightly(found, fields, height)
+}
+
+test "a table with no labels, and a word for each name and value, is read however it's spaced" (
+  drawn: List<(Few, Few)>,
+  height: Height,
+) {
+  fields = (drawn.first_items(4) + [(0, 0), (1, 2)]).map(((name, value)) => Field {
+    heading: Heading.all[name % 3],
+    filling: Filling.all[value],
+  })
+
+  text = typeset(fields, height, :unlabeled, each(Setting.all), each(" ", "  ", "    ")).join("\n")
+  expect is_read_rightly(read(each(text[..], text.trim())), fields, height)
+}
+
+type Few = Int where 0 <= it <= 3
