@@ -114,7 +114,8 @@ On generated formulas, tests check that choosing a baseline gives the same words
 - **Marks between thousands stop the check,** as in `1,200` or `$1,200.50`, if the formula uses that field and it would otherwise be a number. The page names the line and the value. `factor()`, or choosing Category, makes it a category, and a field that isn't used stops nothing.
 - **`1,200` in the outcome stops the check too,** since a fit couldn't read it, though an outcome of text is fine. `factor(trips) ~ …` gets past it.
 - **A number such as `1.200` is refused if it may mean 1200,** which is where the decimal mark is a comma. So is `1,200` between semicolons, where the mark is a point. Both refuse the whole sample, whichever field they're in.
-- **A table that's printed with spaces can't have spaces in its values.** It's refused at the first row that has one, with the advice to use commas or tabs. A row's extra first word is taken for a label only if the other words line up under the names, or if it's a whole number that rises from row to row. Where labels can't be made out, the first row gets the blame. Two misreadings remain, both where every row has a value with a space: if that value is in the first field, its first word is lost, and if nothing is lined up and the first field rises like labels, the fields shift.
+- **A table that's printed with spaces can't have spaces in its values.** It's refused at the first row that has one, with the advice to use commas or tabs. A row's extra first word is taken for a label only if the other words line up under the names, or if it's a whole number that rises from row to row. Where labels can't be made out, the first row gets the blame.
+- **Nor can it have a space in a name, or a field that's empty on every row.** It's refused at its header, with the same advice, if each row's first word is to the left of every name and its other words line up under names. If the header has lost its indent, that also takes three values in a row, gaps of different widths, and that the words don't line up without labels. Some tables are [still misread](#what-can-still-be-misread).
 - **A column has "Too few rows" if its combination would take as many columns as there are rows,** since any column would have one. That goes for rounded columns too. A combination is made only of columns that are neither redundant nor short of rows, so twice a column with too few rows has too few as well. The baseline can change how many columns a combination takes, and so which of the two verdicts it gets.
 - **A repeated row counts as a row.** So a fee that's the same on two Austin rows is redundant, and repeating one row of a short sample turns columns with too few rows into redundant ones, which can be [slow to find](#whats-still-slow).
 - **Between sets of fixed effects with as many groups,** the one written first is the one whose earliest member comes first, and then its next. So `a + d` comes before `b + c`, and before `b` alone.
@@ -127,6 +128,14 @@ On generated formulas, tests check that choosing a baseline gives the same words
 - **A comparison of rounded numbers counts as exact.** `I(log(km) > 1)` holds an exact 0 or 1. So `I(sqrt(a)^2 == a)` is FALSE where `a` is 2, as in R, and a column can be called redundant on the strength of that.
 - **A row with a hole stops the check,** where R would drop it, since it might be the row that breaks a combination. A hole is a blank, a mark such as `NA`, or something like `log(0)`. One click removes those rows. The outcome can have holes too, and may be text. It isn't needed if the sample lacks one of its fields, or if it's blank or marked as missing on every row. Nor is any other value that no column uses.
 - **Limits** are 500 rows, 200 terms, 200 columns and four fixed effects. An intercept that fixed effects replace isn't counted. `poly`, splines, offsets, random effects and instruments aren't unpacked. The page says so in each case.
+
+## What can still be misread
+
+A printed table can be misread without a word in these ways. Commas or tabs cure them all.
+
+- Every row has a value with a space. If that value is in the first field, its first word is lost. The fields shift if a name has a space too, or if nothing is lined up and the first field rises like labels.
+- A name has a space or a field is empty, and the labels don't show: nothing is lined up, or the header has lost its indent and the table is too narrow or too even for the rule above. The fields then shift.
+- It has labels and just one field. Each label is then read as part of its value, which makes a category.
 
 ## What's still slow
 
@@ -151,6 +160,7 @@ It's all in site/src. The first five folders have no state or views. model/colum
 | model/ | Variables, baselines, columns and groups |
 | meaning/ | The comparison that each coefficient equals, and its words |
 | redundancy/ | The search for combinations, and the check that decides |
+| sample.stet, alignment.stet | From pasted text to rows |
 | workspace.stet, checking.stet, sharing.stet | The page's state |
 | views/ | What's drawn |
 

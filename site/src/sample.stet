@@ -1,6 +1,7 @@
 // Reads the sample rows, as they're pasted from a spreadsheet, a CSV file or a console.
 import csv
 import unicode
+import ./alignment
 import ./numbers/amounts { Amount, Unit }
 import ./numbers/marks { Mark }
 import ./numbers/number { Number }
@@ -121,6 +122,14 @@ fn split_at_spaces(text: Str, separator: csv.Separator) -> List<Record>? {
   }
 
   width = (try records.first()).texts.size
+  if alignment.has_spare_names(text) {
+    fail Unreadable {
+      line: records[0].line,
+      message: "It has more names than a row has values. Names with spaces, and empty fields, "
+        + "need commas or tabs between them.",
+    }
+  }
+
   first_row_width = records.get(1)?.texts.size else width
   if width < 2 or first_row_width < width { return none }
   has_extra_words = records.any(record => record.texts.size > width)
