@@ -119,3 +119,37 @@ test "while the rows have the focus, the page says how to leave them, and that w
   expect not tab.is_focused("Sample rows") and not tab.is_visible(hint)
   expect tab.value("Sample rows") == rows
 }
+
+const fees = "trips,city,fee\n10,A,5\n12,A,5\n9,B,7\n11,B,7"
+
+test "a row whose outcome isn't a number stops the check, and doesn't hide an absorbed column" {
+  set_time_limit(120s)
+  tab = open_with("trips ~ fee | city", "")
+  for last in ["null", "n/a", "None", "#DIV/0!", "Inf", "-"] {
+    enter(tab, "Sample rows", "{fees}\n{last},B,8")
+    aside = if last is "null" | "n/a" { "" } else { ", as “{last}” isn't a number" }
+    expect tab.is_visible("Not checked: line 6 has no usable value for trips{aside}.")
+    tab.click("Remove 1 incomplete row")
+    expect tab.texts(css(".outcome")) == ["1 is absorbed in the 4 sample rows."]
+    expect tab.texts(css(".finding .equation")) == ["fee = city effect"]
+  }
+}
+
+test "an outcome may be all text, or be made a category, but null is missing even there" {
+  set_time_limit(120s)
+  tab = open_with("factor(trips) ~ fee | city", "{fees}\nNone,B,8")
+  expect tab.texts(css(".outcome")) == ["No exact duplicates in the 5 sample rows."]
+
+  answers = "trips,city,fee\nyes,A,5\nno,A,5\nno,B,7\nyes,B,7"
+  enter(tab, "Model formula", "trips ~ fee | city")
+  enter(tab, "Sample rows", "{answers}\nnull,B,8")
+  expect tab.is_visible("Not checked: line 6 has no usable value for trips.")
+  enter(tab, "Sample rows", "{answers}\nyes,B,8")
+  expect tab.texts(css(".outcome")) == ["No exact duplicates in the 5 sample rows."]
+}
+
+test "None is a level, and n/a is missing" {
+  tab = open_with("y ~ promo", "promo\nNone\nSpring\nNone\nn/a")
+  expect tab.texts(css(".levels button")) == ["None", "Spring"]
+  expect tab.is_visible("Not checked: line 5 has no usable value for promo.")
+}
