@@ -33,6 +33,8 @@ data Record { line: Int, texts: List<Text> }
 
 pub fn Cell.is_missing(self) -> Bool { missing_marks.has(@text) }
 
+pub fn Cell.is_numeric(self) -> Bool { @number is not none or amounts.is_well_formed(@text) }
+
 pub fn Sample.cell(self, row: Row, field: Str) -> read Cell? {
   claim if result is some(found) {
     any at in 0..min(@fields.size, row.cells.size) {

@@ -1,5 +1,6 @@
 // A number as a spreadsheet shows it, which may have a currency sign in front or a % behind.
 import decimal
+import ./marks
 
 pub table Unit | sign: Str {
   plain        | ""
@@ -29,6 +30,13 @@ pub fn split(text: Str) -> Amount {
 // Whether it's a number, once any points and commas are ignored.
 pub fn is_amount(text: Str) -> Bool {
   decimal.split(split(text).digits.replace(",", "").replace(".", "")) is not none
+}
+
+// Whether it's a number or an amount with one decimal mark or the other, as 8,5 and $1,200.50 are.
+// Unlike is_amount, this is false of 10.0.0.1 and of 1,2,3.
+pub fn is_well_formed(text: Str) -> Bool {
+  digits = split(text).digits
+  decimal.split(digits.replace(",", ".")) is not none or marks.groups_thousands(digits)
 }
 
 // Someone would expect a number of 8 € or 1 200, but not of a date, a range or a code such as A1.

@@ -103,6 +103,19 @@ pub fn run(design: Design) -> Check {
       or not design.table.rows.any(row => design.table.has_values(row, outcome.sources()))
   }
 
+  // Nor can it use a row that has a word for an outcome, where another row has a number.
+  claim if result is :done(_) and design.expansion.response?.shape is some(:name(field)) {
+    every one in design.table.rows {
+      if design.table.cell(one, field) is some(cell)
+          and cell.is_numeric()
+          and not cell.is_missing() {
+        every other in design.table.rows {
+          design.table.cell(other, field) is some(own) and own.is_numeric()
+        }
+      }
+    }
+  }
+
   table = design.table
   if table.rows.is_empty() { return :no_rows }
   missing = missing_fields(design)

@@ -130,6 +130,48 @@ test "the rows that are checked are those that a fit would keep" (
   }
 }
 
+table Style | amounts: Str       | separator: Str {
+  whole     | "4 -12 0"          | ","
+  points    | "8.5 1e-3 7"       | ","
+  commas    | "8,5 7,25 3"       | "\t"
+  european  | "8,5 7,25 3"       | ";"
+  dollars   | "$8.50 -$2 $7"     | ","
+  units     | "$8 €9 12%"        | ","
+  thousands | "1,200 12,000 950" | "\t"
+}
+
+const words: List<Text> = ["None", "#DIV/0!", "Inf", "-", "TRUE", "2o", "8 €", "1,2,3", "10.0.0.1"]
+
+type Place = Int where 0 <= it <= 8
+type Written = amount(Place) | word(Place)
+
+test "however an outcome's numbers are written, its holes are just the words among them" (
+  first: Written,
+  others: List<Written>,
+  style: Style,
+) {
+  outcomes = [first].list() + others.first_items(5)
+  var text = "x{style.separator}y", strays = List<(Int, Text)>()
+  for at, outcome in outcomes {
+    value = match outcome {
+      :amount(place) => style.amounts.words().list()[place % 3]
+      :word(place) => words[place][..]
+    }
+
+    text.add("\n{at}{style.separator}\"{value}\"")
+    if outcome is :word(_) { strays.push((at + 2, "{value}")) }
+  }
+
+  expect checked("factor(y) ~ x", text) is :done(_)
+  check = checked(each("y ~ x", "I(y) ~ x", "(y) ~ 1 | x"), text)
+  if 0 < strays.size < outcomes.size {
+    :incomplete(holes) = check else panic("the check wasn't stopped by a hole")
+    expect holes.map(hole => hole.line) == strays.map(stray => stray.0)
+  } else {
+    expect check is :done(_) or (style == :thousands and check is :grouped(_, _, _))
+  }
+}
+
 table Grouped | written: Str | separator: Str {
   thousand    | "1,200"      | "\t"
   negative    | "-12,000"    | " "
