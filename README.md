@@ -63,9 +63,10 @@ About the rows that are checked, it's proved that:
 - each unrounded entry is exactly the product of its column's parts on that row. A number's part is its value in the field that the formula names. A level's part is 1 if the row has that level, and otherwise 0;
 - every level in the sample is listed, so no row passes for the baseline by being overlooked;
 - two rows are in the same group just when they have the same value in each of the fixed effect's fields;
-- nothing is checked if a row is missing one of those values, or if some rows have every field of the outcome and others are missing one.
+- nothing is checked if a row is missing one of those values, or if some rows have every field of the outcome and others are missing one;
+- nothing is checked if the outcome is a field that has a number or an amount on one row, and a word on another. Telling the two apart is only tested.
 
-All of that is about the rows as the page read them. If it misreads a number, or doesn't know a mark such as `null` for a missing value, the verdict can be wrong for your data. REVIEWS.md has cases of both.
+All of that is about the rows as the page read them. If it misreads a number, or takes a mark for a missing value to be a level, the verdict can be wrong for your data. [Those cases](#what-can-still-be-misread) are listed below.
 
 These are only tested:
 
@@ -126,7 +127,8 @@ On generated formulas, tests check that choosing a baseline gives the same words
 - **A rounded column of zeros is absorbed,** such as `log(a)` where `a` is always 1, since it never varies. One that's exactly 0, as after multiplying by 0, stays redundant.
 - **A fixed effect whose groups all have one row changes no rounded column's verdict.** That's usually "Too few rows", but a column that city and week come close to together is still "too close to call" beside `city^week`.
 - **A comparison of rounded numbers counts as exact.** `I(log(km) > 1)` holds an exact 0 or 1. So `I(sqrt(a)^2 == a)` is FALSE where `a` is 2, as in R, and a column can be called redundant on the strength of that.
-- **A row with a hole stops the check,** where R would drop it, since it might be the row that breaks a combination. A hole is a blank, a mark such as `NA`, or something like `log(0)`. One click removes those rows. The outcome can have holes too, and may be text. It isn't needed if the sample lacks one of its fields, or if it's blank or marked as missing on every row. Nor is any other value that no column uses.
+- **A row with a hole stops the check,** where R would drop it, since it might be the row that breaks a combination. A hole is a blank, a mark for a missing value, or something like `log(0)`. The marks are `NA`, `<NA>`, `NaN`, `nan`, `N/A`, `n/a`, `#N/A`, `NULL`, `null` and `.`, while `None` is a level like any other. One click removes those rows. The outcome can have holes too, and may be all text. It isn't needed if the sample lacks one of its fields, or if it's blank or marked as missing on every row. Nor is any other value that no column uses.
+- **Text among an outcome's numbers or amounts is a hole,** such as `None`, `Inf` or `-`, and the page quotes it. `factor(trips) ~ …` gets past it, and so does a comparison by `==` or `!=`. An `8,5` that isn't read is a hole only once the words have gone, and only if some other outcome is read as a number.
 - **Limits** are 500 rows, 200 terms, 200 columns and four fixed effects. An intercept that fixed effects replace isn't counted. `poly`, splines, offsets, random effects and instruments aren't unpacked. The page says so in each case.
 
 ## What can still be misread
@@ -136,6 +138,8 @@ A printed table can be misread without a word in these ways. Commas or tabs cure
 - Every row has a value with a space. If that value is in the first field, its first word is lost. The fields shift if a name has a space too, or if nothing is lined up and the first field rises like labels.
 - A name has a space or a field is empty, and the labels don't show: nothing is lined up, or the header has lost its indent and the table is too narrow or too even for the rule above. The fields then shift.
 - It has labels and just one field. Each label is then read as part of its value, which makes a category.
+
+Any other mark for a missing value, such as `None` or `-`, is a level in a category, in a fixed effect, and in an outcome that's all text. Among a term's numbers it makes a category, and the card says why. But if that takes the model past 200 columns, there's no card, and nothing names the value.
 
 ## What's still slow
 

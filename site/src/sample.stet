@@ -8,7 +8,9 @@ import ./numbers/number { Number }
 
 pub const max_rows = 500
 
-const missing_marks: List<Text> = ["", "NA", "<NA>", "NaN", "nan", "N/A", "#N/A", "NULL", "."]
+const missing_marks: List<Text> = [
+  "", "NA", "<NA>", "NaN", "nan", "N/A", "n/a", "#N/A", "NULL", "null", ".",
+]
 
 pub data Sample { fields: List<Text> = [], rows: List<Row> = [], notations: List<Notation> = [] }
 
@@ -53,6 +55,42 @@ pub fn Sample.notation(self, field: Str) -> Notation {
 
 pub fn Sample.has_values(self, row: Row, fields: [Text]) -> Bool {
   fields.all(field => @cell(row, field) is some(cell) and not cell.is_missing())
+}
+
+pub spec fn Sample.is_numeric(self, row: Row, field: Str) -> Bool {
+  @cell(row, field) is some(cell) and not cell.is_missing() and cell.is_numeric()
+}
+
+pub spec fn Sample.is_word(self, row: Row, field: Str) -> Bool {
+  @cell(row, field) is some(cell) and not cell.is_missing() and not cell.is_numeric()
+}
+
+// The field's values that are text, by the positions of their rows, if any of its others is a
+// number or an amount.
+pub fn Sample.strays(self, field: Str) -> Map<Int, Text> {
+  claim if @rows.any(row => @is_numeric(row, field)) {
+    every at, row in @rows { result.has(at) or not @is_word(row, field) }
+  }
+
+  var words = Map<Int, Text>(), unread = Map<Int, Text>()
+  var has_numeric = false, has_number = false
+  for at, row in @rows {
+    invariant has_numeric == @rows[..at].any(earlier => @is_numeric(earlier, field))
+    invariant every earlier in 0..at { words.has(earlier) or not @is_word(@rows[earlier], field) }
+
+    cell = @cell(row, field) else continue
+    if cell.is_missing() { continue }
+    if cell.is_numeric() { has_numeric = true } else { words[at] = cell.text }
+    if cell.number is not none {
+      has_number = true
+    } else if not marks.groups_thousands(amounts.split(cell.text).digits) {
+      unread[at] = cell.text
+    }
+  }
+
+  // A word can keep an 8,5 beside it from being read, so the words take the blame first.
+  if has_numeric and not words.is_empty() { return words }
+  if has_number and @notation(field) == :plain { unread } else { Map() }
 }
 
 pub fn read(text: Str) -> Sample fails Unreadable {

@@ -105,7 +105,7 @@ test "a table reads back cell for cell, and removing rows leaves just the others
 }
 
 test "each mark for a missing value is known, and a 0 or a word isn't one" {
-  mark = each("", "NA", "<NA>", "NaN", "nan", "N/A", "#N/A", "NULL", ".")
+  mark = each("", "NA", "<NA>", "NaN", "nan", "N/A", "n/a", "#N/A", "NULL", "null", ".")
   expect outline("a,b,c\n{mark},0,None") == "a|b|c / ?|#0|None"
 }
 

@@ -73,6 +73,8 @@ pub fn Node.label(self) -> Text {
 
 // The names of the sample's fields that the node is worked out from.
 pub fn Node.sources(self) -> List<Text> {
+  claim if @shape is :name(name) { result == [name] }
+
   match @shape {
     :name(name) => [name]
     :number(_) | :quoted(_) | :dot => []

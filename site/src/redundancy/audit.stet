@@ -22,7 +22,8 @@ pub type Check =
   | incomplete(List<Hole>)
   | done(Audit)
 
-pub data Hole { line: Int, name: Text }
+// `stray` is the text that stands there in place of a number.
+pub data Hole { line: Int, name: Text, stray: Text? = none }
 
 pub type Verdict =
   | distinct
@@ -105,15 +106,8 @@ pub fn run(design: Design) -> Check {
 
   // Nor can it use a row that has a word for an outcome, where another row has a number.
   claim if result is :done(_) and design.expansion.response?.shape is some(:name(field)) {
-    every one in design.table.rows {
-      if design.table.cell(one, field) is some(cell)
-          and cell.is_numeric()
-          and not cell.is_missing() {
-        every other in design.table.rows {
-          design.table.cell(other, field) is some(own) and own.is_numeric()
-        }
-      }
-    }
+    not design.table.rows.any(row => design.table.is_numeric(row, field))
+      or not design.table.rows.any(row => design.table.is_word(row, field))
   }
 
   table = design.table
@@ -126,6 +120,7 @@ pub fn run(design: Design) -> Check {
     if table.notation(field) is :grouped(line, text) { return :grouped(line, field, text) }
   }
 
+  strays = if outcome is some(given) { strays_in(given, table) } else { Map<Int, Text>() }
   var rows = List<List<Number>>(), holes = List<Hole>()
   for index, row in table.rows {
     invariant if holes.is_empty() {
@@ -134,6 +129,10 @@ pub fn run(design: Design) -> Check {
 
     invariant if holes.is_empty() and outcome is some(given) {
       every at in 0..index { table.has_values(table.rows[at], given.sources()) }
+    }
+
+    invariant if holes.is_empty() and outcome is some(given) and is_bare_field(given) {
+      every at in 0..index { not strays.has(at) }
     }
 
     if design.groupings.filter_map(own => own.missing_on(index)).first() is some(name) {
@@ -146,8 +145,11 @@ pub fn run(design: Design) -> Check {
       continue
     })
 
-    if outcome is some(given) and not has_outcome(given, table, row) {
-      holes.push(Hole { line: row.line, name: given.label() })
+    if outcome is some(given) {
+      stray = strays.get(index)
+      if not has_outcome(given, table, row) or (stray is not none and is_bare_field(given)) {
+        holes.push(Hole { line: row.line, name: given.label(), stray })
+      }
     }
   }
 
@@ -234,9 +236,8 @@ fn missing_fields(design: Design) -> List<Text> {
 // These are all the fields that the formula uses, except where it just takes their levels.
 fn fields_of_numbers(design: Design, outcome: Node?) -> List<Text> {
   var fields = List<Text>()
-  if outcome is some(given) {
-    is_category = given.shape is :call(function, _) and function.makes_category()
-    if not (is_category and variables.is_field(given)) { fields.append(given.sources()) }
+  if outcome is some(given) and (is_bare_field(given) or not variables.is_field(given)) {
+    fields.append(given.sources())
   }
 
   for at in design.used_variables() {
@@ -248,6 +249,26 @@ fn fields_of_numbers(design: Design, outcome: Node?) -> List<Text> {
   }
 
   fields
+}
+
+// True of trips and I(trips), but not of factor(trips) or log(trips).
+fn is_bare_field(node: Node) -> Bool {
+  is_category = node.shape is :call(function, _) and function.makes_category()
+  variables.is_field(node) and not is_category
+}
+
+// The text that stands among the numbers of the outcome's fields, by the position of its row.
+fn strays_in(outcome: Node, table: Sample) -> Map<Int, Text> {
+  claim if outcome.shape is :name(field) and table.rows.any(row => table.is_numeric(row, field)) {
+    every at, row in table.rows { result.has(at) or not table.is_word(row, field) }
+  }
+
+  var found = Map<Int, Text>()
+  for field in outcome.sources() {
+    for at, text in table.strays(field) { found[at] = text }
+  }
+
+  found
 }
 
 // An outcome that no row has isn't needed, since the columns don't depend on it.

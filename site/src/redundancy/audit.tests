@@ -113,6 +113,7 @@ test "the rows that are checked are those that a fit would keep" (
   for at, (y, z, x) in rows {
     text.add("\n{at},{y.written},{z.written},{x.written}")
     has_outcome = match outcome {
+      "y" if rows.any(((other, _, _)) => other.is_number()) => y.is_number()
       "log(y)" => y == :positive
       "y / z" => y.is_number() and z == :positive
       "y:z" => not y.is_missing() and not z.is_missing()
@@ -166,10 +167,19 @@ test "however an outcome's numbers are written, its holes are just the words amo
   check = checked(each("y ~ x", "I(y) ~ x", "(y) ~ 1 | x"), text)
   if 0 < strays.size < outcomes.size {
     :incomplete(holes) = check else panic("the check wasn't stopped by a hole")
-    expect holes.map(hole => hole.line) == strays.map(stray => stray.0)
+    expect holes.map(hole => (hole.line, "{hole.stray else ""}")) == strays
   } else {
     expect check is :done(_) or (style == :thousands and check is :grouped(_, _, _))
   }
+}
+
+test "text is named in an outcome that's worked out, and 8,5 is text beside decimal points" {
+  expect checked("log(y) ~ x", "y,x\n4,1\nInf,2\n0,3") == :incomplete([
+    Hole { line: 3, name: "log(y)", stray: "Inf" },
+    Hole { line: 4, name: "log(y)" },
+  ])
+  expect checked("y ~ x", "y\tx\n4\t1.5\n8,5\t2\n1,200\t3")
+    == :incomplete([Hole { line: 3, name: "y", stray: "8,5" }])
 }
 
 table Grouped | written: Str | separator: Str {

@@ -81,9 +81,10 @@ view Tally(found: Audit) {
 
 view Holes(holes: [Hole]) {
   first = holes.first() else return
+  aside = first.stray.map(text => ", as “{text}” isn't a number") else ""
 
   <span class="caution">
-    "Not checked: line {first.line} has no usable value for {first.name}."
+    "Not checked: line {first.line} has no usable value for {first.name}{aside}."
   </span>
   <button class="small" on.click={workspace.remove_rows(holes.map(hole => hole.line))}>
     "Remove {holes.size.with_noun("incomplete row", "incomplete rows")}"
