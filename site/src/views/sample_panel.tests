@@ -153,3 +153,20 @@ test "None is a level, and n/a is missing" {
   expect tab.texts(css(".levels button")) == ["None", "Spring"]
   expect tab.is_visible("Not checked: line 5 has no usable value for promo.")
 }
+
+fn distances(first: Str, extras: [Str]) -> Text {
+  rows = ["{first},120000", "950,95000", `"2,400",240000`, "700,70000"]
+  "meters,cm,ip" + List.filled_by(4, at => "\n{rows[at]},{extras[at]}").join("")
+}
+
+test "an address or a list in another field doesn't make 1,200 a decimal, or 8.125 a doubt" {
+  set_time_limit(120s)
+  extras =
+    each(["172.217.164.110", "10.0.0.1", "10.0.0.2", "10.0.0.3"], [`"6,7"`, `"1,2,3"`, "5", "5"])
+
+  tab = open_with("y ~ meters + cm", distances(`"1,200"`, extras))
+  expect tab.texts(css(".outcome"))
+    == ["Not checked: line 2 has 1,200 for meters. Leave out any marks between thousands."]
+  enter(tab, "Sample rows", distances("8.125", extras).replace(`"2,400"`, "2400"))
+  expect tab.texts(css(".outcome")) == ["No exact duplicates in the 4 sample rows."]
+}

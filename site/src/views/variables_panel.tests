@@ -113,3 +113,23 @@ test "a card for a calculation says how each of its fields was read" {
     "d isn't a number because “$1” and “2” aren't in the same unit.",
   ]
 }
+
+test "a card says so if its 1.200 is only a decimal because of the sample's other values" {
+  set_time_limit(120s)
+  rows = "meters;cm;app\n1.200;120000;4.12\n950;95000;4.12\n2.400;240000;4.13\n700;70000;4.13"
+  tab = open_with("y ~ meters + cm", rows)
+  said = "1.200 is read as 1.2, because the sample seems to have decimal points."
+  expect tab.texts(css(".remark")) == [said]
+  expect tab.texts(css("[aria-label=meters] .remark")) == [said]
+  enter(tab, "Model formula", "y ~ log(meters) + I(cm / meters) + factor(meters) + app")
+  expect tab.texts(css(".remark")) == [said, said, said]
+
+  enter(tab, "Model formula", "y ~ km + price")
+  enter(tab, "Sample rows", "km\tprice\n7\t9\n1,200\t8,5\n3\t4")
+  expect tab.texts(css(".remark"))
+    == ["1,200 is read as 1.2, because the sample seems to have decimal commas."]
+
+  // Here the comma is the usual mark.
+  enter(tab, "Sample rows", "km;price\n7;9\n1,200;8,5\n3;4")
+  expect tab.count(css(".remark")) == 0
+}
