@@ -461,3 +461,31 @@ test "a table with no labels, and a word for each name and value, is read howeve
 }
 
 type Few = Int where 0 <= it <= 3
+
+const numerals: List<Text> = ["950", "1,200", "1.200", "8,5", "8.125", "4.12", "$2,400", "NA"]
+
+const lookalikes: List<Text> = [
+  "5", "6,7", "4.12", "172.217.164.110", "1,200,000", "€1.200,50", "12,5%", "",
+]
+
+const non_numbers: List<Text> = ["10.0.0.1", "1,2,3", "4.12.1", "beta", "-", "8 €"]
+
+type Pick = Int where 0 <= it <= 7
+
+fn first_field(text: Str) -> List<Text> {
+  found = read(text) catch problem { return ["line {problem.line}: {problem.message}"] }
+  found.rows.map(row => shown(row.cells[0]))
+}
+
+test "a field with any text in it has no say in how another field is read" (
+  drawn: List<(Pick, Pick)>,
+  last: Pick,
+) {
+  separator = each(",", "\t", ";")
+  pairs = drawn.first_items(4).map(((own, other)) => (numerals[own], lookalikes[other]))
+    + [(numerals[last], each(non_numbers))]
+  beside = pairs.map(((own, other)) => "\n\"{own}\"{separator}\"{other}\"")
+  alone = pairs.map(((own, _)) => "\n\"{own}\"{separator}x")
+  expect first_field("a{separator}b{beside.join("")}")
+    == first_field("a{separator}b{alone.join("")}")
+}

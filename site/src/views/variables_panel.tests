@@ -133,3 +133,19 @@ test "a card says so if its 1.200 is only a decimal because of the sample's othe
   enter(tab, "Sample rows", "km;price\n7;9\n1,200;8,5\n3;4")
   expect tab.count(css(".remark")) == 0
 }
+
+test "whatever looks like thousands to its separator is never read as a decimal without a word" {
+  set_time_limit(120s)
+  (separator, thousands) = each((",", ","), ("\t", ","), (";", "."))
+  tab = open_with("y ~ a", "")
+  for (before, after) in [("", ""), ("-$", ""), ("", "%")] {
+    value = "{before}1{thousands}200{after}"
+    for other in ["7", "8,5", "8.5", "1.200.000", "1,200,000"] {
+      rows = "a{separator}b\n{before}3{after}{separator}4\n\"{value}\"{separator}\"{other}\""
+      enter(tab, "Sample rows", rows)
+      is_decimal = (sample.read(rows).rows[1].cells[0].number is not none) catch _ { false }
+      expect tab.texts(css(".remark")).any(text => text.starts_with("{value} is read as"))
+        == is_decimal
+    }
+  }
+}
