@@ -111,7 +111,7 @@ On generated formulas, tests check that choosing a baseline gives the same words
 - **A minus sign stays inside its parentheses,** so `a + (b - a)` keeps `a`. A 0 or a 1 may only be added, or subtracted by itself, so `(1 + a):b` is refused.
 - **An assignment before a formula,** such as `f <-` or `f =`, is skipped.
 - **A field of amounts is a number** if all its values, apart from missing ones, have the same `$`, `€` or `£` in front, or all have `%` behind. A minus may come before or after the currency sign. The sign is left off, so `12%` is 12, and the variable's card says so. Nothing else is guessed: `8 €`, `¥8`, `($8)`, `1 200`, and `$8` beside `9` or `€9` make a category, and the card says why.
-- **The decimal mark** is taken to be a comma if cells are separated by semicolons, and otherwise a point, unless the sample plainly uses just the other one. So `8,5` between tabs or spaces is 8.5, and `1,200` in that sample is then 1.2. If the sample also has `9.5`, the mark is a point, and `8,5` is text. A sample of one field needs quotes around `"8,5"`.
+- **The decimal mark** is taken to be a comma if cells are separated by semicolons, and otherwise a point, unless the sample plainly uses just the other one. Only a field whose values are all numbers or amounts, apart from missing ones, has a say in that, so addresses and lists don't. So `8,5` between tabs or spaces is 8.5, and `1,200` in that sample is then 1.2. That's a guess, so the card of each variable or fixed effect that uses such a value says how one of them was read. If the sample also has `9.5`, the mark is a point, and `8,5` is text. A sample of one field needs quotes around `"8,5"`.
 - **Marks between thousands stop the check,** as in `1,200` or `$1,200.50`, if the formula uses that field and it would otherwise be a number. The page names the line and the value. `factor()`, or choosing Category, makes it a category, and a field that isn't used stops nothing.
 - **`1,200` in the outcome stops the check too,** since a fit couldn't read it, though an outcome of text is fine. `factor(trips) ~ …` gets past it.
 - **A number such as `1.200` is refused if it may mean 1200,** which is where the decimal mark is a comma. So is `1,200` between semicolons, where the mark is a point. Both refuse the whole sample, whichever field they're in.
@@ -138,6 +138,8 @@ A printed table can be misread without a word in these ways. Commas or tabs cure
 - Every row has a value with a space. If that value is in the first field, its first word is lost. The fields shift if a name has a space too, or if nothing is lined up and the first field rises like labels.
 - A name has a space or a field is empty, and the labels don't show: nothing is lined up, or the header has lost its indent and the table is too narrow or too even for the rule above. The fields then shift.
 - It has labels and just one field. Each label is then read as part of its value, which makes a category.
+
+The decimal mark can be guessed wrongly from a field that only looks like numbers, such as versions like `4.12`, or addresses that all have three digits after each point. A card then says that `1.200` is read as 1.2, except in the outcome, which has no card. And one word keeps a field from settling the mark, so between tabs its `8,5` may be text, and `log()` of it a hole, until that word is mended.
 
 Any other mark for a missing value, such as `None` or `-`, is a level in a category, in a fixed effect, and in an outcome that's all text. Among a term's numbers it makes a category, and the card says why. But if that takes the model past 200 columns, there's no card, and nothing names the value.
 

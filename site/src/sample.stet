@@ -12,7 +12,13 @@ const missing_marks: List<Text> = [
   "", "NA", "<NA>", "NaN", "nan", "N/A", "n/a", "#N/A", "NULL", "null", ".",
 ]
 
-pub data Sample { fields: List<Text> = [], rows: List<Row> = [], notations: List<Notation> = [] }
+pub data Sample {
+  fields: List<Text> = [],
+  rows: List<Row> = [],
+  notations: List<Notation> = [],
+  // The decimal mark, if it isn't the usual one for the separator. That's only ever a guess.
+  guessed_mark: Mark? = none,
+}
 
 // How a field's numbers are written. There's one of these for each field.
 pub type Notation =
@@ -93,6 +99,14 @@ pub fn Sample.strays(self, field: Str) -> Map<Int, Text> {
   if has_number and @notation(field) == :plain { unread } else { Map() }
 }
 
+// A value such as 1,200 that's read as 1.2, where the usual mark would have made it thousands.
+pub fn Sample.guessed_decimal(self, field: Str) -> Cell? {
+  mark = try @guessed_mark
+  @rows.filter_map(row => @cell(row, field)).first_where(
+    cell => cell.number is not none and mark.could_group_thousands(amounts.split(cell.text).digits)
+  )
+}
+
 pub fn read(text: Str) -> Sample fails Unreadable {
   separator = csv.guess_separator(text)
   printed = split_at_spaces(text, separator)
@@ -110,15 +124,14 @@ pub fn read(text: Str) -> Sample fails Unreadable {
 
   // Where cells are separated by semicolons, a comma is usually the decimal mark.
   usual_mark = if separator == ';' { Mark.comma } else { Mark.point }
-  digits = rows.flat_map(row => row.cells.map(cell => amounts.split(cell.text).digits))
-  mark = marks.decimal_mark(digits, usual_mark)
+  mark = marks.decimal_mark(digits_of_numeric_fields(rows, fields.size), usual_mark)
   var notations = List<Notation>()
   for at in 0..fields.size {
     notations.push(read_numbers(edit rows, at, mark, usual_mark))
   }
 
   check_marks(rows, mark)
-  Sample { fields, rows, notations }
+  Sample { fields, rows, notations, guessed_mark: if mark == usual_mark { none } else { mark } }
 }
 
 // The text that the sample was read from, less the rows that start on `lines`.
@@ -240,6 +253,18 @@ fn read_row(record: Record, header: Record, is_printed: Bool) -> Row {
   }
 
   Row { line: record.line, cells }
+}
+
+// Among addresses or lists, a value such as 172.217.164.110 or 6,7 only looks like a number.
+fn digits_of_numeric_fields(rows: [Row], width: Size) -> List<Text> {
+  var digits = List<Text>()
+  for at in 0..width {
+    if rows.all(row => row.cells[at].is_missing() or row.cells[at].is_numeric()) {
+      digits.append(rows.map(row => amounts.split(row.cells[at].text).digits))
+    }
+  }
+
+  digits
 }
 
 // Gives a number to each of a field's cells that holds one.

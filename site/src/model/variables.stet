@@ -109,7 +109,10 @@ pub fn Variable.stray_text(self) -> Text? {
   unread = present.filter(cell => cell.number is none)
   words = unread.count(cell => not amounts.looks_like_one(cell.text))
   is_surprise = words * 2 < present.size or present.any(cell => amounts.has_a_sign(cell.text))
-  if is_surprise { unread.first()?.text } else { none }
+  if not is_surprise { return none }
+
+  // A word can keep an 8,5 beside it from being read, so it takes the blame first.
+  (unread.first_where(cell => not cell.is_numeric()) else try unread.first()).text
 }
 
 // True of hour and factor(hour), which take a field's values as they are.

@@ -1,5 +1,6 @@
 // A card for each fixed effect, in place of one for each of its groups.
 import ./names { ColumnName, EffectName, Sentence }
+import ./variables_panel { guess_at_decimals }
 import ../meaning/wording
 import ../model/design { Design }
 import ../model/grouping { Grouping }
@@ -30,6 +31,11 @@ pub view EffectCard(model: Design, effect: Int, flagged: [Finding], is_checked: 
       <p class="absorbs">"It isn't needed to absorb any column."</p>
     }
     <p class="note groups">{census(model.groupings[effect])}</p>
+    for field in model.groupings[effect].fields {
+      if guess_at_decimals(field, field.node.sources()[0], model.table) is some(text) {
+        <p class="note remark">{text}</p>
+      }
+    }
   </section>
 }
 

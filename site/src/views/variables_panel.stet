@@ -56,6 +56,9 @@ view Settings(model: Design, index: Int) {
       if how_it_was_read(@variable, field, model.table) is some(text) {
         <p class="note remark">{text}</p>
       }
+      if guess_at_decimals(@variable, field, model.table) is some(text) {
+        <p class="note remark">{text}</p>
+      }
     }
     if remark(model, index, @choice) is some(text) { <p class="note remark">{text}</p> }
   </div>
@@ -132,6 +135,16 @@ fn how_it_was_read(variable: Variable, field: Str, table: Sample) -> Text? {
     // Where this matters, it stops the check, and the summary says so.
     :grouped(_, _) => none
   }
+}
+
+pub fn guess_at_decimals(variable: Variable, field: Str, table: Sample) -> Text? {
+  example = try table.guessed_decimal(field)
+
+  // Among text, a level stays as it was written.
+  is_text = variable.cells.any(cell => cell is some(present) and present.number is none)
+  if is_text and variables.is_field(variable.node) { return none }
+  reason = "the sample seems to have decimal {(try table.guessed_mark).name}s"
+  "{example.text} is read as {(try example.number).full_text()}, because {reason}."
 }
 
 fn remark(model: Design, index: Int, choice: Choice) -> Text? {

@@ -123,6 +123,8 @@ test "a card says so if its 1.200 is only a decimal because of the sample's othe
   expect tab.texts(css("[aria-label=meters] .remark")) == [said]
   enter(tab, "Model formula", "y ~ log(meters) + I(cm / meters) + factor(meters) + app")
   expect tab.texts(css(".remark")) == [said, said, said]
+  enter(tab, "Model formula", "y ~ cm | app^meters")
+  expect tab.texts(css(".fixed-effect .remark")) == [said]
 
   enter(tab, "Model formula", "y ~ km + price")
   enter(tab, "Sample rows", "km\tprice\n7\t9\n1,200\t8,5\n3\t4")
@@ -148,4 +150,9 @@ test "whatever looks like thousands to its separator is never read as a decimal 
         == is_decimal
     }
   }
+}
+
+test "a word among decimal commas takes the blame, and a level that's text isn't said to be 1.2" {
+  tab = open_with("y ~ a", "a\tb\n8,5\t1\n1,200\t{each("2", "2,5")}\nfree\t3")
+  expect tab.texts(css(".remark")) == ["It's a category because “free” isn't a number."]
 }
