@@ -1,4 +1,7 @@
+import big { Integer }
+import random
 import ../model/helpers { design_of, three_weeks }
+import ../numbers/ratio { gcd }
 
 const rides = "price,city,km\n10,Austin,2\n2.5,Boston,3\n4,Boston,7\n6,Chicago,1\n7,Austin,5"
 
@@ -220,4 +223,38 @@ test "a fixed effect's field is needed on every row, before any column is" {
   formula = each("price | city + week", "1 | city^week")
   expect checked(formula, rows) == :incomplete([Hole { line: 4, name: "week" }])
   expect checked("price | city^zone", three_weeks) == :missing_fields(["zone"])
+}
+
+fn long_decimal(edit rng: random.Rng) -> Text {
+  "{1 + rng.below(9)}.{rng.below(100_000_000_000_000).zero_pad(14)}"
+}
+
+// Arithmetic on a factor that cancels is wasted, and such a factor can grow with the whole matrix.
+fn is_in_lowest_terms(found: Combination) -> Bool {
+  var common = found.divisor.abs()
+  for multiple in found.multiples { common = gcd(common, multiple.times) }
+  for value in found.effects.flat_map(own => own.values) { common = gcd(common, value) }
+  common == Integer.from_int(1)
+}
+
+test "whichever level is the baseline, a combination's numbers are only as long as it needs" (
+  seed: u32,
+) {
+  var rng = random.new(u64(seed))
+  (cities, slopes) = (2 + rng.below(8), 1 + rng.below(3))
+
+  // The first city has a row too few for each of these columns.
+  lost = 1 + rng.below(slopes)
+  var rows = "city,x0,x1,x2"
+  for city in 0..cities {
+    for _ in 0..if city == 0 { slopes + 1 - lost } else { slopes + 3 } {
+      rows.add("\nc{city},{List.filled_by(3, _ => long_decimal(edit rng)).join(",")}")
+    }
+  }
+
+  formula = "city * ({List.filled_by(slopes, at => "x{at}").join(" + ")})"
+  model = design_of(formula, rows: rows, city: "c{each(0, rng.below(cities))}")
+  :done(audit) = run(model) else panic("the check didn't run")
+  expect audit.verdicts.count(verdict => verdict is :redundant(found) and is_in_lowest_terms(found))
+    == lost
 }
