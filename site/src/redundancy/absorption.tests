@@ -1,6 +1,6 @@
 import random
 import ./ranks { Expected, Panel, grouped, random_panel }
-import ./screening
+import ./modular
 
 // Each column is divided by its position plus one, so that there are fractions to clear.
 fn found_in(panel: Panel) -> List<Expected> {
@@ -41,7 +41,7 @@ test "a column that takes the last row is still redundant if it needs fewer of t
 
 test "a multiple of the screening's prime doesn't mislead the search" (seed: u32) {
   var panel = random_panel(seed)
-  panel.columns[each(0..5)][0] += screening.prime
+  panel.columns[each(0..5)][0] += modular.largest_prime
   expect found_in(panel) == panel.expected()
 }
 

@@ -1,6 +1,6 @@
 import ./determinants { are_independent }
 import ./ranks { Expected, random_panel }
-import ./screening
+import ./modular
 import ../model/helpers { design_of, populations, three_weeks }
 
 fn findings_in(formula: Str, rows: Str) -> List<Finding> {
@@ -159,7 +159,7 @@ test "rounded or not, no equation takes a column for each row, or one that has t
 }
 
 test "a weight that the screening takes for 0 still counts toward too few rows" {
-  expect findings_in("0 + a + b + c", "a,b,c\n1,0,1\n0,1,{screening.prime}")
+  expect findings_in("0 + a + b + c", "a,b,c\n1,0,1\n0,1,{modular.largest_prime}")
       .map(finding => finding.severity)
     == [:too_few_rows]
 }

@@ -1,10 +1,10 @@
-// Finds the redundant columns of a matrix.
-import big { Integer }
-import ./combination { Combination, Groups, reproduces }
-import ./elimination
-import ./screening
+// Finds the redundant columns of a matrix. Exact elimination would build numbers as long as the whole
+// matrix's determinant, so it's done modulo primes, and only as many as the weights themselves need.
+import ./combination { Combination, Groups, Multiple, reproduces }
+import ./modular { Primes }
+import ./recovery { Fractions, Recovery }
+import ./screening { Leads }
 import ../numbers/number { Number }
-import ../numbers/ratio { Ratio, divide_exactly, gcd }
 
 // Each column that the earlier ones can make is in one of these. A combination that takes a column
 // for each row is slow to work out and shows nothing, so it's skipped wherever that can be
@@ -22,16 +22,81 @@ pub fn find(rows: [List<Number>], width: Size, unusable: Set<Int> = Set()) -> Ma
   exact = List
     .filled_by(width, column => column)
     .filter(column => rows.all(row => row[column] is :exact(_)))
-  whole_rows = rows.map(row => without_fractions(row))
-  leads = screening.screen(whole_rows, exact, unusable)
-  few_rows = leads.telling_rows.map(row => whole_rows[row])
-  confirmed = checked(elimination.solve(few_rows, leads.involved.keys().sorted(), unusable), rows)
-  if leads.suspects.all(column => confirmed.has(column)) {
-    return Made { combinations: confirmed, too_few_rows: leads.too_few_rows }
+
+  // Few primes can mislead, so this hardly ever goes around again.
+  var primes = Primes()
+  loop {
+    if attempt(rows, exact, unusable, edit primes) is some(made) { return made }
+  }
+}
+
+// This is none if a prime was misleading. A false lead may have hidden a true one, so nothing is
+// kept then.
+fn attempt(rows: [List<Number>], columns: [Int], unusable: Set<Int>, edit primes: Primes) -> Made? {
+  claim if result is some(made) {
+    every column, found in made.combinations { reproduces(found, column, rows, []) }
   }
 
-  // A false lead may have hidden a true one, so this starts again with the whole matrix.
-  Made { combinations: checked(elimination.solve(whole_rows, exact, unusable), rows) }
+  var used: List<Int> = [primes.next()]
+  leads = try screened(rows, columns, unusable, used[0])
+
+  // A suspect's weights modulo each of the primes, until they've been recovered.
+  var open = Map<Int, List<List<Int>>>(), made = Made { combinations: Map() }
+  for column, weights in leads.suspects {
+    // What isn't 0 here isn't 0 at all.
+    if weights.count(weight => weight != 0) == rows.size {
+      made.too_few_rows.add(column)
+    } else {
+      open[column] = [weights]
+    }
+  }
+
+  few_rows = leads.telling_rows.map(row => rows[row])
+  loop {
+    recovery = Recovery(used)
+    for column in open.keys() {
+      found = combination_of(recovery.fractions(open[column]) else continue)
+      if not found.check(column, rows, []) { return none }
+      made.combinations[column] = found
+      _ = open.swap_remove(column)
+    }
+
+    if open.is_empty() { return made }
+    involved = columns.filter(
+      column => open.has(column) or open.any((_, known) => known[0].get(column) is some(weight) and weight != 0)
+    )
+    for _ in 0..used.size.ceil_div(2) {
+      prime = primes.next()
+      used.push(prime)
+      more = try screened(few_rows, involved, unusable, prime)
+      if more.suspects.size != open.size { return none }
+      for column, weights in more.suspects { (try open.get(column)).push(weights) }
+    }
+  }
+}
+
+fn screened(rows: [List<Number>], columns: [Int], unusable: Set<Int>, prime: Int) -> Leads? {
+  var residues = List<List<Int>>()
+  for row in rows {
+    var own = List.filled(row.size, 0)
+    for column in columns {
+      :exact(value) = row[column] else panic("a rounded column isn't searched")
+      own[column] = try modular.of_ratio(value, prime)
+    }
+
+    residues.push(own)
+  }
+
+  screening.screen(residues, columns, unusable, prime)
+}
+
+fn combination_of(weights: Fractions) -> Combination {
+  multiples =
+    List.filled_by(weights.numerators.size, column => Multiple { column, times: weights.numerators[column] })
+  Combination {
+    multiples: multiples.filter(multiple => not multiple.times.is_zero()),
+    divisor: weights.divisor,
+  }
 }
 
 pub fn checked(
@@ -47,21 +112,4 @@ pub fn checked(
   }
 
   accepted
-}
-
-// Multiplying a whole row by one number doesn't change which combinations hold on it. A rounded
-// value becomes 0, as its column isn't searched.
-fn without_fractions(row: [Number]) -> List<Integer> {
-  var scale = Integer.from_int(1)
-  for cell in row {
-    :exact(value) = cell else continue
-    if value.denominator.to_int() == 1 { continue }
-    scale = scale.mul(divide_exactly(value.denominator, gcd(scale, value.denominator)))
-  }
-
-  row.map(cell => match cell {
-    :exact(value) if not value.is_zero() =>
-      value.numerator.mul(divide_exactly(scale, value.denominator))
-    else => Integer.from_int(0)
-  })
 }

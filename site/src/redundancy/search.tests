@@ -1,4 +1,6 @@
+import big { Integer }
 import ./determinants { are_independent }
+import ../numbers/ratio { Ratio }
 
 fn matrix(lines: [Str]) -> List<List<Number>> {
   lines.map(line => line.words().list().map(word => number.read(word) else panic("not a number")))
@@ -33,7 +35,7 @@ test "a rounded column is never redundant, and never used" {
 }
 
 test "a multiple of the screening's prime doesn't mislead the search" {
-  rows = [[1, 1, 2], [1, 1 + screening.prime, 3], [1, 1, 2]].map(row => row.map(number.whole))
+  rows = [[1, 1, 2], [1, 1 + modular.largest_prime, 3], [1, 1, 2]].map(row => row.map(number.whole))
   expect equations(rows) == ["c2 = 134217717/67108859 c0 + 1/67108859 c1"]
 }
 
@@ -64,4 +66,16 @@ test "every redundant column is found" (
     expect found.has(column) == not are_independent(rows, kept + [column])
     if not found.has(column) { kept.push(column) }
   }
+}
+
+test "a prime that divides a denominator, a pivot or a weight is passed over, whichever it is" {
+  var primes = Primes()
+  prime = List.filled_by(4, _ => primes.next())[each(0..4)]
+  long = "123456789012345678901234567890"
+  rows = matrix(["1 0 0", "0 {prime} {long}", "0 0 0"])
+  expect equations(rows) == ["c2 = {long}/{prime} c1"]
+  expect equations(matrix(["1 0 {prime}", "0 1 {long}", "0 0 0"]))
+    == ["c2 = {prime} c0 + {long} c1"]
+  expect equations(rows.map(row => row.map(cell => cell.inverse() else cell)))
+    == ["c2 = {prime}/{long} c1"]
 }
