@@ -17,6 +17,11 @@ const root = (n) => Math.sqrt(n + 1.5).toPrecision(15);
 
 const cases = [
   {
+    formula: "y ~ I(fare/km) + I(tip/km) + I((fare+tip)/km) | city",
+    rows: sample("city,fare,tip,km", (n) => ["ABC"[n % 3], 5 + (n % 37), n % 7, root(n)]),
+    redundant: ["I((fare + tip)/km)"],
+  },
+  {
     formula: "y ~ city * (a+b+c+d+e+f+g+h+i)",
     rows: sample("city,a,b,c,d,e,f,g,h,i", (n) => [
       `c${twoDigits(n < 5 ? 0 : 1 + (n % 19))}`,

@@ -122,3 +122,19 @@ test "beside fixed effects too, columns with too few rows don't have their weigh
   tab = open_with("y ~ .^2 | city + week", rows)
   expect becomes_true(10s, () => tab.texts(css(".outcome")) == ["109 have too few rows to tell."])
 }
+
+test "three quotients beside a fixed effect are checked while typing goes on" {
+  set_time_limit(120s)
+  rows = List.filled_by(500, n => {
+    km = (F64(n) + 1.5).sqrt()
+    "\n{["A", "B", "C"][n % 3]},{5 + n % 37},{n % 7},{km.to_fixed(if km < 10.0 { 14 } else { 13 })}"
+  })
+
+  tab = open_with(
+    "y ~ I(fare/km) + I(tip/km) + I((fare+tip)/km) | city",
+    "city,fare,tip,km{rows.join("")}",
+  )
+  expect tab.is_visible("Checking the sample rows…")
+  expect becomes_true(10s, () => tab.is_visible("1 is redundant in the 500 sample rows."))
+  expect tab.texts(css(".finding .equation")) == ["I((fare + tip)/km) = I(fare/km) + I(tip/km)"]
+}
