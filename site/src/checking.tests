@@ -138,3 +138,27 @@ test "three quotients beside a fixed effect are checked while typing goes on" {
   expect becomes_true(10s, () => tab.is_visible("1 is redundant in the 500 sample rows."))
   expect tab.texts(css(".finding .equation")) == ["I((fare + tip)/km) = I(fare/km) + I(tip/km)"]
 }
+
+// A repeated row makes each spare column redundant, with weights as long as all its makers
+// together.
+test "a short sample of long numbers isn't checked on the spot, however they came to be long" {
+  set_time_limit(120s)
+  (columns, digits, shape) = each(
+    (12, 15, "I(a / b)"),
+    (12, 15, "a:b"),
+    (12, 40, "a"),
+    (6, 15, "I(a^9)"),
+    (30, 3, "I(a / b)"),
+  )
+  var rng = random.new(3)
+  lines = List.filled_by(columns * 2 / 3, _ => {
+    values =
+      List.filled_by(columns + 1, _ => List.filled_by(digits, _ => "{1 + rng.below(9)}").join(""))
+    "\n{values.map(value => "1.{value}").join(",")}"
+  })
+
+  terms = List.filled_by(columns, at => shape.replace("a", "x{at}").replace("b", "x{at + 1}"))
+  header = List.filled_by(columns + 1, at => "x{at}").join(",")
+  tab = open_with("y ~ {terms.join(" + ")}", "{header}{lines.join("")}{lines[0]}")
+  expect tab.texts(css(".outcome")) == ["Checking the sample rows…"]
+}

@@ -258,3 +258,16 @@ test "whichever level is the baseline, a combination's numbers are only as long 
   expect audit.verdicts.count(verdict => verdict is :redundant(found) and is_in_lowest_terms(found))
     == lost
 }
+
+test "beside fixed effects too, quotients make a combination no longer than it needs" (seed: u32) {
+  var rng = random.new(u64(seed)), rows = "city,week,fare,tip,km"
+  for row in 0..16 {
+    (city, week) = (row % 3, rng.below(4))
+    rows.add("\n{city},{week},{List.filled_by(3, _ => long_decimal(edit rng)).join(",")}")
+  }
+
+  total = each("I((fare + tip) / km)", "I(fare / km + tip / km / 7 + 1 / (city + 3))")
+  effects = each("city", "city + week")
+  verdicts = audited("I(fare / km) + I(tip / km) + {total} | {effects}", rows).verdicts
+  expect verdicts[2] is :redundant(found) and is_in_lowest_terms(found)
+}
