@@ -2,12 +2,17 @@
 // worker, so that typing doesn't have to wait for it.
 import worker
 import ./model/design { Design }
+import ./model/variables { Variable }
 import ./redundancy/audit { Check }
 import ./workspace
 
 // In rows times columns squared, which is how the work grows. A group costs about what a column
 // does.
 const max_instant_work = 30_000
+
+// Weights can be as long as all their columns' numbers together, so a column of longer numbers than
+// this counts as several. A price in cents fits.
+const bits_per_column = 16
 
 data Answer { question: Design, check: Check }
 
@@ -34,6 +39,25 @@ task check_large_sample {
 }
 
 fn is_large(model: Design) -> Bool {
-  width = model.columns.size + model.groupings.sum(own => own.groups.size)
+  lengths = model.variables.map(variable => longest_in(variable))
+  bits = model.columns.sum(
+    column => max(
+      column.parts.sum(part => if part.role == :amount { lengths[part.variable] } else { 0 }),
+      bits_per_column,
+    )
+  )
+  width = bits / bits_per_column + model.groupings.sum(own => own.groups.size)
   model.table.rows.size * width.pow(2) > max_instant_work
+}
+
+// In bits, for the numerator and the denominator together.
+fn longest_in(variable: Variable) -> Int {
+  var most = 0
+  for cell in variable.cells {
+    some(present) = cell else continue
+    some(:exact(own)) = present.number else continue
+    most = max(most, own.numerator.magnitude.bit_length() + own.denominator.magnitude.bit_length())
+  }
+
+  most
 }

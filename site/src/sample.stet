@@ -102,9 +102,12 @@ pub fn Sample.strays(self, field: Str) -> Map<Int, Text> {
 // A value such as 1,200 that's read as 1.2, where the usual mark would have made it thousands.
 pub fn Sample.guessed_decimal(self, field: Str) -> Cell? {
   mark = try @guessed_mark
-  @rows.filter_map(row => @cell(row, field)).first_where(
-    cell => cell.number is not none and mark.could_group_thousands(amounts.split(cell.text).digits)
-  )
+  @rows
+    .filter_map(row => @cell(row, field))
+    .first_where(
+      cell => cell.number is not none
+        and mark.could_group_thousands(amounts.split(cell.text).digits)
+    )
 }
 
 pub fn read(text: Str) -> Sample fails Unreadable {

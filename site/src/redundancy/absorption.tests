@@ -1,5 +1,7 @@
+import big { Integer }
 import random
 import ./ranks { Expected, Panel, grouped, random_panel }
+import ../numbers/ratio { Ratio }
 import ./modular
 
 // Each column is divided by its position plus one, so that there are fractions to clear.

@@ -1,6 +1,5 @@
 // Arithmetic modulo a prime, where no number ever grows.
 import big { Integer }
-import ../numbers/ratio { Ratio }
 
 // A product of two numbers below this is still exact in a JavaScript number, which keeps it fast.
 pub const largest_prime = 67_108_859
@@ -26,10 +25,9 @@ pub fn of_integer(value: Integer, prime: Int) -> Int {
   division.remainder.to_int() else panic("a remainder is less than the prime")
 }
 
-// This is none if the prime divides the denominator.
-pub fn of_ratio(value: Ratio, prime: Int) -> Int? {
-  if value.is_zero() { return 0 }
-  of_integer(value.numerator, prime) * (try inverse(of_integer(value.denominator, prime), prime)) % prime
+// This is none if the prime divides `bottom`.
+pub fn quotient(top: Integer, bottom: Integer, prime: Int) -> Int? {
+  of_integer(top, prime) * (try inverse(of_integer(bottom, prime), prime)) % prime
 }
 
 // By Euclid's algorithm. Only 0 has none.

@@ -14,7 +14,7 @@ test "fractions come back from enough primes" (drawn: List<(i32, u16, Power)>) {
   while used.size < 13 {
     prime = primes.next()
     used.push(prime)
-    residues.push(meant.filter_map(own => modular.of_ratio(own, prime)))
+    residues.push(meant.filter_map(own => modular.quotient(own.numerator, own.denominator, prime)))
 
     // Each prime has 26 bits, for a numerator and a denominator to share.
     if bits + spare_bits < 13 * used.size {

@@ -1,9 +1,10 @@
-// Gauss-Jordan elimination modulo a prime. Columns that are independent there are truly independent,
-// so it misses nothing, but once in a long while it suspects a column wrongly.
+// Gauss-Jordan elimination modulo a prime. Columns that are independent there are truly
+// independent, so it misses nothing, but once in a long while it suspects a column wrongly.
 import ./modular
 
 pub data Leads {
-  // The columns that seem to be combinations of earlier ones, each with a weight for every one of those.
+  // The columns that seem to be combinations of earlier ones, each with a weight for every one of
+  // those.
   suspects: Map<Int, List<Int>>,
   // Enough rows to work out the weights from.
   telling_rows: List<Int>,

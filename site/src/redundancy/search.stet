@@ -1,9 +1,11 @@
-// Finds the redundant columns of a matrix. Exact elimination would build numbers as long as the whole
-// matrix's determinant, so it's done modulo primes, and only as many as the weights themselves need.
+// Finds the redundant columns of a matrix. Exact elimination would build numbers as long as the
+// whole matrix's determinant, so it's done modulo primes, and only as many as the weights
+// themselves need.
 import ./combination { Combination, Groups, Multiple, reproduces }
 import ./modular { Primes }
 import ./recovery { Fractions, Recovery }
 import ./screening { Leads }
+import ./sweep { Sweep }
 import ../numbers/number { Number }
 
 // Each column that the earlier ones can make is in one of these. A combination that takes a column
@@ -15,87 +17,110 @@ pub fn Made.has(self, column: Int) -> Bool {
   @combinations.has(column) or @too_few_rows.has(column)
 }
 
-// A column in `unusable` may be made, but is never used to make another.
-pub fn find(rows: [List<Number>], width: Size, unusable: Set<Int> = Set()) -> Made {
-  claim every column, found in result.combinations { reproduces(found, column, rows, []) }
+// Looks only at `columns`, and takes the help of just `effects`. A column in `unusable` may be
+// made, but is never used to make another.
+pub fn find(
+  rows: [List<Number>],
+  columns: [Int],
+  groups: [Groups] = [],
+  effects: [Int] = [],
+  unusable: Set<Int> = Set(),
+) -> Made {
+  claim every column, found in result.combinations { reproduces(found, column, rows, groups) }
 
-  exact = List
-    .filled_by(width, column => column)
-    .filter(column => rows.all(row => row[column] is :exact(_)))
+  exact = columns.filter(column => rows.all(row => row[column] is :exact(_)))
+  steps = sweep.of(rows.size, groups, effects)
 
   // Few primes can mislead, so this hardly ever goes around again.
   var primes = Primes()
   loop {
-    if attempt(rows, exact, unusable, edit primes) is some(made) { return made }
+    proposed = attempt(rows, exact, steps, unusable, edit primes) else continue
+    confirmed = checked(proposed.combinations, rows, groups)
+    if confirmed.size == proposed.combinations.size {
+      return Made { ..proposed, combinations: confirmed }
+    }
   }
 }
 
-// This is none if a prime was misleading. A false lead may have hidden a true one, so nothing is
-// kept then.
-fn attempt(rows: [List<Number>], columns: [Int], unusable: Set<Int>, edit primes: Primes) -> Made? {
-  claim if result is some(made) {
-    every column, found in made.combinations { reproduces(found, column, rows, []) }
-  }
-
+// This is none if two primes disagree. A false lead may have hidden a true one, so nothing is kept.
+fn attempt(
+  rows: [List<Number>],
+  columns: [Int],
+  steps: Sweep,
+  unusable: Set<Int>,
+  edit primes: Primes,
+) -> Made? {
   var used: List<Int> = [primes.next()]
-  leads = try screened(rows, columns, unusable, used[0])
+  leads = try screened(rows, columns, steps, steps.spare_rows, unusable, used[0])
 
-  // A suspect's weights modulo each of the primes, until they've been recovered.
+  // A suspect's weights and groups' values modulo each of the primes, until they're recovered.
   var open = Map<Int, List<List<Int>>>(), made = Made { combinations: Map() }
-  for column, weights in leads.suspects {
+  var makers = Set<Int>()
+  for column, residues in leads.suspects {
     // What isn't 0 here isn't 0 at all.
-    if weights.count(weight => weight != 0) == rows.size {
+    taken = columns.filter(other => other < column and residues[other] != 0)
+    if taken.size == steps.spare_rows.size {
       made.too_few_rows.add(column)
     } else {
-      open[column] = [weights]
+      open[column] = [residues]
+      makers.extend(taken)
     }
   }
 
-  few_rows = leads.telling_rows.map(row => rows[row])
+  few_rows = leads.telling_rows.map(at => steps.spare_rows[at])
   loop {
     recovery = Recovery(used)
     for column in open.keys() {
-      found = combination_of(recovery.fractions(open[column]) else continue)
-      if not found.check(column, rows, []) { return none }
+      // The rest are often as long, and a try that fails is slow.
+      found = combination_of(recovery.fractions(open[column]) else break, column, steps)
+      if found.multiples.size == steps.spare_rows.size { return none }
       made.combinations[column] = found
       _ = open.swap_remove(column)
     }
 
     if open.is_empty() { return made }
-    involved = columns.filter(
-      column => open.has(column) or open.any((_, known) => known[0].get(column) is some(weight) and weight != 0)
-    )
+    involved = columns.filter(column => open.has(column) or makers.has(column))
     for _ in 0..used.size.ceil_div(2) {
       prime = primes.next()
       used.push(prime)
-      more = try screened(few_rows, involved, unusable, prime)
+      more = try screened(rows, involved, steps, few_rows, unusable, prime)
       if more.suspects.size != open.size { return none }
-      for column, weights in more.suspects { (try open.get(column)).push(weights) }
+      for column, residues in more.suspects { (try open.get(column)).push(residues) }
     }
   }
 }
 
-fn screened(rows: [List<Number>], columns: [Int], unusable: Set<Int>, prime: Int) -> Leads? {
-  var residues = List<List<Int>>()
-  for row in rows {
-    var own = List.filled(row.size, 0)
+// Screens the swept matrix on `spare_rows`, and puts the groups' values after each suspect's
+// weights.
+fn screened(
+  rows: [List<Number>],
+  columns: [Int],
+  steps: Sweep,
+  spare_rows: [Int],
+  unusable: Set<Int>,
+  prime: Int,
+) -> Leads? {
+  var residues = rows.map(row => List.filled(row.size, 0))
+  for at, row in rows {
     for column in columns {
       :exact(value) = row[column] else panic("a rounded column isn't searched")
-      own[column] = try modular.of_ratio(value, prime)
+      if value.is_zero() { continue }
+      residues[at][column] = try modular.quotient(value.numerator, value.denominator, prime)
     }
-
-    residues.push(own)
   }
 
-  screening.screen(residues, columns, unusable, prime)
+  swept = try steps.apply(residues, prime)
+  var leads = screening.screen(spare_rows.map(at => swept.rows[at]), columns, unusable, prime)
+  for column, edit weights in leads.suspects { weights.append(swept.group_values(weights, column)) }
+  leads
 }
 
-fn combination_of(weights: Fractions) -> Combination {
-  multiples =
-    List.filled_by(weights.numerators.size, column => Multiple { column, times: weights.numerators[column] })
+fn combination_of(found: Fractions, target: Int, steps: Sweep) -> Combination {
+  multiples = List.filled_by(target, column => Multiple { column, times: found.numerators[column] })
   Combination {
     multiples: multiples.filter(multiple => not multiple.times.is_zero()),
-    divisor: weights.divisor,
+    divisor: found.divisor,
+    effects: steps.by_effect(found.numerators[target..]),
   }
 }
 

@@ -8,7 +8,7 @@ fn matrix(lines: [Str]) -> List<List<Number>> {
 
 // Each redundant column, as in "c2 = 1 c0 + -1/3 c1".
 fn equations(rows: [List<Number>]) -> List<Text> {
-  find(rows, rows[0].size).combinations.map((column, found) => {
+  find(rows, List.filled_by(rows[0].size, column => column)).combinations.map((column, found) => {
     parts =
       found.multiples.map(part => "{Ratio(part.times, found.divisor).exact_text()} c{part.column}")
     "c{column} = {parts.join(" + ")}"
@@ -60,7 +60,7 @@ test "every redundant column is found" (
 ) {
   rows: List<List<Int>> =
     cells.first_items(7).map(((w, x, y, z)) => [w, x, a * w + b * x, y, z].list())
-  found = find(rows.map(row => row.map(number.whole)), 5)
+  found = find(rows.map(row => row.map(number.whole)), [0, 1, 2, 3, 4])
   var kept = List<Int>()
   for column in 0..5 {
     expect found.has(column) == not are_independent(rows, kept + [column])

@@ -1,51 +1,74 @@
-// Sweeps fixed effects out of a matrix of whole numbers, by elimination. A row is in only one group
-// of each, so they're kept as sparse rows, and hundreds of groups cost little.
+// Sweeps fixed effects out of a matrix, by elimination. A row is in only one group of each, so
+// they're kept as sparse rows, and hundreds of groups cost little. The steps are worked out once,
+// in whole numbers and from the groups alone, and are then taken on the columns modulo any prime.
 import big { Integer }
-import ./combination { Combination, GroupValues, Groups, Multiple }
+import ./combination { GroupValues, Groups }
+import ./modular
 import ../numbers/ratio { divide_exactly }
 
 // A group, by its fixed effect and its number there.
 data Group { effect: Int, number: Int }
 
-// A sum of multiples of rows. As in Bareiss's method, `divisor` is the pivot that last changed it.
-data Row { groups: Map<Group, Integer>, columns: List<Integer>, divisor: Integer }
+// What has become of the matrix's row `at`. As in Bareiss's method, its true values are these over
+// `divisor`, which is the pivot that last changed it.
+data Row { at: Int, groups: Map<Group, Integer>, divisor: Integer }
 
 data Pivot { group: Group, row: Row }
 
+// Takes top / bottom times row `source` from row `target`.
+data Step { target: Int, source: Int, top: Integer, bottom: Integer }
+
 pub type Sweep {
-  // Sums of rows in which every group cancels. Columns combine here just as they do in the matrix
-  // with the fixed effects' help. There's one for each row that the fixed effects don't use up.
-  pub readonly rows: List<List<Integer>>,
+  // The rows that the fixed effects don't use up. Every group cancels there, so columns combine on
+  // them just as they do in the matrix with the fixed effects' help.
+  pub readonly spare_rows: List<Int>,
+  steps: List<Step>,
   pivots: List<Pivot>,
-  last_pivot: Integer,
-  zeros: List<GroupValues>,
+  // Where each fixed effect's groups start and end, in a list of them all.
+  spans: Map<Int, (Int, Int)>,
 }
 
-pub fn of(whole_rows: [List<Integer>], groups: [Groups], effects: [Int]) -> Sweep {
+// A group's value is what the columns leave on `row`, times `scale`, less these multiples of other
+// groups' values. Groups are known by their places in the list of them all.
+data Equation { group: Int, row: Int, scale: Int, others: List<(Int, Int)> }
+
+// A matrix modulo a prime, after the steps.
+pub type Swept {
+  pub readonly rows: List<List<Int>>,
+  equations: List<Equation>,
+  group_count: Int,
+  prime: Int,
+}
+
+pub fn of(height: Size, groups: [Groups], effects: [Int]) -> Sweep {
   one = Integer.from_int(1)
-  var rows = List.filled_by(whole_rows.size, at => Row {
+  var rows = List.filled_by(height, at => Row {
+    at,
     groups: Map.of(effects, effect => (Group { effect, number: groups[effect].of_row[at] }, one)),
-    columns: whole_rows[at],
     divisor: one,
   })
 
-  var pivots = List<Pivot>(), last_pivot = one
+  var steps = List<Step>(), pivots = List<Pivot>(), last_pivot = one
   while sparsest(rows, groups) is some((group, at)) {
     row = rows.remove(at).brought_up_to(last_pivot)
+    last_pivot = row.groups[group]
     for edit other in rows {
-      if other.groups.has(group) { other = other.without(group, row) }
+      own = other.groups.get(group) else continue
+      (top, bottom) = (own.mul(row.divisor), other.divisor.mul(last_pivot))
+      steps.push(Step { target: other.at, source: row.at, top, bottom })
+      other = other.without(group, row)
     }
 
-    last_pivot = row.groups[group]
     pivots.push(Pivot { group, row })
   }
 
-  zeros = effects.map(effect => GroupValues {
-    effect,
-    values: List.filled(groups[effect].count, Integer.from_int(0)),
-  })
+  var spans = Map<Int, (Int, Int)>(), start = 0
+  for effect in effects {
+    spans[effect] = (start, start + groups[effect].count)
+    start += groups[effect].count
+  }
 
-  Sweep { rows: rows.map(row => row.columns), pivots, last_pivot, zeros }
+  Sweep { spare_rows: rows.map(row => row.at), steps, pivots, spans }
 }
 
 // The group that's in the fewest rows, and the shortest of those, which keeps the rows sparse.
@@ -71,10 +94,10 @@ fn sparsest(rows: [Row], groups: [Groups]) -> (Group, Int)? {
 fn Row.brought_up_to(self, pivot: Integer) -> Row {
   if pivot == @divisor { return self }
   Row {
+    at: @at,
     groups: Map.of_pairs(
       @groups.map((group, value) => (group, divide_exactly(value.mul(pivot), @divisor)))
     ),
-    columns: @columns.map(value => divide_exactly(value.mul(pivot), @divisor)),
     divisor: pivot,
   }
 }
@@ -89,45 +112,56 @@ fn Row.without(self, group: Group, pivot_row: Row) -> Row {
     if not value.is_zero() { groups[other] = value }
   }
 
-  columns = List.filled_by(
-    @columns.size,
-    at => divide_exactly(@columns[at].mul(pivot).sub(own.mul(pivot_row.columns[at])), @divisor),
-  )
-  Row { groups, columns, divisor: pivot }
+  Row { at: @at, groups, divisor: pivot }
 }
 
-// Takes a combination that holds on the swept rows, and adds the values of the groups that make it
-// hold on the matrix. A group whose value is free gets 0.
-pub fn Sweep.complete(self, partial: Combination, target: Int) -> Combination {
-  // By Cramer's rule, multiplying through by the last pivot makes every value whole.
-  var whole = Combination {
-    multiples: partial.multiples.map(multiple => Multiple {
-      ..multiple,
-      times: multiple.times.mul(@last_pivot),
-    }),
-    divisor: partial.divisor.mul(@last_pivot),
+// This is none if the prime divides a pivot.
+pub fn Sweep.apply(self, take rows: List<List<Int>>, prime: Int) -> Swept? {
+  for step in @steps {
+    times = try modular.quotient(step.top, step.bottom, prime)
+    source = replace(edit rows[step.source], [])
+    modular.subtract(edit rows[step.target], times, source, prime)
+    rows[step.source] = source
   }
 
-  var values = Map<Group, Integer>()
+  var equations = List<Equation>()
   for pivot in reverse @pivots {
-    var rest = pivot.row.columns[target].mul(whole.divisor)
-    for multiple in whole.multiples {
-      rest = rest.sub(pivot.row.columns[multiple.column].mul(multiple.times))
-    }
-
-    for group, times in pivot.row.groups {
-      if values.get(group) is some(value) { rest = rest.sub(value.mul(times)) }
-    }
-
-    values[pivot.group] = divide_exactly(rest, pivot.row.groups[pivot.group])
+    inverse = try modular.inverse(modular.of_integer(pivot.row.groups[pivot.group], prime), prime)
+    equations.push(Equation {
+      group: @place_of(pivot.group),
+      row: pivot.row.at,
+      scale: modular.of_integer(pivot.row.divisor, prime) * inverse % prime,
+      others: pivot.row.groups
+        .filter((group, _) => group != pivot.group)
+        .map(
+          (group, times) => (@place_of(group), modular.of_integer(times, prime) * inverse % prime)
+        ),
+    })
   }
 
-  whole.effects = @zeros
-  for edit effect in whole.effects {
-    for group, value in values {
-      if group.effect == effect.effect { effect.values[group.number] = value }
-    }
+  Swept { rows, equations, group_count: @spans.values().last()?.1 else 0, prime }
+}
+
+fn Sweep.place_of(self, group: Group) -> Int { @spans[group.effect].0 + group.number }
+
+// Takes weights that make the target on the spare rows, and gives the values of all the groups that
+// make it on the others too. A group whose value is free gets 0.
+pub fn Swept.group_values(self, weights: [Int], target: Int) -> List<Int> {
+  taken = List.filled_by(weights.size, column => column).filter(column => weights[column] != 0)
+  var values = List.filled(@group_count, 0)
+  for equation in @equations {
+    row = @rows[equation.row]
+    var value = row[target]
+    for column in taken { value = (value - weights[column] * row[column]) % @prime }
+    value = value * equation.scale % @prime
+    for (group, times) in equation.others { value = (value - times * values[group]) % @prime }
+    values[equation.group] = value.floor_mod(@prime)
   }
 
-  whole
+  values
+}
+
+// Divides a list of all the groups' values among the fixed effects.
+pub fn Sweep.by_effect(self, values: [Integer]) -> List<GroupValues> {
+  @spans.map((effect, span) => GroupValues { effect, values: values[span.0..span.1].list() })
 }
