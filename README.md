@@ -7,6 +7,7 @@ It's written in Stet, whose pages are experimental, and has only been tried in C
     stet run --watch    # serves the page, and prints its address
     stet test           # needs Node 22.15 or later, and Chromium
     stet prove
+    stet test --scripts # also times the largest checks in the built page
 
 ## Using it
 
@@ -48,7 +49,7 @@ Reading the formula, giving two spellings such as `log( a )` and `log(a)` one na
 
 ### A column is called redundant or absorbed only with an exact combination that reproduces it on every sample row
 
-A combination has a weight for each of its columns, and a value for each group of its fixed effects. A search proposes combinations, and each is checked on every call, in exact fractions. A value such as `log(price)` is *rounded*, and has no such fraction, so a rounded column is absorbed by a rule of its own, which comes last here.
+A combination has a weight for each of its columns, and a value for each group of its fixed effects. A search proposes combinations, working modulo primes, and each is checked on every call, in exact fractions. A value such as `log(price)` is *rounded*, and has no such fraction, so a rounded column is absorbed by a rule of its own, which comes last here.
 
 About the verdicts, it's proved that:
 
@@ -64,16 +65,16 @@ About the rows that are checked, it's proved that:
 - every level in the sample is listed, so no row passes for the baseline by being overlooked;
 - two rows are in the same group just when they have the same value in each of the fixed effect's fields;
 - nothing is checked if a row is missing one of those values, or if some rows have every field of the outcome and others are missing one;
-- nothing is checked if the outcome is a field that has a number or an amount on one row, and a word on another. Telling the two apart is only tested.
+- nothing is checked if the outcome is just a field's name, and the field has a number or an amount on one row, and a word on another. Telling the two apart is only tested.
 
 All of that is about the rows as the page read them. If it misreads a number, or takes a mark for a missing value to be a level, the verdict can be wrong for your data. [Those cases](#what-can-still-be-misread) are listed below.
 
 These are only tested:
 
-- reading the pasted text into rows, numbers and missing values, saying why an amount wasn't read, and stopping at marks between thousands;
+- reading the pasted text into rows, numbers and missing values, choosing the decimal mark, saying why an amount wasn't read, and stopping at marks between thousands;
 - deciding whether a variable is a number or a category, and which numbers are the same level or group, as `8` and `8.0` are;
 - working out a call such as `log(price)` or `I(km / minutes)`, though it's proved to be done on the right row, and an exact sum, product or inverse is proved to be right;
-- that an outcome which can't be worked out, such as `log(0)`, stops the check, and that no value is rounded or stops the check without need;
+- that an outcome which can't be worked out, such as `log(0)`, stops the check, that text does so inside `I()` too, and that no value is rounded or stops the check without need;
 - that a column which fixed effects or earlier unrounded columns reproduce is never passed as fine;
 - which of "Absorbed", "Redundant" and "Too few rows" such a column gets, which fixed effects are named, and that no equation uses an absorbed column;
 - counting a fixed effect's groups, and those with just one row;
@@ -99,7 +100,7 @@ The proofs cover the baseline and the columns. That the explanations follow them
 - each term has just the columns that R's rules call for, as model/column_rules.stet states them. So a category in a term has either a column for every level but its baseline, or one for every level. Beside fixed effects, the rules are those for a model with an intercept, and the intercept alone has no column. The rules haven't been compared with a run of R;
 - in a model with an intercept, a category that's a term by itself has a column for every level but the baseline. An interaction has none for the baseline either, if the rest of it is also a term, as in `price * city`.
 
-The order of the columns and levels is only tested, and with it which level is the baseline until one is chosen. So is that a click reaches the model, and that the sentences, sketches, equations, matrix and combinations on the page follow it. A large sample is checked in a background worker. Before an answer is shown, the page checks that it's for the current formula, rows and baselines. Tests try that without a real worker.
+The order of the columns and levels is only tested, and with it which level is the baseline until one is chosen. So is that a click reaches the model, and that the sentences, sketches, equations, matrix and combinations on the page follow it. A large sample, or one with long numbers, is checked in a background worker. Before an answer is shown, the page checks that it's for the current formula, rows and baselines. Tests try that without a real worker, and test/speed.mjs times a few checks with one.
 
 On generated formulas, tests check that choosing a baseline gives the same words and equations as listing that level first. They also carry out the comparison that each sentence is written from, and check that it gives that coefficient and no other, and has no needless condition.
 
@@ -145,15 +146,26 @@ Any other mark for a missing value, such as `None` or `-`, is a level in a categ
 
 ## What's still slow
 
-`y ~ .^2` on 19 prices in cents makes 191 columns, and is checked in about a second, on 100 rows or on 500.
+The times are from Chromium, on a machine where they vary by half from run to run.
 
-A combination of many numeric columns is still slow if it takes fewer columns than there are rows, since each weight runs to hundreds of digits. That happens when a short sample repeats a row. With one of those 100 rows repeated, 92 columns are redundant: the answer took 84 seconds, and drawing it froze the page for 6. With 15 prices and 50 rows, it took 6 seconds and froze for 1. Removing the repeated row cures it.
+A check's time goes by the size of the matrix, and by how long the exact weights are. On 500 rows, these take one to three seconds:
 
-Fixed effects for 250 drivers and 25 weeks, on 500 rows, take half a second with two columns, and two seconds with 190. Four fixed effects with 120 groups each, assigned at random, take under two seconds with a few columns.
+- `y ~ .^2` on 19 prices in cents, which makes 191 columns;
+- 200 columns such as those of `y ~ zone * price`, even if the baseline has only a row or a few;
+- `y ~ zone + lat`, with 190 zones that each have their own latitude;
+- 190 columns beside fixed effects for 250 drivers and 25 weeks, whether they're products, quotients or absorbed logarithms;
+- a few columns beside four fixed effects with 120 groups each, assigned at random. With 190 columns, that's up to five seconds.
 
-190 absorbed products of logarithms, on 500 rows, take under two seconds. A variable such as `I(log(fare) - log(km))`, which needs algebra on every row, adds about 0.15 seconds on 500 rows. With few groups and columns that's done on the spot, and so holds up typing.
+A combination of many numeric columns is still slow if it takes fewer columns than there are rows, since each weight runs to hundreds of digits. Drawing such weights freezes the page too.
 
-Two things are slow with fixed effects. Four that are so tangled took 6 to 20 seconds with nearly 200 columns. And quotients such as `I(1 / price)` have long common denominators: 190 of those took 14 seconds beside two fixed effects, and 11 took 7 seconds beside four tangled ones. All of that is done in a worker. No run froze the page for over half a second, which is about what 190 columns cost without a bar.
+- That happens when a short sample repeats a row. With those 19 prices on 100 rows, and one repeated, 91 columns are redundant: the answer took 76 seconds, and the page was frozen for the last 21. With 15 prices and 50 rows, it took 9 seconds and froze for 4. Removing the repeated row cures it.
+- It also happens when a level has dozens of rows, but more slopes than that. With 99 slopes for each of two cities, one of which has 50 rows, it took 46 seconds and froze for 6.
+
+A check is done in a worker unless the sample is small and its numbers are short, so typing goes on. These still hold it up:
+
+- drawing 200 columns, for about half a second, and **Check every row** on a combination of that many, for up to two;
+- a small sample that has long weights all the same. The worst that was tried took 2.6 seconds, with 37 quotients of small numbers on 20 rows, one of them repeated;
+- a variable such as `I(log(fare) - log(km))`, which needs algebra on every row. Each adds about 0.15 seconds on 500 rows, and with few groups and columns that's done on the spot.
 
 ## The code
 

@@ -73,6 +73,8 @@ fn attempt(
     for column in open.keys() {
       // The rest are often as long, and a try that fails is slow.
       found = combination_of(recovery.fractions(open[column]) else break, column, steps)
+
+      // The column has too few rows after all, and the first prime divided one of its weights.
       if found.multiples.size == steps.spare_rows.size { return none }
       made.combinations[column] = found
       _ = open.swap_remove(column)
