@@ -144,6 +144,13 @@ The decimal mark can be guessed wrongly from a field that only looks like number
 
 Any other mark for a missing value, such as `None` or `-`, is a level in a category, in a fixed effect, and in an outcome that's all text. Among a term's numbers it makes a category, and the card says why. But if that takes the model past 200 columns, there's no card, and nothing names the value.
 
+## Other limits
+
+- The summary doesn't count "too close to call" when any column is redundant. The findings below it list both.
+- `I(promo == TRUE)` on `T` and `F`, `I(p == 8)` on `8 €`, and `I(month == "3")` on `3.0` are false on every row, and so "Redundant".
+- Quotes work as in CSV, even in a field that isn't used, so two ditto marks (`"`) join their rows.
+- If `y ~ .` is typed before there are rows, a later typo brings back an older formula.
+
 ## What's still slow
 
 The times are from Chromium, on a machine where they vary by half from run to run.
