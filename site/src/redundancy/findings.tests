@@ -164,6 +164,12 @@ test "a weight that the screening takes for 0 still counts toward too few rows" 
     == [:too_few_rows]
 }
 
+test "a denominator that's the first prime doesn't hide a combination with a fixed effect" {
+  rows = "a,g\n{modular.largest_prime},x\n3,x\n5,z\n7,z\n9,z"
+  expect equations("y ~ I(1/a) + I(2/a + 1) | g", rows)
+    == ["Redundant: I(2/a + 1) = 2 × I(1/a) + g effect"]
+}
+
 test "a column is absorbed by the fixed effects that it needs, and no equation uses it" {
   expect equations("trips ~ treated * post + price | city + week", three_weeks)
     == ["Absorbed: treated = city effect", "Absorbed: post = week effect"]

@@ -186,3 +186,25 @@ test "a hole in a fixed effect stops the check, and without rows nothing is abso
   expect tab.count(css(".absorbed")) == 0
   expect tab.is_visible("The page needs rows to tell which columns the fixed effects absorb.")
 }
+
+test "a group of two fields is named with its fixed effect in a check, and without in the matrix" {
+  rows = """
+    city,shift,pop,fee,price,fare
+    A,am,100,1,8,17
+    A,am,100,1,9,19
+    A,pm,100,2,12,26
+    A,pm,100,2,7,16
+    B,am,300,4,10,24
+    B,am,300,4,13,30
+    """
+
+  tab = open_with("y ~ log(pop) + fee + price + fare | city + city^shift", rows)
+  expect tab.texts(css(".finding .equation"))
+    == ["fare = 2 × price + city^shift effect", "log(pop) = city effect", "fee = city^shift effect"]
+  tab.click("Check every row of fare")
+  expect tab.texts(css(".finding td"))[8..12]
+    == ["4", "city^shift[A, pm] = 2", "2 × 12 + 2", "= 26"]
+  tab.click(css("[role=tab]", text: "Design matrix"))
+  expect tab.texts(css(".matrix th"))[..3] == ["Line", "city group", "city^shift group"]
+  expect tab.texts(css(".matrix td"))[14..17] == ["4", "A", "A, pm"]
+}

@@ -170,3 +170,19 @@ test "an address or a list in another field doesn't make 1,200 a decimal, or 8.1
   enter(tab, "Sample rows", distances("8.125", extras).replace(`"2,400"`, "2400"))
   expect tab.texts(css(".outcome")) == ["No exact duplicates in the 4 sample rows."]
 }
+
+test "a printed table's labels have to line up or count the rows" {
+  printed = """
+    trips  price  fee
+    7    412    8.5    5
+    3    365   11.0    5
+    2    448    9.0    5
+    """
+
+  tab = open_with("trips ~ price + fee", printed)
+  expect tab.texts(css(".finding .equation")) == ["fee = 5 × (Intercept)"]
+  enter(tab, "Sample rows", "trips price fee\n7 412 8.5 5\n3 365 11.0 5\n2 448 9.0 5")
+  expect tab.has_text(css(".problem"), "Line 2: It has 4 values, but the header has 3.")
+  enter(tab, "Sample rows", "trips price fee\n0 412 8.5 5\n1 365 11.0 5\n2 448 9.0 5")
+  expect tab.texts(css(".finding .equation")) == ["fee = 5 × (Intercept)"]
+}

@@ -156,3 +156,24 @@ test "a word among decimal commas takes the blame, and a level that's text isn't
   tab = open_with("y ~ a", "a\tb\n8,5\t1\n1,200\t{each("2", "2,5")}\nfree\t3")
   expect tab.texts(css(".remark")) == ["It's a category because “free” isn't a number."]
 }
+
+test "a card only blames words that are outnumbered, but in an outcome each one is a hole" {
+  rows = "a\n1\n2\nred\nblue"
+  tab = open_with("y ~ a", rows)
+  expect tab.count(css(".levels button")) == 4 and tab.count(css(".remark")) == 0
+  enter(tab, "Sample rows", rows.replace("red", "3"))
+  expect tab.texts(css(".remark")) == ["It's a category because “blue” isn't a number."]
+  enter(tab, "Sample rows", rows)
+  enter(tab, "Model formula", "a ~ 1")
+  expect tab.is_visible("Not checked: line 4 has no usable value for a, as “red” isn't a number.")
+  expect tab.is_visible("Remove 2 incomplete rows")
+}
+
+test "a variable's card tells of a sign and of a guessed mark, and a fixed effect's of the mark" {
+  rows = "price;app;zone\n€1.200;4.12;€1.200\n€3;4.13;€1.200\n€5;4.12;€2\n€4;4.13;€2"
+  tab = open_with("y ~ price | zone", rows)
+  guess = "€1.200 is read as 1.2, because the sample seems to have decimal points."
+  expect tab.texts(css("[aria-label=price] .remark"))
+    == ["The € is left off, so €1.200 is read as 1.2.", guess]
+  expect tab.texts(css(".fixed-effect .remark")) == [guess]
+}
