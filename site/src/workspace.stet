@@ -8,7 +8,8 @@ import ./formula/tokens { Mistake, Span }
 import ./model/design { Design }
 import ./model/layout { TooManyColumns }
 import ./model/variables { Choice }
-import ./sample { Sample, Unreadable }
+import ./sample/grid { Unreadable }
+import ./sample/sample { Sample }
 
 const max_file_bytes = 1_000_000
 
@@ -119,7 +120,7 @@ pub action open_file(file: File) {
   restart if running
 
   if Files.size(file) > max_file_bytes {
-    toasts.show("That file is too large. Paste up to {sample.max_rows} of its rows.", kind: :error)
+    toasts.show("That file is too large. Paste up to {grid.max_rows} of its rows.", kind: :error)
   } else if await Files.read_text(file) is some(text) {
     replace_rows(
       text.replace("\r\n", "\n").replace("\r", "\n").trim_suffix("\n"),

@@ -2,7 +2,7 @@ import ./groups
 import ../model/design
 import ../model/helpers { design_of, formula_from }
 import ../model/variables { Choice }
-import ../sample { Sample }
+import ../sample/sample { Sample }
 
 fn explained(design: Design, column: Int) -> Explanation {
   explain(design, reading.of(design, column))

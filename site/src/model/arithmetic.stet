@@ -3,7 +3,8 @@ import ../formula/calls
 import ../formula/syntax { Function, Node, Operator }
 import ../numbers/expression { Expression }
 import ../numbers/number { Number }
-import ../sample { Cell, Row, Sample }
+import ../sample/cells { Cell, Row }
+import ../sample/sample { Sample }
 
 // What stands on one side of == or !=, where a field needn't hold a number.
 type Side = amount(Number) | text(Text)

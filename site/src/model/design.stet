@@ -6,7 +6,7 @@ import ./layout { Column, Part }
 import ./variables { Choice, Variable }
 import ../formula/expansion { Expansion }
 import ../formula/terms { Term, are_simplest_first }
-import ../sample { Sample }
+import ../sample/sample { Sample }
 
 pub type Design {
   pub readonly expansion: Expansion,

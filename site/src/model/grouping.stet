@@ -1,7 +1,7 @@
 // Sorts the sample's rows into a fixed effect's groups. No choice of the person's has a part in it.
 import ./variables { Choice, Variable }
 import ../formula/syntax { FixedEffect, Node }
-import ../sample { Sample }
+import ../sample/sample { Sample }
 
 pub data Grouping {
   label: Text,

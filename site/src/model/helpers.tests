@@ -1,6 +1,6 @@
 import ./design { Design }
 import ./variables { Choice }
-import ../sample
+import ../sample/sample
 
 // Without rows, city has three levels and service has two, and other names are numbers.
 pub fn design_of(formula: Str, rows: Str = "", city: Str = "", service: Str = "") -> Design {

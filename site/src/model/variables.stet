@@ -8,7 +8,8 @@ import ./guesses
 import ../formula/syntax { Node }
 import ../numbers/amounts
 import ../numbers/number { Number }
-import ../sample { Cell, Row, Sample }
+import ../sample/cells { Cell, Row }
+import ../sample/sample { Sample }
 
 // What the person has said about a variable. `levels` has commas between them, as it was typed.
 pub data Choice { is_category: Bool? = none, levels: Text = "", baseline: Text = "" }

@@ -1,4 +1,5 @@
 import ../formula/parser
+import ../sample/grid
 
 const rides = "price,city,hour\n10,boston,17\n0,Chicago,8\n2.5,Austin,8.0\nNA,Austin,9"
 
@@ -78,7 +79,7 @@ test "levels go by the alphabet, or by size if all are numbers, however the rows
   in_order = each(words_in_order, numbers_in_order)
 
   // The last of each list is always there, so that the words are never all digits.
-  texts = picks.first_items(sample.max_rows - 1).map(pick => in_order[Int(pick) % in_order.size])
+  texts = picks.first_items(grid.max_rows - 1).map(pick => in_order[Int(pick) % in_order.size])
     + [in_order[in_order.size - 1]]
   kind = described("factor(a)", rows: "a\n{texts.join("\n")}").category
   expect kind?.levels == in_order.filter(level => texts.has(level)) and kind?.baseline == 0

@@ -1,7 +1,7 @@
 import random
 import ../formula/parser
 import ../model/arithmetic
-import ../sample
+import ../sample/sample
 
 // Arithmetic on numbers alone, as both an expression and a float.
 fn read(text: Str) -> (Expression, F64)? {

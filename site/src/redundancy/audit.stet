@@ -11,7 +11,8 @@ import ../model/design { Design }
 import ../model/layout { Column, Part }
 import ../model/variables
 import ../numbers/number { Number }
-import ../sample { Row, Sample }
+import ../sample/cells { Row }
+import ../sample/sample { Sample }
 
 pub type Check =
   | no_rows

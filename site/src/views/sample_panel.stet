@@ -1,7 +1,7 @@
 // Where sample rows are pasted, typed or opened from a file.
 import uploads
 import extra/code_view { Mark }
-import ../sample { Unreadable }
+import ../sample/grid { Unreadable }
 import ../workspace
 
 pub view SamplePanel() {

@@ -5,7 +5,7 @@ import ../model/design { Design }
 import ../model/variables { Choice, Variable }
 import ../numbers/amounts
 import ../numbers/marks { Mark }
-import ../sample { Sample }
+import ../sample/sample { Sample }
 import ../workspace
 
 // With more levels than this, buttons would crowd out the rest of the panel.

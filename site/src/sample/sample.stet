@@ -1,16 +1,12 @@
 // Reads the sample rows, as they're pasted from a spreadsheet, a CSV file or a console.
 import csv
-import unicode
-import ./alignment
-import ./numbers/amounts { Amount, Unit }
-import ./numbers/marks { Mark }
-import ./numbers/number { Number }
-
-pub const max_rows = 500
-
-const missing_marks: List<Text> = [
-  "", "NA", "<NA>", "NaN", "nan", "N/A", "n/a", "#N/A", "NULL", "null", ".",
-]
+import ./cells { Cell, Row }
+import ./grid { Grid, Unreadable }
+import ./printed
+import ./separated
+import ../numbers/amounts { Amount, Unit }
+import ../numbers/marks { Mark }
+import ../numbers/number { Number }
 
 pub data Sample {
   fields: List<Text> = [],
@@ -30,18 +26,6 @@ pub type Notation =
   | mixed(Text, Text)
   // They'd all be numbers but for marks between thousands, as in this one.
   | grouped(line: Int, text: Text)
-
-// A row has a cell for each field, and is known to people by its line in the text.
-pub data Row { line: Int, cells: List<Cell> }
-
-pub data Cell { text: Text, number: Number? }
-pub data Unreadable { line: Int, message: Text }
-
-data Record { line: Int, texts: List<Text> }
-
-pub fn Cell.is_missing(self) -> Bool { missing_marks.has(@text) }
-
-pub fn Cell.is_numeric(self) -> Bool { @number is not none or amounts.is_well_formed(@text) }
 
 pub fn Sample.cell(self, row: Row, field: Str) -> read Cell? {
   claim if result is some(found) {
@@ -112,18 +96,8 @@ pub fn Sample.guessed_decimal(self, field: Str) -> Cell? {
 
 pub fn read(text: Str) -> Sample fails Unreadable {
   separator = csv.guess_separator(text)
-  printed = split_at_spaces(text, separator)
-  is_printed = printed is not none
-  records = printed else split_at(text, separator)
-  header = records.first() else return Sample {}
-  if records.get(max_rows + 1) is some(extra) {
-    fail Unreadable { line: extra.line, message: "The page checks up to {max_rows} rows." }
-  }
-
-  check_names(header)
-
-  fields = header.texts.filter(name => not name.is_empty())
-  var rows = records[1..].map(record => read_row(record, header, is_printed))
+  Grid { fields, rows: unread_rows } = cut_up(text, separator)
+  var rows = unread_rows
 
   // Where cells are separated by semicolons, a comma is usually the decimal mark.
   usual_mark = if separator == ';' { Mark.comma } else { Mark.point }
@@ -149,113 +123,9 @@ pub fn Sample.text_without(self, text: Str, lines: [Int]) -> Text {
   kept.join("\n")
 }
 
-fn split_at(text: Str, separator: csv.Separator) -> List<Record> {
-  repaired =
-    csv.repair(text, separator, csv.Leniency { quotes: :allow_bare, trim_around_quotes: true })
-  var reader = csv.reader(repaired, separator), records = List<Record>()
-  while records.size <= max_rows + 1 {
-    has_row = reader.next() catch error {
-      fail Unreadable { line: error.line, message: "A quote or a line break is out of place." }
-    }
-
-    if not has_row { break }
-    texts: List<Text> = reader.row.map(cell => "{unicode.trim(cell)}")
-    if texts.any(cell => not cell.is_empty()) { records.push(Record { line: reader.line, texts }) }
-  }
-
-  records
-}
-
-// R and pandas print a table with spaces between its cells, and a label before each row. This is
-// none if the text isn't laid out that way.
-fn split_at_spaces(text: Str, separator: csv.Separator) -> List<Record>? {
-  if is_separated_by(text, separator) { return none }
-
-  var records = List<Record>()
-  for index, line in text.lines() {
-    if line.is_blank() { continue }
-    records.push(Record { line: index + 1, texts: line.words().list().map(word => "{word}") })
-  }
-
-  width = (try records.first()).texts.size
-  if alignment.has_spare_names(text) {
-    fail Unreadable {
-      line: records[0].line,
-      message: "It has more names than a row has values. Names with spaces, and empty fields, "
-        + "need commas or tabs between them.",
-    }
-  }
-
-  first_row_width = records.get(1)?.texts.size else width
-  if width < 2 or first_row_width < width { return none }
-  has_extra_words = records.any(record => record.texts.size > width)
-  if has_extra_words and starts_with_labels(text) { records[0].texts.insert(0, "") }
-  records
-}
-
-// A comma inside a number, as in 8,5, doesn't show that commas separate the cells.
-fn is_separated_by(text: Str, separator: csv.Separator) -> Bool {
-  if separator != ',' { return text.has(separator) }
-  text.words().any(word => word.ends_with(",") or (word.has(',') and not amounts.is_amount(word)))
-}
-
-// A row's extra word may be its label, or half of a value such as San Jose. Labels show themselves
-// by leaving each value under a name, or by counting the rows without being under one.
-fn starts_with_labels(text: Str) -> Bool {
-  lines = text.lines().filter(line => not line.is_blank())
-  (names, rows) = (word_ends(lines[0]), lines[1..])
-  ends = rows.map(row => word_ends(row))
-
-  // A row of another length gets the table refused, but the labels decide which row is to blame.
-  fitting = ends.filter(row => row.size == names.size + 1)
-  is_lined_up = not fitting.is_empty() and fitting.all(row => row[1..] == names)
-  if ends.any(row => row.size <= names.size) { return is_lined_up and are_counted(rows) }
-  is_lined_up or (not ends.all(row => row[0] == names[0]) and are_counted(rows))
-}
-
-// The count may skip, since rows get removed.
-fn are_counted(rows: [Str]) -> Bool {
-  labels = rows.filter_map(row => row.words().list()[0].parse_digits(10))
-  labels.size == rows.size and labels == Set.of(labels).keys().sorted()
-}
-
-// These are counted back from the line's end, since a header's indent is easily lost in copying.
-fn word_ends(line: Str) -> List<Int> {
-  var rest = line.trim()
-  line.words().list().map(word => {
-    rest = rest.trim().trim_prefix(word)
-    rest.char_count()
-  })
-}
-
-fn check_names(header: Record) {
-  var seen = Set<Text>()
-  for name in header.texts {
-    if not name.is_empty() and not seen.add(name) {
-      fail Unreadable { line: header.line, message: "The header names {name} twice." }
-    }
-  }
-}
-
-// A field with no name holds the labels that R and pandas give to rows, so it's left out.
-fn read_row(record: Record, header: Record, is_printed: Bool) -> Row {
-  if record.texts.size != header.texts.size {
-    labels = if is_printed and header.texts[0].is_empty() { 1 } else { 0 }
-    (found, wanted) = (record.texts.size - labels, header.texts.size - labels)
-    var message = "It has {found.with_noun("value", "values")}, but the header has {wanted}."
-    if is_printed and found > wanted {
-      message.add(" Values with spaces need commas or tabs between them.")
-    }
-
-    fail Unreadable { line: record.line, message }
-  }
-
-  var cells = List<Cell>()
-  for index, text in record.texts {
-    if not header.texts[index].is_empty() { cells.push(Cell { text, number: none }) }
-  }
-
-  Row { line: record.line, cells }
+fn cut_up(text: Str, separator: csv.Separator) -> Grid {
+  if not separated.uses(text, separator) and printed.read(text) is some(found) { return found }
+  separated.read(text, separator)
 }
 
 // Among addresses or lists, a value such as 172.217.164.110 or 6,7 only looks like a number.
