@@ -1,5 +1,5 @@
-// Whether a point or a comma marks a sample's decimals. Where one does, the other may stand between
-// thousands, so a number such as 1.200 can't be read by itself.
+// What a point or a comma can mean in a number. Where one marks decimals, the other may stand
+// between thousands, so a number such as 1.200 can't be read by itself.
 import decimal
 
 pub table Mark | written: Str {
@@ -9,12 +9,6 @@ pub table Mark | written: Str {
 
 pub fn Mark.other(self) -> Mark {
   if self == :point { :comma } else { :point }
-}
-
-// This is the usual mark, unless the texts plainly use the other one and only that.
-pub fn decimal_mark(texts: [Str], usual: Mark) -> Mark {
-  shown = Mark.all.filter(mark => texts.any(text => mark.is_plainly_decimal_in(text)))
-  if shown is [only] { only } else { usual }
 }
 
 pub fn groups_thousands(text: Str) -> Bool { Mark.all.any(mark => mark.groups_thousands_in(text)) }

@@ -1,12 +1,13 @@
 // Reads the sample rows, as they're pasted from a spreadsheet, a CSV file or a console.
 import csv
 import ./cells { Cell, Row }
+import ./decimal_mark { DecimalMark }
 import ./grid { Grid, Unreadable }
+import ./notation { Notation }
 import ./printed
 import ./separated
-import ../numbers/amounts { Amount, Unit }
+import ../numbers/amounts
 import ../numbers/marks { Mark }
-import ../numbers/number { Number }
 
 pub data Sample {
   fields: List<Text> = [],
@@ -15,17 +16,6 @@ pub data Sample {
   // The decimal mark, if it isn't the usual one for the separator. That's only ever a guess.
   guessed_mark: Mark? = none,
 }
-
-// How a field's numbers are written. There's one of these for each field.
-pub type Notation =
-  // They have no sign, or some of the field's values aren't numbers at all.
-  | plain
-  // They all have this unit's sign, which is left off.
-  | signed(Unit, example: Cell)
-  // These two values are in different units, so no sign is left off.
-  | mixed(Text, Text)
-  // They'd all be numbers but for marks between thousands, as in this one.
-  | grouped(line: Int, text: Text)
 
 pub fn Sample.cell(self, row: Row, field: Str) -> read Cell? {
   claim if result is some(found) {
@@ -96,19 +86,15 @@ pub fn Sample.guessed_decimal(self, field: Str) -> Cell? {
 
 pub fn read(text: Str) -> Sample fails Unreadable {
   separator = csv.guess_separator(text)
-  Grid { fields, rows: unread_rows } = cut_up(text, separator)
-  var rows = unread_rows
-
-  // Where cells are separated by semicolons, a comma is usually the decimal mark.
-  usual_mark = if separator == ';' { Mark.comma } else { Mark.point }
-  mark = marks.decimal_mark(digits_of_numeric_fields(rows, fields.size), usual_mark)
+  var found = cut_up(text, separator)
+  mark = DecimalMark(found, separator)
   var notations = List<Notation>()
-  for at in 0..fields.size {
-    notations.push(read_numbers(edit rows, at, mark, usual_mark))
+  for at in 0..found.fields.size {
+    notations.push(notation.read_field(edit found.rows, at, mark))
   }
 
-  check_marks(rows, mark)
-  Sample { fields, rows, notations, guessed_mark: if mark == usual_mark { none } else { mark } }
+  mark.refuse_doubtful_numbers(found.rows)
+  Sample { fields: take found.fields, rows: take found.rows, notations, guessed_mark: mark.guess() }
 }
 
 // The text that the sample was read from, less the rows that start on `lines`.
@@ -126,70 +112,4 @@ pub fn Sample.text_without(self, text: Str, lines: [Int]) -> Text {
 fn cut_up(text: Str, separator: csv.Separator) -> Grid {
   if not separated.uses(text, separator) and printed.read(text) is some(found) { return found }
   separated.read(text, separator)
-}
-
-// Among addresses or lists, a value such as 172.217.164.110 or 6,7 only looks like a number.
-fn digits_of_numeric_fields(rows: [Row], width: Size) -> List<Text> {
-  var digits = List<Text>()
-  for at in 0..width {
-    if rows.all(row => row.cells[at].is_missing() or row.cells[at].is_numeric()) {
-      digits.append(rows.map(row => amounts.split(row.cells[at].text).digits))
-    }
-  }
-
-  digits
-}
-
-// Gives a number to each of a field's cells that holds one.
-fn read_numbers(edit rows: List<Row>, at: Int, mark: Mark, usual_mark: Mark) -> Notation {
-  var first_in_unit = Map<Unit, Cell>(), has_text = false
-  var grouped: Notation? = none
-  for edit row in rows {
-    edit cell = row.cells[at]
-    amount = amounts.split(cell.text)
-    cell.number = number_in(amount, mark, usual_mark)
-    if cell.is_missing() { continue }
-    if cell.number is none and not marks.groups_thousands(amount.digits) {
-      has_text = true
-      continue
-    }
-
-    if cell.number is none and grouped is none { grouped = Notation.grouped(row.line, cell.text) }
-    if not first_in_unit.has(amount.unit) { first_in_unit[amount.unit] = cell }
-  }
-
-  if first_in_unit.values() is [one, other, ..] {
-    for edit row in rows {
-      if amounts.split(row.cells[at].text).unit != :plain { row.cells[at].number = none }
-    }
-
-    return :mixed(one.text, other.text)
-  }
-
-  if has_text { return :plain }
-  if grouped is some(found) { return found }
-  unit = first_in_unit.keys().first() else Unit.plain
-  if unit == :plain { :plain } else { :signed(unit, first_in_unit.values()[0]) }
-}
-
-fn number_in(amount: Amount, mark: Mark, usual_mark: Mark) -> Number? {
-  // Without a sign, such a number gets the whole sample refused.
-  if amount.unit != :plain and mark.other().could_group_thousands(amount.digits) { return none }
-
-  has_decimal_commas = mark == :comma or usual_mark == :comma
-  number.read(if has_decimal_commas { amount.digits.replace(",", ".") } else { amount.digits })
-}
-
-// To read 1.200 as 1.2 where it means 1200 would make or hide a combination without a word.
-fn check_marks(rows: [Row], decimal_mark: Mark) {
-  other = decimal_mark.other()
-  for row in rows {
-    for cell in row.cells {
-      amount = cell.number else continue
-      if not other.could_group_thousands(cell.text) { continue }
-      readings = "{amount.full_text()} or {cell.text.replace(other.written, "")}"
-      message = "{cell.text} could mean {readings}. Leave out any marks between thousands."
-      fail Unreadable { line: row.line, message }
-    }
-  }
 }
