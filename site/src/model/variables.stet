@@ -6,10 +6,10 @@ import ./arithmetic
 import ./category { Category }
 import ./guesses
 import ../formula/syntax { Node }
-import ../numbers/amounts
 import ../numbers/number { Number }
 import ../sample/cells { Cell, Row }
 import ../sample/sample { Sample }
+import ../sample/strays
 
 // What the person has said about a variable. `levels` has commas between them, as it was typed.
 pub data Choice { is_category: Bool? = none, levels: Text = "", baseline: Text = "" }
@@ -103,18 +103,8 @@ pub fn Variable.range(self) -> (Number, Number)? {
   (try values.min_by(value => value.to_float()), try values.max_by(value => value.to_float()))
 }
 
-// A bit of text among numbers makes them all a category, and is probably a typo. So does an amount
-// that's written in a way that the page doesn't read.
-pub fn Variable.stray_text(self) -> Text? {
-  present = @cells.filter_map(cell => cell)
-  unread = present.filter(cell => cell.number is none)
-  words = unread.count(cell => not amounts.looks_like_one(cell.text))
-  is_surprise = words * 2 < present.size or present.any(cell => amounts.has_a_sign(cell.text))
-  if not is_surprise { return none }
-
-  // A word can keep an 8,5 beside it from being read, so it takes the blame first.
-  (unread.first_where(cell => not cell.is_numeric()) else try unread.first()).text
-}
+// A bit of text among numbers makes them all a category, and is probably a typo.
+pub fn Variable.stray_text(self) -> Text? { strays.first_surprise(@cells) }
 
 // True of hour and factor(hour), which take a field's values as they are.
 pub fn is_field(node: Node) -> Bool { subject_of(node).shape is :name(_) }

@@ -27,27 +27,27 @@ pub fn split(text: Str) -> Amount {
   Amount { unit: :plain, digits: text }
 }
 
-// Whether it's a number, once any points and commas are ignored.
-pub fn is_amount(text: Str) -> Bool {
+// True of 8,5 and $1,200.50, and also of 10.0.0.1 and 1,2,3.
+pub fn is_number_ignoring_marks(text: Str) -> Bool {
   decimal.split(split(text).digits.replace(",", "").replace(".", "")) is not none
 }
 
-// Whether it's a number or an amount with one decimal mark or the other, as 8,5 and $1,200.50 are.
-// Unlike is_amount, this is false of 10.0.0.1 and of 1,2,3.
-pub fn is_well_formed(text: Str) -> Bool {
+// True if a point or a comma for the decimal mark would make it a number or an amount, as with 8,5
+// and $1,200.50, but not 10.0.0.1 or 1,2,3.
+pub fn is_number_with_either_mark(text: Str) -> Bool {
   digits = split(text).digits
   decimal.split(digits.replace(",", ".")) is not none or marks.groups_thousands(digits)
 }
 
 // Someone would expect a number of 8 € or 1 200, but not of a date, a range or a code such as A1.
 // This only decides whether the page explains itself, and never how a value is read.
-pub fn looks_like_one(text: Str) -> Bool {
+pub fn seems_meant_as_number(text: Str) -> Bool {
   first_digit = text.bytes.find_where(byte => byte.is_digit()) else return false
   not text.bytes[..first_digit].any(byte => byte is 'a'..='z' | 'A'..='Z')
     and not text.bytes[first_digit..].any(byte => byte is '-' | '/' | ':')
 }
 
-pub fn has_a_sign(text: Str) -> Bool {
+pub fn has_digit_and_unit_sign(text: Str) -> Bool {
   text.bytes.any(byte => byte.is_digit())
     and Unit.all.any(unit => unit != :plain and text.contains(unit.sign))
 }

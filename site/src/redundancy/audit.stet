@@ -13,6 +13,8 @@ import ../model/variables
 import ../numbers/number { Number }
 import ../sample/cells { Row }
 import ../sample/sample { Sample }
+import ../sample/stray_rules { has_word, has_written_number }
+import ../sample/strays
 
 pub type Check =
   | no_rows
@@ -107,8 +109,8 @@ pub fn run(design: Design) -> Check {
 
   // Nor can it use a row that has a word for an outcome, where another row has a number.
   claim if result is :done(_) and design.expansion.response?.shape is some(:name(field)) {
-    not design.table.rows.any(row => design.table.is_numeric(row, field))
-      or not design.table.rows.any(row => design.table.is_word(row, field))
+    not design.table.rows.any(row => has_written_number(design.table, row, field))
+      or not design.table.rows.any(row => has_word(design.table, row, field))
   }
 
   table = design.table
@@ -121,7 +123,7 @@ pub fn run(design: Design) -> Check {
     if table.notation(field) is :grouped(line, text) { return :grouped(line, field, text) }
   }
 
-  strays = if outcome is some(given) { strays_in(given, table) } else { Map<Int, Text>() }
+  stray_texts = if outcome is some(given) { strays_in(given, table) } else { Map<Int, Text>() }
   var rows = List<List<Number>>(), holes = List<Hole>()
   for index, row in table.rows {
     invariant if holes.is_empty() {
@@ -133,7 +135,7 @@ pub fn run(design: Design) -> Check {
     }
 
     invariant if holes.is_empty() and outcome is some(given) and is_bare_field(given) {
-      every at in 0..index { not strays.has(at) }
+      every at in 0..index { not stray_texts.has(at) }
     }
 
     if design.groupings.filter_map(own => own.missing_on(index)).first() is some(name) {
@@ -147,7 +149,7 @@ pub fn run(design: Design) -> Check {
     })
 
     if outcome is some(given) {
-      stray = strays.get(index)
+      stray = stray_texts.get(index)
       if not has_outcome(given, table, row) or (stray is not none and is_bare_field(given)) {
         holes.push(Hole { line: row.line, name: given.label(), stray })
       }
@@ -260,13 +262,14 @@ fn is_bare_field(node: Node) -> Bool {
 
 // The text that stands among the numbers of the outcome's fields, by the position of its row.
 fn strays_in(outcome: Node, table: Sample) -> Map<Int, Text> {
-  claim if outcome.shape is :name(field) and table.rows.any(row => table.is_numeric(row, field)) {
-    every at, row in table.rows { result.has(at) or not table.is_word(row, field) }
+  claim if outcome.shape is :name(field)
+      and table.rows.any(row => has_written_number(table, row, field)) {
+    every at, row in table.rows { result.has(at) or not has_word(table, row, field) }
   }
 
   var found = Map<Int, Text>()
   for field in outcome.sources() {
-    for at, text in table.strays(field) { found[at] = text }
+    for at, text in strays.all_in(table, field) { found[at] = text }
   }
 
   found

@@ -21,7 +21,7 @@ pub fn DecimalMark.new(table: Grid, separator: csv.Separator) -> DecimalMark {
 fn digits_in_fields_of_numbers(table: Grid) -> List<Text> {
   var digits = List<Text>()
   for at in 0..table.fields.size {
-    if table.rows.all(row => row.cells[at].is_missing() or row.cells[at].is_numeric()) {
+    if table.rows.all(row => row.cells[at].content() != :word) {
       digits.append(table.rows.map(row => amounts.split(row.cells[at].text).digits))
     }
   }

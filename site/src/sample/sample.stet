@@ -1,4 +1,4 @@
-// Reads the sample rows, as they're pasted from a spreadsheet, a CSV file or a console.
+// The sample rows, as they're pasted from a spreadsheet, a CSV file or a console.
 import csv
 import ./cells { Cell, Row }
 import ./decimal_mark { DecimalMark }
@@ -35,42 +35,6 @@ pub fn Sample.notation(self, field: Str) -> Notation {
 
 pub fn Sample.has_values(self, row: Row, fields: [Text]) -> Bool {
   fields.all(field => @cell(row, field) is some(cell) and not cell.is_missing())
-}
-
-pub spec fn Sample.is_numeric(self, row: Row, field: Str) -> Bool {
-  @cell(row, field) is some(cell) and not cell.is_missing() and cell.is_numeric()
-}
-
-pub spec fn Sample.is_word(self, row: Row, field: Str) -> Bool {
-  @cell(row, field) is some(cell) and not cell.is_missing() and not cell.is_numeric()
-}
-
-// The field's values that are text, by the positions of their rows, if any of its others is a
-// number or an amount.
-pub fn Sample.strays(self, field: Str) -> Map<Int, Text> {
-  claim if @rows.any(row => @is_numeric(row, field)) {
-    every at, row in @rows { result.has(at) or not @is_word(row, field) }
-  }
-
-  var words = Map<Int, Text>(), unread = Map<Int, Text>()
-  var has_numeric = false, has_number = false
-  for at, row in @rows {
-    invariant has_numeric == @rows[..at].any(earlier => @is_numeric(earlier, field))
-    invariant every earlier in 0..at { words.has(earlier) or not @is_word(@rows[earlier], field) }
-
-    cell = @cell(row, field) else continue
-    if cell.is_missing() { continue }
-    if cell.is_numeric() { has_numeric = true } else { words[at] = cell.text }
-    if cell.number is not none {
-      has_number = true
-    } else if not marks.groups_thousands(amounts.split(cell.text).digits) {
-      unread[at] = cell.text
-    }
-  }
-
-  // A word can keep an 8,5 beside it from being read, so the words take the blame first.
-  if has_numeric and not words.is_empty() { return words }
-  if has_number and @notation(field) == :plain { unread } else { Map() }
 }
 
 // A value such as 1,200 that's read as 1.2, where the usual mark would have made it thousands.
