@@ -6,6 +6,7 @@ import ./arithmetic
 import ./category { Category }
 import ./guesses
 import ../formula/syntax { Node }
+import ../numbers/amounts
 import ../numbers/number { Number }
 import ../sample/cells { Cell, Row }
 import ../sample/sample { Sample }
@@ -37,10 +38,10 @@ pub fn describe(node: Node, table: Sample, choice: Choice) -> Variable {
 
   cells = with_standard_numbers(table.rows.map(row => cell_for(node, table, row)))
   present = cells.filter_map(cell => cell)
-  fixed_kind = is_bound_to_be_category(node, present, table)
+  fixed_kind = is_bound_to_be_category(node, cells, table)
   guess = if present.is_empty() { guesses.levels_for(subject_of(node).label()) } else { none }
   is_category = fixed_kind else choice.is_category else (guess is not none)
-  known_levels = levels_of(node, present)
+  known_levels = levels_of(node, present, has_text(cells))
   levels = known_levels else typed_levels(choice.levels) else guess else guesses.placeholders
   Variable {
     label: node.label(),
@@ -98,13 +99,32 @@ fn subject_of(node: Node) -> Node {
 
 // The least and the greatest of the variable's numbers in the sample, if all of them were read.
 pub fn Variable.range(self) -> (Number, Number)? {
-  if @cells.any(cell => cell is some(present) and present.number is none) { return none }
+  if has_text(@cells) { return none }
   values = @cells.filter_map(cell => (try cell).number)
   (try values.min_by(value => value.to_float()), try values.max_by(value => value.to_float()))
 }
 
 // A bit of text among numbers makes them all a category, and is probably a typo.
 pub fn Variable.stray_text(self) -> Text? { strays.first_surprise(@cells) }
+
+// A value of `field`, such as 1,200, that the variable takes for 1.2 only because the sample's
+// decimal mark was guessed. The usual mark would have made it thousands.
+pub fn Variable.guessed_decimal(self, field: Str, table: Sample) -> Cell? {
+  mark = try table.guessed_mark
+
+  // Among text, a level stays as it was written.
+  if is_field(@node) and has_text(@cells) { return none }
+  table.rows
+    .filter_map(row => table.cell(row, field))
+    .first_where(
+      cell => cell.number is not none
+        and mark.could_group_thousands(amounts.split(cell.text).digits)
+    )
+}
+
+fn has_text(values: [Cell?]) -> Bool {
+  values.any(cell => cell is some(present) and present.number is none)
+}
 
 // True of hour and factor(hour), which take a field's values as they are.
 pub fn is_field(node: Node) -> Bool { subject_of(node).shape is :name(_) }
@@ -114,11 +134,11 @@ fn is_comparison(node: Node) -> Bool {
 }
 
 // This is none if the variable could be either a category or a number.
-fn is_bound_to_be_category(node: Node, present: [Cell], table: Sample) -> Bool? {
+fn is_bound_to_be_category(node: Node, values: [Cell?], table: Sample) -> Bool? {
   if node.shape is :call(function, _) and function != :as_is { return function.makes_category() }
-  is_grouped = subject_of(node).shape is :name(field) and table.notation(field) is :grouped(_, _)
-  has_text = not is_grouped and present.any(cell => cell.number is none)
-  if is_comparison(node) or has_text { return true }
+  has_thousands =
+    subject_of(node).shape is :name(field) and table.notation(field) is :marked_thousands(_, _)
+  if is_comparison(node) or (has_text(values) and not has_thousands) { return true }
   if node.shape is :name(_) { none } else { false }
 }
 
@@ -157,7 +177,7 @@ fn with_standard_numbers(take cells: List<Cell?>) -> List<Cell?> {
     is_same_value(result[at], (old cells)[at], are_all_numbers(result))
   }
 
-  if cells.any(cell => cell is some(present) and present.number is none) { return cells }
+  if has_text(cells) { return cells }
   cells.map(cell => {
     amount = try (try cell).number
     some(Cell { text: standard_text(amount), number: amount })
@@ -169,24 +189,23 @@ fn standard_text(amount: Number) -> Text {
 }
 
 // Numbers go in order of size. If any level is text, they all go in order of the alphabet.
-fn levels_of(node: Node, present: [Cell]) -> List<Text>? {
+fn levels_of(node: Node, present: [Cell], by_alphabet: Bool) -> List<Text>? {
   claim if result is some(levels) { levels.all_distinct(level => level) }
   claim is_comparison(node)
     or every cell in present { result is some(levels) and levels.has(cell.text) }
 
   if is_comparison(node) { return ["FALSE", "TRUE"] }
   if present.is_empty() { return none }
-  is_numeric = present.all(cell => cell.number is not none)
   Map
     .of(present, cell => (cell.text, cell))
     .values()
-    .sorted_by(cell => place_in_order(cell, is_numeric))
+    .sorted_by(cell => place_in_order(cell, by_alphabet))
     .map(cell => cell.text)
 }
 
 // Case and accents only break ties.
-fn place_in_order(cell: Cell, is_numeric: Bool) -> (F64, Text, Text) {
-  size = if is_numeric and cell.number is some(amount) { amount.to_float() } else { 0.0 }
+fn place_in_order(cell: Cell, by_alphabet: Bool) -> (F64, Text, Text) {
+  size = if not by_alphabet and cell.number is some(amount) { amount.to_float() } else { 0.0 }
   (size, text_search.fold(cell.text), cell.text)
 }
 

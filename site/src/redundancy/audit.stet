@@ -20,7 +20,7 @@ pub type Check =
   | no_rows
   | missing_fields(List<Text>)
   // A value such as 1,200, in a field that's needed as a number.
-  | grouped(line: Int, field: Text, text: Text)
+  | marked_thousands(line: Int, field: Text, text: Text)
   // A combination has to hold on every row, so a row that can't be worked out stops the check.
   | incomplete(List<Hole>)
   | done(Audit)
@@ -120,7 +120,9 @@ pub fn run(design: Design) -> Check {
 
   outcome = given_outcome(design)
   for field in fields_of_numbers(design, outcome) {
-    if table.notation(field) is :grouped(line, text) { return :grouped(line, field, text) }
+    if table.notation(field) is :marked_thousands(line, text) {
+      return :marked_thousands(line, field, text)
+    }
   }
 
   stray_texts = if outcome is some(given) { strays_in(given, table) } else { Map<Int, Text>() }

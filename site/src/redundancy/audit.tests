@@ -172,7 +172,7 @@ test "however an outcome's numbers are written, its holes are just the words amo
     :incomplete(holes) = check else panic("the check wasn't stopped by a hole")
     expect holes.map(hole => (hole.line, "{hole.stray else ""}")) == strays
   } else {
-    expect check is :done(_) or (style == :thousands and check is :grouped(_, _, _))
+    expect check is :done(_) or (style == :thousands and check is :marked_thousands(_, _, _))
   }
 }
 
@@ -185,32 +185,32 @@ test "text is named in an outcome that's worked out, and 8,5 is text beside deci
     == :incomplete([Hole { line: 3, name: "y", stray: "8,5" }])
 }
 
-table Grouped | written: Str | separator: Str {
-  thousand    | "1,200"      | "\t"
-  negative    | "-12,000"    | " "
-  million     | "1,200,000"  | "\t"
-  dollars     | "$1,200.50"  | "\t"
-  owed        | "-$1,200"    | "\t"
-  percent     | "1,200%"     | "\t"
-  euros       | "€1.200"     | ";"
-  cents       | "1.200,50"   | ";"
-  tabbed      | "€1.200,50"  | "\t"
-  points      | "1.200.000"  | ";"
+table LargeNumber | written: Str | separator: Str {
+  thousand        | "1,200"      | "\t"
+  negative        | "-12,000"    | " "
+  million         | "1,200,000"  | "\t"
+  dollars         | "$1,200.50"  | "\t"
+  owed            | "-$1,200"    | "\t"
+  percent         | "1,200%"     | "\t"
+  euros           | "€1.200"     | ";"
+  cents           | "1.200,50"   | ";"
+  tabbed          | "€1.200,50"  | "\t"
+  points          | "1.200.000"  | ";"
 }
 
 test "no check runs on a number with marks between thousands, and nothing else is stopped by one" {
-  (grouped, at) = (each(Grouped.all), each(0..4))
-  sign = ["$", "€"].first_where(one => grouped.written.contains(one)) else ""
-  percent = if grouped == :percent { "%" } else { "" }
+  (large, at) = (each(LargeNumber.all), each(0..4))
+  sign = ["$", "€"].first_where(one => large.written.contains(one)) else ""
+  percent = if large == :percent { "%" } else { "" }
   var values: List<Text> = ["{sign}900{percent}", "{sign}7{percent}", "{sign}900{percent}"]
-  values.insert(at, grouped.written)
-  lines = List.filled_by(4, row => "\n{row * row}{grouped.separator}{values[row]}")
-  rows = "b{grouped.separator}a{lines.join("")}"
+  values.insert(at, large.written)
+  lines = List.filled_by(4, row => "\n{row * row}{large.separator}{values[row]}")
+  rows = "b{large.separator}a{lines.join("")}"
   for formula in [
     "a", "b:a", "I(a)", "log(a)", "I(a == 1200)", "factor(a > 8)", "factor(a) + a", "a ~ b",
     "log(a) ~ b", "a | a",
   ] {
-    expect checked(formula, rows) == :grouped(at + 2, "a", grouped.written)
+    expect checked(formula, rows) == :marked_thousands(at + 2, "a", large.written)
   }
 
   for formula in ["b", "b + a - a", "factor(a)", "C(a) + b", "factor(a) ~ b", "b | a"] {

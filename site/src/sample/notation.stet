@@ -13,12 +13,12 @@ pub type Notation =
   // These two values are in different units, so no sign is left off.
   | mixed(Text, Text)
   // They'd all be numbers but for marks between thousands, as in this one.
-  | grouped(line: Int, text: Text)
+  | marked_thousands(line: Int, text: Text)
 
 // Gives a number to each of a field's cells that holds one.
 pub fn read_field(edit rows: List<Row>, at: Int, mark: DecimalMark) -> Notation {
   var first_in_unit = Map<Unit, Cell>(), has_text = false
-  var grouped: Notation? = none
+  var first_with_thousands: Notation? = none
   for edit row in rows {
     edit cell = row.cells[at]
     amount = amounts.split(cell.text)
@@ -29,7 +29,10 @@ pub fn read_field(edit rows: List<Row>, at: Int, mark: DecimalMark) -> Notation 
       continue
     }
 
-    if cell.number is none and grouped is none { grouped = Notation.grouped(row.line, cell.text) }
+    if cell.number is none and first_with_thousands is none {
+      first_with_thousands = Notation.marked_thousands(row.line, cell.text)
+    }
+
     if not first_in_unit.has(amount.unit) { first_in_unit[amount.unit] = cell }
   }
 
@@ -42,7 +45,7 @@ pub fn read_field(edit rows: List<Row>, at: Int, mark: DecimalMark) -> Notation 
   }
 
   if has_text { return :plain }
-  if grouped is some(found) { return found }
+  if first_with_thousands is some(found) { return found }
   unit = first_in_unit.keys().first() else Unit.plain
   if unit == :plain { :plain } else { :signed(unit, first_in_unit.values()[0]) }
 }

@@ -6,7 +6,6 @@ import ./grid { Grid, Unreadable }
 import ./notation { Notation }
 import ./printed
 import ./separated
-import ../numbers/amounts
 import ../numbers/marks { Mark }
 
 pub data Sample {
@@ -35,17 +34,6 @@ pub fn Sample.notation(self, field: Str) -> Notation {
 
 pub fn Sample.has_values(self, row: Row, fields: [Text]) -> Bool {
   fields.all(field => @cell(row, field) is some(cell) and not cell.is_missing())
-}
-
-// A value such as 1,200 that's read as 1.2, where the usual mark would have made it thousands.
-pub fn Sample.guessed_decimal(self, field: Str) -> Cell? {
-  mark = try @guessed_mark
-  @rows
-    .filter_map(row => @cell(row, field))
-    .first_where(
-      cell => cell.number is not none
-        and mark.could_group_thousands(amounts.split(cell.text).digits)
-    )
 }
 
 pub fn read(text: Str) -> Sample fails Unreadable {

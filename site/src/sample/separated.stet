@@ -7,7 +7,9 @@ import ../numbers/amounts
 // A comma inside a number, as in 8,5, doesn't show that commas separate the cells.
 pub fn uses(text: Str, separator: csv.Separator) -> Bool {
   if separator != ',' { return text.has(separator) }
-  text.words().any(word => word.ends_with(",") or (word.has(',') and not amounts.is_number_ignoring_marks(word)))
+  text.words().any(
+    word => word.ends_with(",") or (word.has(',') and not amounts.is_number_ignoring_marks(word))
+  )
 }
 
 pub fn read(text: Str, separator: csv.Separator) -> Grid fails Unreadable {

@@ -1,6 +1,6 @@
 // A card for each fixed effect, in place of one for each of its groups.
 import ./names { ColumnName, EffectName, Sentence }
-import ./variables_panel { guess_at_decimals }
+import ../meaning/remarks
 import ../meaning/wording
 import ../model/design { Design }
 import ../model/grouping { Grouping }
@@ -32,7 +32,7 @@ pub view EffectCard(model: Design, effect: Int, flagged: [Finding], is_checked: 
     }
     <p class="note groups">{census(model.groupings[effect])}</p>
     for field in model.groupings[effect].fields {
-      if guess_at_decimals(field, field.node.sources()[0], model.table) is some(text) {
+      if remarks.on_decimal_mark(field, field.node.sources()[0], model.table) is some(text) {
         <p class="note remark">{text}</p>
       }
     }

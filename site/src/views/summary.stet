@@ -43,7 +43,7 @@ view Outcome(check: Check) {
     :missing_fields(fields) => <span class="caution">
       "Not checked: the sample has no {fields.join(" or ")}."
     </span>
-    :grouped(line, field, text) => <span class="caution">
+    :marked_thousands(line, field, text) => <span class="caution">
       "Not checked: line {line} has {text} for {field}. Leave out any marks between thousands."
     </span>
     :incomplete(holes) => <Holes holes={holes}/>

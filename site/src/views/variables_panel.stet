@@ -1,11 +1,9 @@
 // Where a variable is made a number or a category, and a category is given its baseline.
 import ./names { ink }
+import ../meaning/remarks
 import ../model/category { Category }
 import ../model/design { Design }
 import ../model/variables { Choice, Variable }
-import ../numbers/amounts
-import ../numbers/marks { Mark }
-import ../sample/sample { Sample }
 import ../workspace
 
 // With more levels than this, buttons would crowd out the rest of the panel.
@@ -53,10 +51,10 @@ view Settings(model: Design, index: Int) {
       />
     }
     for field in Set.of(@variable.node.sources()).keys() {
-      if how_it_was_read(@variable, field, model.table) is some(text) {
+      if remarks.on_notation(@variable, field, model.table) is some(text) {
         <p class="note remark">{text}</p>
       }
-      if guess_at_decimals(@variable, field, model.table) is some(text) {
+      if remarks.on_decimal_mark(@variable, field, model.table) is some(text) {
         <p class="note remark">{text}</p>
       }
     }
@@ -113,38 +111,6 @@ view BaselinePicker(label: Str, kind: Category, on.pick: Text) {
       </select>
     }
   </div>
-}
-
-fn how_it_was_read(variable: Variable, field: Str, table: Sample) -> Text? {
-  match table.notation(field) {
-    :plain => {
-      stray = try variable.stray_text()
-      has_decimal_comma = Mark.comma.is_plainly_decimal_in(amounts.split(stray).digits)
-      aside = if has_decimal_comma { " in a sample that has decimal points" } else { "" }
-      "It's a category because “{stray}” isn't a number{aside}."
-    }
-    :signed(unit, example) => {
-      value = (try example.number).full_text()
-      "The {unit.sign} is left off, so {example.text} is read as {value}."
-    }
-    :mixed(one, other) => {
-      is_field = variables.is_field(variable.node)
-      effect = if is_field { "It's a category" } else { "{field} isn't a number" }
-      "{effect} because “{one}” and “{other}” aren't in the same unit."
-    }
-    // Where this matters, it stops the check, and the summary says so.
-    :grouped(_, _) => none
-  }
-}
-
-pub fn guess_at_decimals(variable: Variable, field: Str, table: Sample) -> Text? {
-  example = try table.guessed_decimal(field)
-
-  // Among text, a level stays as it was written.
-  is_text = variable.cells.any(cell => cell is some(present) and present.number is none)
-  if is_text and variables.is_field(variable.node) { return none }
-  reason = "the sample seems to have decimal {(try table.guessed_mark).name}s"
-  "{example.text} is read as {(try example.number).full_text()}, because {reason}."
 }
 
 fn remark(model: Design, index: Int, choice: Choice) -> Text? {

@@ -1,5 +1,6 @@
 import test_tabs { css, open_tab }
 import ./helpers { enter, open_with }
+import ../sample/sample
 
 with test_tabs
 
