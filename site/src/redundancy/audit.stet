@@ -4,11 +4,11 @@ import ./closeness { Approximation }
 import ./combination { Combination, Groups, reproduces }
 import ./constancy
 import ./constancy_rules { is_absorber_of }
-import ./matrix_rules { exact_product, factor, is_entry, is_row_of }
+import ./entries { Hole }
+import ./matrix_rules { is_row_of }
 import ../formula/calls
 import ../formula/syntax { Node }
 import ../model/design { Design }
-import ../model/layout { Column, Part }
 import ../model/variables
 import ../numbers/number { Number }
 import ../sample/cells { Row }
@@ -24,9 +24,6 @@ pub type Check =
   // A combination has to hold on every row, so a row that can't be worked out stops the check.
   | incomplete(List<Hole>)
   | done(Audit)
-
-// `stray` is the text that stands there in place of a number.
-pub data Hole { line: Int, name: Text, stray: Text? = none }
 
 pub type Verdict =
   | distinct
@@ -145,7 +142,7 @@ pub fn run(design: Design) -> Check {
       continue
     }
 
-    rows.push(values_on(design, index, row.line) catch hole {
+    rows.push(entries.on_row(design, index) catch hole {
       holes.push(hole)
       continue
     })
@@ -290,41 +287,4 @@ fn has_outcome(outcome: Node, table: Sample, row: Row) -> Bool {
   // An outcome may be shorthand, such as a:b or a dot, which leaves nothing to work out.
   calls.check_variable(outcome) catch _ { return true }
   variables.cell_for(outcome, table, row) is not none
-}
-
-fn values_on(design: Design, row: Int, line: Int) -> List<Number> fails Hole {
-  claim if succeeds { is_row_of(result, design, row) }
-
-  List.filled_by(design.columns.size, column => entry(design, column, row, line))
-}
-
-fn entry(design: Design, column: Int, row: Int, line: Int) -> Number fails Hole {
-  claim if succeeds { is_entry(result, design, design.columns[column].parts, row) }
-
-  parts = design.columns[column].parts
-  var product = number.whole(1)
-  for at, part in parts {
-    invariant is_entry(product, design, parts[..at], row)
-
-    value = value_of(design, part, row)
-      else fail Hole { line, name: design.variables[part.variable].label }
-    product = product.times(value) else fail Hole { line, name: design.name(column) }
-  }
-
-  product
-}
-
-pub fn value_of(design: Design, part: Part, row: Int) -> Number? {
-  claim if result is some(value) {
-    matrix_rules.has_value(design, part, row)
-      and if value is :exact(own) {
-        factor(design, part, row) == some((own.top(), own.bottom()))
-      } else {
-        factor(design, part, row) is none
-      }
-  }
-
-  cell = try design.variables[part.variable].cells[row]
-  if part.role == :amount { return cell.number }
-  number.whole(if cell.text == design.level_name(part) { 1 } else { 0 })
 }

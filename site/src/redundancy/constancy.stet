@@ -1,15 +1,12 @@
 // Finds the fixed effect that absorbs a rounded column. It compares the exact values that the
 // entries stand for, since two that differ can round to the same float.
-import ./audit
 import ./combination { Groups }
 import ./constancy_rules { is_absorber_of, is_best, is_constant }
-import ../model/arithmetic
+import ./entries { product_on }
 import ../model/design { Design }
 import ../model/layout { Part }
 import ../numbers/algebra
-import ../numbers/expression { Expression }
 import ../numbers/number { Number }
-import ../numbers/ratio { Ratio }
 
 // Whether a part is constant within a fixed effect's groups, for each pair that's been tried.
 type Known = Map<(Int, Part), Bool>
@@ -93,16 +90,4 @@ fn never_varies(design: Design, parts: [Part], groups: Groups) -> Bool {
   }
 
   true
-}
-
-// The product of the parts on row `at`, with nothing rounded.
-pub fn product_on(design: Design, parts: [Part], at: Int) -> Expression {
-  var product = Expression.exact(Ratio.whole(1))
-  for part in parts { product = product.times(part_on(design, part, at)) }
-  product
-}
-
-fn part_on(design: Design, part: Part, at: Int) -> Expression {
-  if audit.value_of(design, part, at) is some(:exact(value)) { return :exact(value) }
-  arithmetic.unrounded(design.variables[part.variable].node, design.table, design.table.rows[at])
 }

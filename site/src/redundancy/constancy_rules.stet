@@ -1,7 +1,7 @@
 // Says when a rounded column is absorbed. This is only for proofs, and audit.stet is proved against
 // it. It takes an entry's exact value, and the algebra that compares two, as they're given.
 import ./combination { Groups }
-import ./constancy { product_on }
+import ./entries { product_on }
 import ../model/design { Design }
 import ../model/layout { Part }
 import ../numbers/algebra

@@ -1,4 +1,4 @@
-// Says what the design matrix holds. This is only for proofs, and audit.stet is proved against it.
+// Says what the design matrix holds. This is only for proofs, and entries.stet is proved against it.
 // A Design's own claims say that a variable's cell `at` is read from the sample's row `at`.
 import ../model/design { Design }
 import ../model/layout { Part }

@@ -5,7 +5,7 @@ import ./names { ColumnName, EffectName }
 import ../model/design { Design }
 import ../numbers/number
 import ../redundancy/audit { Audit }
-import ../redundancy/constancy
+import ../redundancy/entries
 import ../redundancy/findings { Finding }
 
 // Any more would push the explanations off the screen.
@@ -119,7 +119,7 @@ fn working_on(model: Design, checked: Audit, finding: Finding, at: Int) -> Worki
 fn rounded_working_on(model: Design, checked: Audit, column: Int, effect: Int, at: Int) -> Working {
   first = checked.groups[effect].first_with(at)
   parts = model.columns[column].parts
-  value = constancy.product_on(model, parts, first).text()
+  value = entries.product_on(model, parts, first).text()
   roughly = if checked.rows[first][column] is :rounded(size) {
     " ≈ {number.rough_text(size)}"
   } else {
@@ -130,7 +130,7 @@ fn rounded_working_on(model: Design, checked: Audit, column: Int, effect: Int, a
     line: checked.lines[at],
     groups: "{group_on(model, checked, effect, at)} = {value}{roughly}",
     sum: value,
-    value: "= {constancy.product_on(model, parts, at).text()}",
+    value: "= {entries.product_on(model, parts, at).text()}",
   }
 }
 

@@ -1,6 +1,7 @@
 // The answer in a line: how many columns there are, and how the sample's check went.
 import ../model/design { Design }
-import ../redundancy/audit { Audit, Check, Hole }
+import ../redundancy/audit { Audit, Check }
+import ../redundancy/entries { Hole }
 import ../workspace
 
 pub view Summary(model: Design, check: Check?) {
