@@ -6,15 +6,11 @@ import ./constancy
 import ./constancy_rules { is_absorber_of }
 import ./entries { Hole }
 import ./matrix_rules { is_row_of }
-import ../formula/calls
-import ../formula/syntax { Node }
+import ./outcome
 import ../model/design { Design }
 import ../model/variables
 import ../numbers/number { Number }
-import ../sample/cells { Row }
-import ../sample/sample { Sample }
 import ../sample/stray_rules { has_word, has_written_number }
-import ../sample/strays
 
 pub type Check =
   | no_rows
@@ -99,9 +95,9 @@ pub fn run(design: Design) -> Check {
   }
 
   // A fit drops a row that has no outcome, so such rows are only checked if no row has one.
-  claim if result is :done(_) and design.expansion.response is some(outcome) {
-    design.table.rows.all(row => design.table.has_values(row, outcome.sources()))
-      or not design.table.rows.any(row => design.table.has_values(row, outcome.sources()))
+  claim if result is :done(_) and design.expansion.response is some(response) {
+    design.table.rows.all(row => design.table.has_values(row, response.sources()))
+      or not design.table.rows.any(row => design.table.has_values(row, response.sources()))
   }
 
   // Nor can it use a row that has a word for an outcome, where another row has a number.
@@ -110,49 +106,21 @@ pub fn run(design: Design) -> Check {
       or not design.table.rows.any(row => has_word(design.table, row, field))
   }
 
-  table = design.table
-  if table.rows.is_empty() { return :no_rows }
-  missing = missing_fields(design)
-  if not missing.is_empty() { return :missing_fields(missing) }
+  if refusal(design) is some(why) { return why }
 
-  outcome = given_outcome(design)
-  for field in fields_of_numbers(design, outcome) {
-    if table.notation(field) is :marked_thousands(line, text) {
-      return :marked_thousands(line, field, text)
-    }
-  }
-
-  stray_texts = if outcome is some(given) { strays_in(given, table) } else { Map<Int, Text>() }
   var rows = List<List<Number>>(), holes = List<Hole>()
-  for index, row in table.rows {
+  outcome_holes = outcome.holes(design)
+  for index, outcome_hole in outcome_holes {
     invariant if holes.is_empty() {
-      rows.size == index and every at in 0..index { is_row_of(rows[at], design, at) }
+      rows.size == index and every at in 0..index {
+        is_row_of(rows[at], design, at) and outcome_holes[at] is none
+      }
     }
 
-    invariant if holes.is_empty() and outcome is some(given) {
-      every at in 0..index { table.has_values(table.rows[at], given.sources()) }
-    }
-
-    invariant if holes.is_empty() and outcome is some(given) and is_bare_field(given) {
-      every at in 0..index { not stray_texts.has(at) }
-    }
-
-    if design.groupings.filter_map(own => own.missing_on(index)).first() is some(name) {
-      holes.push(Hole { line: row.line, name })
-      continue
-    }
-
-    rows.push(entries.on_row(design, index) catch hole {
+    rows.push(complete_row(design, index, outcome_hole) catch hole {
       holes.push(hole)
       continue
     })
-
-    if outcome is some(given) {
-      stray = stray_texts.get(index)
-      if not has_outcome(given, table, row) or (stray is not none and is_bare_field(given)) {
-        holes.push(Hole { line: row.line, name: given.label(), stray })
-      }
-    }
   }
 
   if not holes.is_empty() { return :incomplete(holes) }
@@ -162,7 +130,7 @@ pub fn run(design: Design) -> Check {
   })
 
   absorbers = constancy.absorbers(design, rows, groups)
-  :done(judge(table.rows.map(row => row.line), rows, groups, absorbers))
+  :done(judge(design.table.rows.map(row => row.line), rows, groups, absorbers))
 }
 
 // `absorbers` has an item for each column, which is none unless it's rounded and absorbed.
@@ -228,6 +196,21 @@ fn columns_in(verdict: Verdict) -> List<Int> {
   }
 }
 
+// Why the sample can't be checked, whichever of its rows are complete.
+fn refusal(design: Design) -> Check? {
+  if design.table.rows.is_empty() { return Check.no_rows }
+  missing = missing_fields(design)
+  if not missing.is_empty() { return Check.missing_fields(missing) }
+
+  for field in fields_of_numbers(design) {
+    if design.table.notation(field) is :marked_thousands(line, text) {
+      return Check.marked_thousands(line, field, text)
+    }
+  }
+
+  none
+}
+
 fn missing_fields(design: Design) -> List<Text> {
   needed = design.used_variables().flat_map(variable => design.variables[variable].node.sources())
   Set.of(design.expansion.effects.fields() + needed)
@@ -236,12 +219,8 @@ fn missing_fields(design: Design) -> List<Text> {
 }
 
 // These are all the fields that the formula uses, except where it just takes their levels.
-fn fields_of_numbers(design: Design, outcome: Node?) -> List<Text> {
-  var fields = List<Text>()
-  if outcome is some(given) and (is_bare_field(given) or not variables.is_field(given)) {
-    fields.append(given.sources())
-  }
-
+fn fields_of_numbers(design: Design) -> List<Text> {
+  var fields = outcome.fields_of_numbers(design)
   for at in design.used_variables() {
     variable = design.variables[at]
     is_category = variable.category is not none
@@ -253,38 +232,15 @@ fn fields_of_numbers(design: Design, outcome: Node?) -> List<Text> {
   fields
 }
 
-// True of trips and I(trips), but not of factor(trips) or log(trips).
-fn is_bare_field(node: Node) -> Bool {
-  is_category = node.shape is :call(function, _) and function.makes_category()
-  variables.is_field(node) and not is_category
-}
+// A row with several holes is known by the first: in a fixed effect, a column, or the outcome.
+fn complete_row(design: Design, at: Int, outcome_hole: Hole?) -> List<Number> fails Hole {
+  claim if succeeds { is_row_of(result, design, at) and outcome_hole is none }
 
-// The text that stands among the numbers of the outcome's fields, by the position of its row.
-fn strays_in(outcome: Node, table: Sample) -> Map<Int, Text> {
-  claim if outcome.shape is :name(field)
-      and table.rows.any(row => has_written_number(table, row, field)) {
-    every at, row in table.rows { result.has(at) or not has_word(table, row, field) }
+  if design.groupings.filter_map(own => own.missing_on(at)).first() is some(name) {
+    fail Hole { line: design.table.rows[at].line, name }
   }
 
-  var found = Map<Int, Text>()
-  for field in outcome.sources() {
-    for at, text in strays.all_in(table, field) { found[at] = text }
-  }
-
-  found
-}
-
-// An outcome that no row has isn't needed, since the columns don't depend on it.
-fn given_outcome(design: Design) -> Node? {
-  outcome = try design.expansion.response
-  table = design.table
-  if table.rows.any(row => table.has_values(row, outcome.sources())) { outcome } else { none }
-}
-
-fn has_outcome(outcome: Node, table: Sample, row: Row) -> Bool {
-  if not table.has_values(row, outcome.sources()) { return false }
-
-  // An outcome may be shorthand, such as a:b or a dot, which leaves nothing to work out.
-  calls.check_variable(outcome) catch _ { return true }
-  variables.cell_for(outcome, table, row) is not none
+  row = entries.on_row(design, at)
+  if outcome_hole is some(hole) { fail hole }
+  row
 }
