@@ -1,5 +1,6 @@
 import big { Integer }
 import random
+import ./combination { Combination }
 import ./helpers { audited, checked, rides }
 import ../model/helpers as models { design_of, three_weeks }
 import ../numbers/ratio { gcd }

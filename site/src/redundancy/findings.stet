@@ -1,6 +1,7 @@
 // Turns verdicts into what's shown: an equation, the reason for it, and its arithmetic on each row.
-import ./audit { Audit, Check, Verdict }
+import ./audit { Check }
 import ./combination { Combination }
+import ./verdicts { Audit, Verdict }
 import ../meaning/prose
 import ../model/design { Design }
 import ../numbers/number { Number }

@@ -1,4 +1,5 @@
-import ./audit { Audit, Check }
+import ./audit { Check }
+import ./verdicts { Audit }
 import ../model/helpers as models { design_of }
 
 pub const rides = "price,city,km\n10,Austin,2\n2.5,Boston,3\n4,Boston,7\n6,Chicago,1\n7,Austin,5"

@@ -1,5 +1,5 @@
-// Says what the design matrix holds. This is only for proofs, and entries.stet is proved against it.
-// A Design's own claims say that a variable's cell `at` is read from the sample's row `at`.
+// Says what the design matrix holds. This is only for proofs, and entries.stet is proved against
+// it. A Design's own claims say that a variable's cell `at` is read from the sample's row `at`.
 import ../model/design { Design }
 import ../model/layout { Part }
 import ../numbers/number { Number }

@@ -4,9 +4,9 @@ import extra/data_table
 import ./names { ColumnName, EffectName }
 import ../model/design { Design }
 import ../numbers/number
-import ../redundancy/audit { Audit }
 import ../redundancy/entries
 import ../redundancy/findings { Finding }
+import ../redundancy/verdicts { Audit }
 
 // Any more would push the explanations off the screen.
 const shown_at_first = 3

@@ -5,8 +5,8 @@ import fields
 import icons { Icon }
 import extra/data_table
 import ../model/design { Design }
-import ../redundancy/audit { Audit }
 import ../redundancy/findings { Finding }
+import ../redundancy/verdicts { Audit }
 
 data Entry { line: Int, position: Int }
 Entry is fields.Fields

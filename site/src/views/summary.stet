@@ -1,7 +1,8 @@
 // The answer in a line: how many columns there are, and how the sample's check went.
 import ../model/design { Design }
-import ../redundancy/audit { Audit, Check }
+import ../redundancy/audit { Check }
 import ../redundancy/entries { Hole }
+import ../redundancy/verdicts { Audit }
 import ../workspace
 
 pub view Summary(model: Design, check: Check?) {
