@@ -26,10 +26,6 @@ pub fn Ratio.whole(number: Int) -> Ratio {
   Ratio { numerator: Integer.from_int(number), denominator: Integer.from_int(1) }
 }
 
-pub fn Ratio.of_integer(number: Integer) -> Ratio {
-  Ratio { numerator: number, denominator: Integer.from_int(1) }
-}
-
 pub fn Ratio.new(numerator: Integer, denominator: Integer) -> Ratio {
   claim result.is_worth(numerator.value(), denominator.value())
 

@@ -19,12 +19,12 @@ pub fn find(rows: [List<Number>], width: Size, groups: [Groups]) -> Made {
   // The columns that aren't made are independent even beside all the fixed effects. So a column has
   // the same weights on them with whichever set makes it.
   all = List.filled_by(groups.size, effect => effect)
-  var made = search.find(rows, columns, groups: groups, effects: all)
+  var made = search.find(rows, columns, groups, all)
   var open = Set.of(columns.filter(column => made.has(column)))
   for effects in sets_by_preference(groups) {
     if open.is_empty() or effects == all { break }
     needed = columns.filter(column => open.has(column) or may_use(made, open, column))
-    with_fewer = search.find(rows, needed, groups: groups, effects: effects, unusable: open)
+    with_fewer = search.find(rows, needed, groups, effects, unusable: open)
     for column in open.keys().filter(column => with_fewer.has(column)) {
       open.swap_remove(column)
       if with_fewer.combinations.get(column) is some(found) {

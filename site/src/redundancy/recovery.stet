@@ -11,10 +11,14 @@ const spare_bits = 12
 // the primes' `product`. No numerator or denominator may be larger than `limit`.
 pub type Recovery { product: Integer, units: List<Integer>, limit: Integer }
 
-// Fractions with their least common denominator.
-pub data Fractions { numerators: List<Integer>, divisor: Integer }
+// Some fractions, as they're known modulo the primes. There's a list for each prime, with an item
+// for each fraction.
+pub type Residues = List<List<Int>>
 
-data Fraction { top: Integer, bottom: Integer }
+pub data Fraction { top: Integer, bottom: Integer }
+
+// The least common denominator of the fractions that have been recovered, and the last one's own.
+pub type Denominator { pub readonly common: Integer, last: Integer }
 
 pub fn Recovery.new(primes: [Int]) -> Recovery {
   var product = Integer.from_int(1)
@@ -28,11 +32,10 @@ pub fn Recovery.new(primes: [Int]) -> Recovery {
   Recovery { product, units, limit: product.magnitude.sqrt().shr(spare_bits).to_integer() }
 }
 
-// `residues` has a list for each prime, with an item for each fraction. This is none if there are
-// too few primes.
-pub fn Recovery.fractions(self, residues: [List<Int>]) -> Fractions? {
+// This is none if there are too few primes.
+pub fn Recovery.fractions(self, residues: Residues, edit shared: Denominator) -> List<Fraction>? {
   one = Integer.from_int(1)
-  var found = List<Fraction>(), divisor = copy one, likely = copy one
+  var found = List<Fraction>()
   for at in 0..residues[0].size {
     var value = Integer.from_int(0)
     for position, unit in @units {
@@ -40,23 +43,12 @@ pub fn Recovery.fractions(self, residues: [List<Int>]) -> Fractions? {
     }
 
     // Most of the fractions share a denominator, and it's much quicker to try that first.
-    own = @fraction(value, likely) else try @fraction(value, one)
-    if own.bottom != likely {
-      likely = own.bottom
-      divisor = divisor.mul(divide_exactly(likely, gcd(divisor, likely)))
-    }
-
+    own = @fraction(value, shared.last) else try @fraction(value, one)
+    shared.include(own.bottom)
     found.push(own)
   }
 
-  Fractions {
-    numerators: found.map(own => if own.bottom == divisor or own.top.is_zero() {
-      own.top
-    } else {
-      own.top.mul(divide_exactly(divisor, own.bottom))
-    }),
-    divisor,
-  }
+  found
 }
 
 // The fraction with this residue, and a multiple of `factor` for its denominator. This is Euclid's
@@ -80,4 +72,20 @@ fn Recovery.fraction(self, value: Integer, factor: Integer) -> Fraction? {
 
 fn divided(value: Integer, divisor: Integer) -> big.Division {
   value.div_rem_floor(divisor) else panic("the divisor is zero")
+}
+
+pub fn Denominator.new() -> Denominator {
+  Denominator { common: Integer.from_int(1), last: Integer.from_int(1) }
+}
+
+fn Denominator.include(edit self, bottom: Integer) {
+  if bottom == @last { return }
+  @last = bottom
+  @common = @common.mul(divide_exactly(bottom, gcd(@common, bottom)))
+}
+
+// The numerator that one of the fractions has over the common denominator.
+pub fn Denominator.numerator_of(self, own: Fraction) -> Integer {
+  if own.bottom == @common or own.top.is_zero() { return own.top }
+  own.top.mul(divide_exactly(@common, own.bottom))
 }

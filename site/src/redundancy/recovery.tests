@@ -18,8 +18,9 @@ test "fractions come back from enough primes" (drawn: List<(i32, u16, Power)>) {
 
     // Each prime has 26 bits, for a numerator and a denominator to share.
     if bits + spare_bits < 13 * used.size {
-      found = Recovery(used).fractions(residues) else panic("there were enough primes")
-      expect found.numerators.map(top => Ratio(top, found.divisor)) == meant
+      var shared = Denominator()
+      found = Recovery(used).fractions(residues, edit shared) else panic("there were enough primes")
+      expect found.map(own => Ratio(shared.numerator_of(own), shared.common)) == meant
     }
   }
 }

@@ -6,9 +6,14 @@ fn matrix(lines: [Str]) -> List<List<Number>> {
   lines.map(line => line.words().list().map(word => number.read(word) else panic("not a number")))
 }
 
+// Searches every column, with no fixed effects.
+fn made_in(rows: [List<Number>], width: Size) -> Made {
+  find(rows, List.filled_by(width, column => column), [], [])
+}
+
 // Each redundant column, as in "c2 = 1 c0 + -1/3 c1".
 fn equations(rows: [List<Number>]) -> List<Text> {
-  find(rows, List.filled_by(rows[0].size, column => column)).combinations.map((column, found) => {
+  made_in(rows, rows[0].size).combinations.map((column, found) => {
     parts =
       found.multiples.map(part => "{Ratio(part.times, found.divisor).exact_text()} c{part.column}")
     "c{column} = {parts.join(" + ")}"
@@ -47,8 +52,8 @@ test "a wrong proposal is thrown out" {
     divisor: one,
   }
 
-  expect checked(proposals, matrix(["1 1", "2 2"])).size == 1
-  expect checked(proposals, matrix(["1 1", "2 3"])).size == 0
+  expect checked(proposals, matrix(["1 1", "2 2"]), []).size == 1
+  expect checked(proposals, matrix(["1 1", "2 3"]), []).size == 0
 }
 
 type Small = Int where -2 <= it <= 2
@@ -60,7 +65,7 @@ test "every redundant column is found" (
 ) {
   rows: List<List<Int>> =
     cells.first_items(7).map(((w, x, y, z)) => [w, x, a * w + b * x, y, z].list())
-  found = find(rows.map(row => row.map(number.whole)), [0, 1, 2, 3, 4])
+  found = made_in(rows.map(row => row.map(number.whole)), 5)
   var kept = List<Int>()
   for column in 0..5 {
     expect found.has(column) == not are_independent(rows, kept + [column])

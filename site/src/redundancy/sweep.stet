@@ -40,7 +40,7 @@ pub type Swept {
   prime: Int,
 }
 
-pub fn of(height: Size, groups: [Groups], effects: [Int]) -> Sweep {
+pub fn Sweep.new(height: Size, groups: [Groups], effects: [Int]) -> Sweep {
   one = Integer.from_int(1)
   var rows = List.filled_by(height, at => Row {
     at,
