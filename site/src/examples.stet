@@ -12,7 +12,7 @@ pub table Example | title: Str                                      | formula: S
   slopes          | "A price slope for each city"                   | "trips ~ price * city + hour"
   promotion       | "Difference in differences"                     | "trips ~ group * period"
   rollout         | "Difference in differences, with fixed effects" | "trips ~ treated * post + price | city + week"
-  fixed_effects   | "Fixed effects swallow a fee"                   | "trips ~ city + price + airport_fee"
+  swallowed_fee   | "Fixed effects swallow a fee"                   | "trips ~ city + price + airport_fee"
   hidden_sum      | "A fare that's a hidden sum"                    | "tip ~ km + minutes + fare"
   elasticities    | "Elasticities, city by city"                    | "log(trips) ~ 0 + city / log(price)"
   twice           | "One interaction, written twice"                | "wait ~ surge * zone + zone:surge"
@@ -30,7 +30,7 @@ table rows_for(example: Example) -> Str {
   :slopes                         => three_cities
   :promotion                      => promotion
   :rollout                        => rollout
-  :fixed_effects or :elasticities => airport_fee
+  :swallowed_fee or :elasticities => airport_fee
   :hidden_sum                     => fares
   :twice                          => ""
 }

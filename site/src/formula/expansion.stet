@@ -24,9 +24,10 @@ pub type Expansion {
 
 // One of the pieces between a formula's plus and minus signs, and what it did.
 pub data Step { written: Text, operator: Operator?, changes: List<Change> }
-pub data Change { term: Term, effect: Effect }
-pub type Effect = added | removed_later | repeated | removed | absent | out_of_reach
+pub data Change { term: Term, fate: Fate }
+pub type Fate = added | removed_later | repeated | removed | absent | out_of_reach
 
+// One of the fixed effects after the bar, as it was written.
 pub data EffectStep { label: Text, is_repeat: Bool }
 
 type Expander { expansion: Expansion, fields: [Text] }
@@ -92,8 +93,8 @@ fn Expander.apply(edit self, piece: Node, outside: [Term], is_subtracted: Bool =
 
   var changes = List<Change>()
   for term in named.list {
-    effect = if is_removal { @remove(term, outside) } else { @add(term) }
-    changes.push(Change { term, effect })
+    fate = if is_removal { @remove(term, outside) } else { @add(term) }
+    changes.push(Change { term, fate })
   }
 
   check_size(@expansion.terms.list.count(term => not @expansion.is_replaced(term)), piece.span)
@@ -103,21 +104,21 @@ fn Expander.apply(edit self, piece: Node, outside: [Term], is_subtracted: Bool =
 }
 
 // The intercept is there from the start, but the first time that it's written isn't a repeat.
-fn Expander.add(edit self, term: Term) -> Effect {
+fn Expander.add(edit self, term: Term) -> Fate {
   @expansion.terms.add(term)
-  addition = Change { term, effect: :added }
+  addition = Change { term, fate: :added }
   is_repeat = @expansion.steps.any(step => step.changes.has(addition))
   if is_repeat { :repeated } else { :added }
 }
 
-fn Expander.remove(edit self, term: Term, outside: [Term]) -> Effect {
+fn Expander.remove(edit self, term: Term, outside: [Term]) -> Fate {
   if outside.has(term) { return :out_of_reach }
   if not @expansion.terms.list.has(term) { return :absent }
 
   @expansion.terms.remove(term)
   for edit step in @expansion.steps {
     for edit change in step.changes {
-      if change.term == term and change.effect == :added { change.effect = :removed_later }
+      if change.term == term and change.fate == :added { change.fate = :removed_later }
     }
   }
 

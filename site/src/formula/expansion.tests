@@ -49,8 +49,8 @@ test "a dot is every field but the outcome" {
 test "each step says what it changed" {
   found = expand("y ~ a * b + b:a - b - c", [])
   expect found.steps.map(step => step.written) == ["a * b", "b:a", "- b", "- c"]
-  effects = found.steps.map(step => step.changes.map(change => change.effect))
-  expect effects == [[:added, :removed_later, :added], [:repeated], [:removed], [:absent]]
+  fates = found.steps.map(step => step.changes.map(change => change.fate))
+  expect fates == [[:added, :removed_later, :added], [:repeated], [:removed], [:absent]]
 }
 
 test "what has no meaning as a term is explained" {

@@ -14,13 +14,13 @@ pub type Reading =
   // It would be a starting point, but the fixed effects have taken those over.
   | overlapping_effects
 
-// Fix `groups`, `pinned` and `held`, and take the difference that each move makes to the
+// Fix `segment`, `pinned` and `held`, and take the difference that each move makes to the
 // prediction, one inside another. What's left is the coefficient.
 pub data Comparison {
   // A number rises by one, or a category goes from its baseline to the level. Numbers come first.
   moves: List<Part>,
   // Categories that are at one level throughout.
-  groups: List<Part>,
+  segment: List<Part>,
   // Numbers that have to be 0, and categories that have to be at their baseline.
   pinned: List<Int>,
   // Variables that may have any value, so long as it doesn't change.
@@ -50,7 +50,7 @@ pub fn of(design: Design, position: Int) -> Reading {
   pinned = enough_pins(design, needs)
   :comparison(Comparison {
     moves,
-    groups: column.parts.filter(part => part.role is :within(_)),
+    segment: column.parts.filter(part => part.role is :within(_)),
     held: design.used_variables()
       .filter(variable => column.part_for(variable) is none and not pinned.has(variable)),
     pinned,

@@ -67,7 +67,7 @@ fn starting_point(design: Design, comparison: Comparison) -> List<Int> {
     (kind.baseline + offset) % kind.levels.size
   })
 
-  for group in comparison.groups { point[group.variable] = group.level() else panic("no level") }
+  for part in comparison.segment { point[part.variable] = part.level() else panic("no level") }
   point
 }
 

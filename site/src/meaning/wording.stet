@@ -88,7 +88,7 @@ pub fn recipe(design: Design, column: Int) -> Prose {
   fill("The column holds _ where _, and 0 elsewhere.", [product, listed(tests)])
 }
 
-pub fn group_name(design: Design, levels: [Part]) -> Prose {
+pub fn segment_name(design: Design, levels: [Part]) -> Prose {
   if levels.is_empty() { return word("Every row", :plain) }
   listed(levels.map(part => {
     is_baseline =
@@ -100,7 +100,11 @@ pub fn group_name(design: Design, levels: [Part]) -> Prose {
 fn title_of(comparison: Comparison) -> Text {
   slopes = comparison.moves.count(move => move.role == :amount)
   match (slopes, comparison.moves.size - slopes) {
-    (0, 0) => if comparison.groups.is_empty() { "Starting point" } else { "Group's starting point" }
+    (0, 0) => if comparison.segment.is_empty() {
+      "Starting point"
+    } else {
+      "Group's starting point"
+    }
     (1, 0) => "Slope"
     (0, 1) => "Gap from the baseline"
     (1, 1) => "Difference in slopes"
@@ -139,8 +143,8 @@ fn step(design: Design, move: Part) -> Prose {
 }
 
 fn conditions(design: Design, comparison: Comparison) -> Prose {
-  groups = comparison.groups.map(group => membership(design, group))
-  all = groups + spoken_pins(design, comparison).map(variable => pin(design, variable))
+  levels = comparison.segment.map(part => membership(design, part))
+  all = levels + spoken_pins(design, comparison).map(variable => pin(design, variable))
   if all.is_empty() { return Prose {} }
   fill(if comparison.moves.is_empty() { " where _" } else { ", where _" }, [listed(all)])
 }
@@ -170,7 +174,7 @@ fn held(design: Design, comparison: Comparison) -> Prose {
 
 fn tips_for(design: Design, comparison: Comparison) -> List<Prose> {
   pins = spoken_pins(design, comparison)
-  fixed = pins + comparison.groups.map(group => group.variable)
+  fixed = pins + comparison.segment.map(part => part.variable)
   [
     percent_tip(design, comparison.moves),
     clash_tip(design, fixed),

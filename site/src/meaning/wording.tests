@@ -1,4 +1,4 @@
-import ./groups
+import ./segments
 import ../model/design
 import ../model/helpers { design_of, formula_from }
 import ../model/variables { Choice }
@@ -58,7 +58,7 @@ test "every baseline that a sentence names is the chosen one" {
   }
 }
 
-// Everything that's said about each column and each group, in no particular order.
+// Everything that's said about each column and each segment, in no particular order.
 fn all_that_is_said(formula: Str, city: Choice) -> List<Text> {
   var choices = Map<Text, Choice>()
   choices["city"] = city
@@ -69,9 +69,10 @@ fn all_that_is_said(formula: Str, city: Choice) -> List<Text> {
     "{model.name(column)} {found.title} {words.map(prose => marked(prose)).join(" ")}"
   })
 
-  equations = groups.list(model).0.map(group => {
-    columns = group.summands.flat_map(summand => summand.columns.map(column => model.name(column)))
-    "{marked(group_name(model, group.levels))}: {columns.sorted().join(" ")}"
+  equations = segments.list(model).0.map(segment => {
+    columns =
+      segment.summands.flat_map(summand => summand.columns.map(column => model.name(column)))
+    "{marked(segment_name(model, segment.levels))}: {columns.sorted().join(" ")}"
   })
 
   (cards + equations).sorted()

@@ -104,7 +104,7 @@ fn working_on(model: Design, checked: Audit, finding: Finding, at: Int) -> Worki
 
   values = findings.group_values(checked, finding.column, at)
   groups = List.filled_by(values.size, position => {
-    "{group_on(model, checked, finding.effects[position], at)} = {values[position].full_text()}"
+    "{labeled_group(model, checked, finding.effects[position], at)} = {values[position].full_text()}"
   })
 
   Working {
@@ -128,14 +128,14 @@ fn rounded_working_on(model: Design, checked: Audit, column: Int, effect: Int, a
 
   Working {
     line: checked.lines[at],
-    groups: "{group_on(model, checked, effect, at)} = {value}{roughly}",
+    groups: "{labeled_group(model, checked, effect, at)} = {value}{roughly}",
     sum: value,
     value: "= {entries.product_on(model, parts, at).text()}",
   }
 }
 
 // A name such as city[Austin].
-fn group_on(model: Design, checked: Audit, effect: Int, at: Int) -> Text {
+fn labeled_group(model: Design, checked: Audit, effect: Int, at: Int) -> Text {
   own = model.groupings[effect]
   "{own.label}[{own.group_name(checked.groups[effect].of_row[at])}]"
 }

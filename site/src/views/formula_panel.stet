@@ -1,6 +1,6 @@
 // The formula's field, and below it how each piece unfolds into terms.
 import ./names { TermName }
-import ../formula/expansion { Change, Effect, Step }
+import ../formula/expansion { Change, Fate, Step }
 import ../formula/syntax { Operator }
 import ../formula/terms { Term }
 import ../formula/tokens { Mistake }
@@ -53,7 +53,7 @@ view Unfolding(model: Design) {
     if not mentions_intercept {
       <li class="step">
         <p><code>"1"</code><small>"implied"</small></p>
-        <ul><Chip model={model} change={Change { term: Term.intercept(), effect: :added }}/></ul>
+        <ul><Chip model={model} change={Change { term: Term.intercept(), fate: :added }}/></ul>
       </li>
     }
     for index, step in steps key index {
@@ -72,7 +72,7 @@ view Unfolding(model: Design) {
             <li class="term" class.kept={not step.is_repeat}>
               <b><code>{step.label}</code></b>
               <small>
-                {if step.is_repeat { fate(:repeated, 0) } else { "no columns" }}
+                {if step.is_repeat { fate_text(:repeated, 0) } else { "no columns" }}
               </small>
             </li>
           }
@@ -86,16 +86,16 @@ view Chip(model: Design, change: Change) {
   width = model.columns.count(column => column.term == change.term)
   is_replaced = model.expansion.is_replaced(change.term)
 
-  <li class="term" class.kept={change.effect == :added and not is_replaced}>
+  <li class="term" class.kept={change.fate == :added and not is_replaced}>
     <b><TermName model={model} term={change.term}/></b>
     <small>
-      {if is_replaced { "replaced by fixed effects" } else { fate(change.effect, width) }}
+      {if is_replaced { "replaced by fixed effects" } else { fate_text(change.fate, width) }}
     </small>
   </li>
 }
 
-fn fate(effect: Effect, width: Int) -> Text {
-  match effect {
+fn fate_text(fate: Fate, width: Int) -> Text {
+  match fate {
     :added => width.with_noun("column", "columns")
     :removed_later => "removed later"
     :repeated => "already there, kept once"

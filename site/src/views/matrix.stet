@@ -69,7 +69,7 @@ pub view Matrix(model: Design, checked: Audit, flagged: [Finding]) {
         value = checked.rows[entry.position][column]
         <span class.zero={value.is_exactly(0)}>{value.short_text()}</span>
       } else if field.strip_prefix("|")?.to_int() is some(effect) {
-        "{group_on(model, checked, effect, entry.position)}"
+        "{group_cell(model, checked, effect, entry.position)}"
       } else {
         "{entry.line}"
       }
@@ -81,7 +81,8 @@ pub view Matrix(model: Design, checked: Audit, flagged: [Finding]) {
 // The same field may have a column too.
 fn heading(model: Design, effect: Int) -> Text { "{model.groupings[effect].label} group" }
 
-fn group_on(model: Design, checked: Audit, effect: Int, row: Int) -> Text {
+// A name such as Austin, since the heading says which fixed effect it's of.
+fn group_cell(model: Design, checked: Audit, effect: Int, row: Int) -> Text {
   model.groupings[effect].group_name(checked.groups[effect].of_row[row])
 }
 
@@ -104,7 +105,7 @@ fn as_csv(model: Design, checked: Audit) -> Text {
   headings = List.filled_by(model.groupings.size, effect => heading(model, effect))
   writer.write_row(headings + List.filled_by(model.columns.size, column => model.name(column)))
   for at, row in checked.rows {
-    groups = List.filled_by(headings.size, effect => group_on(model, checked, effect, at))
+    groups = List.filled_by(headings.size, effect => group_cell(model, checked, effect, at))
     writer.write_row(groups + row.map(value => "{value.to_float()}"))
   }
 

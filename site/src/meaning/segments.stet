@@ -2,16 +2,17 @@
 import ../model/design { Design }
 import ../model/layout { Part }
 
-pub const max_groups = 60
+pub const max_segments = 60
 
-// A level for each category, and the equation that's left.
-pub data Group { levels: List<Part>, summands: List<Summand> }
+// A level for each category, and the equation that's left. The page calls this a group, but the
+// code keeps that word for a fixed effect's.
+pub data Segment { levels: List<Part>, summands: List<Summand> }
 
 // The sum of some columns' coefficients, times some variables.
 pub data Summand { columns: List<Int>, variables: List<Int> }
 
-// Gives the first `max_groups` groups, and whether there are more.
-pub fn list(design: Design) -> (List<Group>, Bool) {
+// Gives the first `max_segments` segments, and whether there are more.
+pub fn list(design: Design) -> (List<Segment>, Bool) {
   var picks: List<List<Part>> = [[]], has_more = false
   for variable in design.used_variables() {
     kind = design.variables[variable].category else continue
@@ -22,11 +23,11 @@ pub fn list(design: Design) -> (List<Group>, Bool) {
       )
     )
 
-    if picks.size > max_groups { has_more = true }
-    picks.truncate(max_groups)
+    if picks.size > max_segments { has_more = true }
+    picks.truncate(max_segments)
   }
 
-  (picks.map(levels => Group { levels, summands: equation_for(design, levels) }), has_more)
+  (picks.map(levels => Segment { levels, summands: equation_for(design, levels) }), has_more)
 }
 
 fn equation_for(design: Design, levels: [Part]) -> List<Summand> {
