@@ -24,7 +24,11 @@ pub data Finding {
   reason: Text,
 }
 
-pub data Summand { key column: Int, weight: Number }
+pub data Summand { column: Int, weight: Number }
+
+// One piece of a sum as it's written, with its sign and weight in `prefix`.
+pub data Piece { prefix: Text, operand: Operand }
+pub type Operand = column(Int) | effect(Int) | zero
 
 // The exact duplicates come first.
 pub fn list(design: Design, check: Check) -> List<Finding> {
@@ -163,7 +167,7 @@ pub fn Finding.relation(self) -> Text {
 }
 
 // What goes before a column in a sum, such as " − 2.5 × ". An exact weight is never shortened.
-pub fn Summand.prefix(self, is_first: Bool) -> Text {
+fn Summand.prefix(self, is_first: Bool) -> Text {
   size = match @weight.abs() {
     :exact(value) => value.exact_text()
     :rounded(value) => number.rough_text(value)
@@ -180,26 +184,38 @@ table sign(is_first: Bool, is_negative: Bool) -> Str {
   false | true  => " − "
 }
 
-// Writes the sum, with whatever `operand` gives for each column, and then `effects`.
-pub fn Finding.sum_text(self, operand: fn(Int) -> Text, effects: [Text] = []) -> Text {
-  var text = ""
-  for index, summand in @summands {
-    text.add("{summand.prefix(index == 0)}{operand(summand.column)}")
+// The right side of the equation, which has the columns and then the fixed effects.
+pub fn Finding.sum(self) -> List<Piece> {
+  var pieces = List<Piece>()
+  for summand in @summands {
+    pieces.push(Piece {
+      prefix: summand.prefix(pieces.is_empty()),
+      operand: :column(summand.column),
+    })
   }
 
-  for effect in effects {
-    text.add(if text.is_empty() { effect } else { " + {effect}" })
+  for effect in @effects {
+    pieces.push(Piece { prefix: sign(pieces.is_empty(), false), operand: :effect(effect) })
   }
 
-  if text.is_empty() { "0" } else { text }
+  if pieces.is_empty() { [Piece { prefix: "", operand: :zero }] } else { pieces }
 }
 
-// The sum with one row's numbers put in.
-pub fn Finding.working(self, row: [Number], group_values: [Number] = []) -> Text {
-  @sum_text(
-    column => as_operand(row[column]),
-    effects: group_values.map(value => as_operand(value)),
-  )
+// The sum with one row's numbers put in. `group_values` has one for each of `effects`.
+pub fn Finding.working(self, row: [Number], group_values: [Number]) -> Text {
+  var text = ""
+  for piece in @sum() {
+    written = match piece.operand {
+      :column(column) => as_operand(row[column])
+      :effect(effect) =>
+        as_operand(group_values[@effects.find(effect) else panic("it's in the sum")])
+      :zero => "0"
+    }
+
+    text.add("{piece.prefix}{written}")
+  }
+
+  text
 }
 
 fn as_operand(value: Number) -> Text {

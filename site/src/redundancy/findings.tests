@@ -11,19 +11,24 @@ fn findings_in(formula: Str, rows: Str) -> List<Finding> {
 fn equations(formula: Str, rows: Str) -> List<Text> {
   model = design_of(formula, rows: rows)
   findings_in(formula, rows).map(finding => {
-    sum = finding.sum_text(
-      column => model.name(column),
-      effects: finding.effects.map(effect => "{model.groupings[effect].label} effect"),
-    )
+    sum = finding.sum().map(piece => "{piece.prefix}{name_of(piece.operand, model)}").join("")
     "{finding.severity.label}: {model.name(finding.column)} {finding.relation()} {sum}"
   })
+}
+
+fn name_of(operand: Operand, model: Design) -> Text {
+  match operand {
+    :column(column) => model.name(column)
+    :effect(effect) => "{model.groupings[effect].label} effect"
+    :zero => "0"
+  }
 }
 
 test "an exact combination is written with its signs and its exact weights" {
   rows = "a,b,c\n3,1,0\n6,-2,4\n0,5,-5\n9,0.5,2.5"
   expect equations("a + b + c", rows) == ["Redundant: c = 1/3 × a − b"]
   expect equations("b + a + c", rows) == ["Redundant: c = −b + 1/3 × a"]
-  expect findings_in("a + b + c", rows)[0].working([1, 6, -2, 4].map(number.whole))
+  expect findings_in("a + b + c", rows)[0].working([1, 6, -2, 4].map(number.whole), [])
     == "1/3 × 6 − (-2)"
 }
 
@@ -79,7 +84,7 @@ test "what's shown adds up on every row, and no baseline changes how many column
     counts.add(exact.size + found.count(finding => finding.severity == :too_few_rows))
     for finding in exact {
       expect checked.rows.all(row => total(finding.summands, row) == row[finding.column])
-      expect checked.rows.all(row => worked_out(finding.working(row)) == row[finding.column])
+      expect checked.rows.all(row => worked_out(finding.working(row, [])) == row[finding.column])
     }
   }
 
@@ -335,8 +340,7 @@ test "from the pasted text on, the verdicts are the model's, and what's shown ad
         expect shown.severity == if is_absorbed { Severity.absorbed } else { Severity.redundant }
         expect shown.effects == named and shown.summands.map(part => part.column) == taken
         for at, row in checked.rows {
-          expect worked_out(shown.working(row, group_values: group_values(checked, column, at)))
-            == row[column]
+          expect worked_out(shown.working(row, group_values(checked, column, at))) == row[column]
         }
       }
     }

@@ -63,17 +63,18 @@ view Evidence(model: Design, checked: Audit, finding: Finding) {
 }
 
 pub view Equation(model: Design, finding: Finding) {
+  live pieces = finding.sum()
+
   <code class="equation">
     <ColumnName model={model} column={finding.column}/>
     " {finding.relation()} "
-    if finding.summands.is_empty() and finding.effects.is_empty() { "0" }
-    for index, summand in finding.summands {
-      "{summand.prefix(index == 0)}"
-      <ColumnName model={model} column={summand.column}/>
-    }
-    for index, effect in finding.effects key index {
-      if index > 0 or not finding.summands.is_empty() { " + " }
-      <EffectName model={model} effect={effect}/>
+    for piece in @pieces key piece.operand {
+      "{piece.prefix}"
+      match piece.operand {
+        :column(column) => <ColumnName model={model} column={column}/>
+        :effect(effect) => <EffectName model={model} effect={effect}/>
+        :zero => "0"
+      }
     }
   </code>
 }
@@ -110,7 +111,7 @@ fn working_on(model: Design, checked: Audit, finding: Finding, at: Int) -> Worki
   Working {
     line: checked.lines[at],
     groups: groups.join(", "),
-    sum: finding.working(checked.rows[at], group_values: values),
+    sum: finding.working(checked.rows[at], values),
     value: "= {checked.rows[at][finding.column].full_text()}",
   }
 }
