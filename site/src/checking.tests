@@ -18,13 +18,13 @@ test "the largest model is checked on the largest sample" {
   expect tab.texts(css(".finding .equation")) == ["km = 2 × miles"]
 }
 
+fn cents(edit rng: random.Rng) -> Text { "{5 + rng.below(45)}.{rng.below(100).zero_pad(2)}" }
+
 test "a model with many more columns than rows is checked without working out their weights" {
   set_time_limit(120s)
   var rng = random.new(1), rows = "y" + List.filled_by(19, n => ",p{n}").join("")
   for _ in 0..100 {
-    rows.add(
-      "\n" + List.filled_by(20, _ => "{5 + rng.below(45)}.{rng.below(100).zero_pad(2)}").join(",")
-    )
+    rows.add("\n{List.filled_by(20, _ => cents(edit rng)).join(",")}")
   }
 
   tab = open_with("y ~ .^2", rows)
@@ -90,8 +90,6 @@ test "of several baselines that are chosen while a check is under way, the last 
   wait(10s)
   expect tab.texts(css(".finding .equation")) == [fee_against_z1()]
 }
-
-fn cents(edit rng: random.Rng) -> Text { "{5 + rng.below(45)}.{rng.below(100).zero_pad(2)}" }
 
 test "250 drivers are one fixed effect, which is checked while typing goes on" {
   set_time_limit(120s)

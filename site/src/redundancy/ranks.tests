@@ -1,4 +1,4 @@
-// A slow model of what fixed effects do, from the ticket's words. It writes every group out as a
+// A slow model of what fixed effects do, from the rules in README.md. It writes every group out as a
 // column, and only ever asks for a matrix's rank.
 import big { Integer }
 import random
@@ -94,4 +94,16 @@ pub fn random_panel(seed: u32) -> Panel {
   }
 
   Panel { columns, groups }
+}
+
+pub fn Panel.effect_names(self) -> List<Text> { List.filled_by(@groups.size, at => "g{at}") }
+
+// A random panel as it would be pasted, with its columns in the fields a to e.
+pub fn Panel.as_rows(self, written: fn(Int) -> Text) -> Text {
+  lines = List.filled_by(@columns[0].size, row => {
+    cells = @columns.map(column => written(column[row])) + @groups.map(own => "{own.of_row[row]}")
+    "\n{cells.join(",")}"
+  })
+
+  "a,b,c,d,e,{@effect_names().join(",")}{lines.join("")}"
 }
