@@ -41,6 +41,7 @@ pub fn columns_for(expanded: Expansion, variables: [Variable]) -> List<Column> {
 
   var columns = List<Column>()
   for position, term in expanded.terms.list {
+    // The terms so far have just the columns that belong to them, each once.
     invariant has_no_repeats(columns)
     invariant every column: Column {
       columns.has(column)

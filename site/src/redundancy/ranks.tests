@@ -1,5 +1,5 @@
-// A slow model of what fixed effects do, from the rules in README.md. It writes every group out as a
-// column, and only ever asks for a matrix's rank.
+// A slow model of what fixed effects do, from the rules in README.md. It writes every group out as
+// a column, and only ever asks for a matrix's rank.
 import big { Integer }
 import random
 import ./combination { Groups }
