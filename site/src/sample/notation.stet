@@ -17,7 +17,7 @@ pub type Notation =
 
 // Gives a number to each of a field's cells that holds one.
 pub fn read_field(edit rows: List<Row>, at: Int, mark: DecimalMark) -> Notation {
-  var first_in_unit = Map<Unit, Cell>(), has_text = false
+  var first_in_unit = Map<Unit, Cell>(), has_other_text = false
   var first_with_thousands: Notation? = none
   for edit row in rows {
     edit cell = row.cells[at]
@@ -25,7 +25,7 @@ pub fn read_field(edit rows: List<Row>, at: Int, mark: DecimalMark) -> Notation 
     cell.number = mark.number_in(amount)
     if cell.is_missing() { continue }
     if cell.number is none and not marks.groups_thousands(amount.digits) {
-      has_text = true
+      has_other_text = true
       continue
     }
 
@@ -44,7 +44,7 @@ pub fn read_field(edit rows: List<Row>, at: Int, mark: DecimalMark) -> Notation 
     return :mixed(one.text, other.text)
   }
 
-  if has_text { return :plain }
+  if has_other_text { return :plain }
   if first_with_thousands is some(found) { return found }
   unit = first_in_unit.keys().first() else Unit.plain
   if unit == :plain { :plain } else { :signed(unit, first_in_unit.values()[0]) }
