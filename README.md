@@ -1,38 +1,165 @@
 # Regression Formula Unpacked
 
-A web page that expands a formula such as `trips ~ price * city + hour` into the columns that it really creates, and says what each coefficient would mean. Given sample rows, it also shows which columns are exact combinations of earlier ones, and which are absorbed by [fixed effects](#fixed-effects). It has no server, and doesn't fit the model.
+This web page expands a regression formula into the columns that it really creates, and says what each coefficient would mean. If you give it a few sample rows, it also shows which columns can't be estimated, because earlier columns or fixed effects already make them. It has no server, and it doesn't fit the model.
 
-It's written in Stet, whose pages are experimental, and has only been tried in Chromium.
+To start it, run this in the project's folder, and open the address that it prints:
 
-    stet run --watch    # serves the page, and prints its address
-    stet test           # needs Node 22.15 or later, and Chromium
-    stet prove
-    stet test --scripts # also times the largest checks in the built page
+    stet run --watch
 
-## Using it
+You need Stet, and Node 22.15 or later. Stet's pages are experimental, and this one has only been tried in Chromium.
 
-1. Type a formula, or pick one from **Examples**. **Notation** lists what it can contain.
-2. If you like, paste sample rows or open a CSV file. Without rows, the page guesses from each name whether it's a number or a category, and you can correct it. Tab indents in the rows, so press Escape and then Tab to leave them, as the page says while you're there.
-3. Click a level to make it the baseline.
-4. Read the coefficients, the equation for each group, or the design matrix. Under a redundant or absorbed column, **Check every row** shows the arithmetic.
+## An example
 
-Your work lasts as long as the tab. **Copy link** puts all of it in a link, including the rows. Whatever replaces your work offers **Undo** for ten seconds, and so does an Undo that takes later changes with it.
+Replace what's under **Model formula** with this:
 
-## Fixed effects
+    trips ~ price * city + fee
+
+Then replace what's under **Sample rows** with these:
+
+    trips,price,city,fee
+    412,8,Austin,2
+    365,11,Austin,2
+    301,14,Austin,2
+    530,10,Boston,5
+    462,13,Boston,5
+    388,17,Boston,5
+
+The page finds five columns: `(Intercept)`, `price`, `city[Boston]`, `fee` and `price:city[Boston]`. Austin has none, because it's the *baseline* that Boston is measured against. Each column gets a card, and the card of `price` says:
+
+> How much higher expected trips is for each extra unit of price, where city is Austin, holding fee fixed.
+
+Each city has just one fee, so the page also says "1 is redundant in the 6 sample rows." It gives this equation, and **Check every row** shows its arithmetic:
+
+    fee = 2 × (Intercept) + 3 × city[Boston]
+
+Now click **Boston** to make it the baseline. The columns for Boston become `city[Austin]` and `price:city[Austin]`, the card of `price` says "where city is Boston", and the equation becomes:
+
+    fee = 5 × (Intercept) − 3 × city[Austin]
+
+The other tabs show the equation for each group, and the design matrix. **Examples** has more formulas, and **Notation** lists what a formula can contain.
+
+## What's proved, and what's only tested
+
+These are proved, for the formula and the rows as the page read them:
+
+- The same interaction, written in two orders, appears only once.
+- A column is called redundant only with an exact combination that reproduces it on every sample row. The same goes for a column that's called absorbed by fixed effects, unless it's rounded, as a logarithm is.
+- A level that you choose is the baseline, and the columns follow it.
+
+Reading the formula and the rows is only tested. So is that no redundant column is missed, and so is everything that the page writes or draws, including that the explanations follow the baseline. [The proofs in full](#the-proofs-in-full) says just where each one ends.
+
+## The rules
+
+### Your work
+
+- Your work lasts as long as the tab. **Copy link** puts all of it in a link, including the rows.
+- Whatever replaces your work offers **Undo** for ten seconds, and so does an Undo that takes later changes with it.
+- Tab indents in the rows, so press Escape and then Tab to leave them, as the page says while you're there.
+- The limits are 500 rows, 200 terms, 200 columns and four fixed effects. Groups don't count toward them, and nor does an intercept that fixed effects replace. `poly`, splines, offsets, random effects and instruments aren't unpacked. The page says so in each case.
+
+### Formulas and columns
+
+- Columns follow R's `model.matrix` with treatment contrasts, but are named like `city[Boston]`. R's rules were written out by hand, and haven't been compared with a run of R.
+- With no intercept, the first category keeps all its levels, even in an interaction. So with three cities and two services, `0 + price:city + price:service` has four columns.
+- `I(a * b)` and `I(b * a)` are two columns, as in R. Only sample rows show that one is redundant.
+- A minus sign stays inside its parentheses, so `a + (b - a)` keeps `a`. A 0 or a 1 may only be added, or subtracted by itself, so `(1 + a):b` is refused.
+- An assignment before a formula, such as `f <-` or `f =`, is skipped.
+- The outcome can't also be a term or a fixed effect.
+- The baseline starts as the first level in the alphabet, ignoring case and accents, or the least if every level is a number.
+- Without rows, the page guesses from each name before any `|` whether it's a number or a category, and you can correct it. So `treated` makes the column `treated[yes]`.
+
+### Fixed effects
 
 In `trips ~ treated * post + price | city + week`, city and week are fixed effects.
 
-- **Writing them.** After one `|` come up to four, joined by `+`. Each is a field, with or without `factor()`, and its values are groups even if they're numbers. Fields joined by `^` or `:` make one fixed effect, with a group for each combination in the sample. A repeat, in any order, counts once. Anything else there, and any other `|`, is refused with a hint.
-- **Columns.** Fixed effects replace the intercept. The other columns are those of the same formula with an intercept, even after `0 +` or `- 1`. A dot leaves out their fields. A field may be on both sides of the bar, and Number, Category and its baseline apply only before it. Groups have no baseline and no coefficient cards, and don't count toward the 200 columns.
-- **Checking.** Fixed effects come before every column, and a missing value in one is a hole. Without rows, nothing is absorbed.
-  - A column that they reproduce alone is "Absorbed", by the set with the fewest groups in all, and on a tie the one written first. A column of zeros stays redundant.
-  - A column that needs earlier columns too is "Redundant", as in `fare = 2 × price + city effect`. Its fixed effects are chosen in the same way. No combination uses an absorbed column.
-  - If the fixed effects and columns so named could reproduce any column at all on these rows, the verdict is "Too few rows".
-  - A rounded column, such as one with a logarithm, root or exponential in it, is "Absorbed" if it never varies within a group of one fixed effect. That's the one with the fewest groups, and on a tie the one written first, and it can't be one whose groups all have just one row.
-  - A rounded column that needs two fixed effects together, or earlier columns, is at most "too close to call". Fixed effects count toward that, and toward "near miss".
-- **Explaining.** Each fixed effect has a card, with the columns that it helps absorb, its groups, and how many of those have just one row. An absorbed column's card says why it can't be estimated, and every other coefficient is said to be net of the fixed effects. **Check every row** shows the exact value of each row's groups. Where several sets of values would do, it shows one. A rounded column's are written as in `city[Austin] = log(960000) ≈ 13.77`.
+- They come after one `|`, joined by `+`. Each is a field, by itself or in `factor()`, `as.factor()` or `C()`. Fields joined by `^` or `:` make one fixed effect, with a group for each combination in the sample. A repeat, in any order, counts once. Anything else there, and any other `|`, is refused with a hint.
+- A field's values are groups even if they're numbers, and are read as `factor()` reads levels. So `007` and `7` are one group in a field of numbers. Groups have no baseline and no coefficient cards.
+- Fixed effects replace the intercept. The other columns are those of the same formula with an intercept, even after `0 +` or `- 1`, and a dot leaves out their fields.
+- A field may be on both sides of the bar. Number, Category and its baseline apply only before it.
+- Each fixed effect has a card, with the columns that it helps absorb, its groups, and how many of those have just one row. An absorbed column's card says why it can't be estimated, and every other coefficient is said to be net of the fixed effects.
 
-## The rules that it keeps
+### Pasted rows
+
+You can paste rows from a spreadsheet, a CSV file or a console, or open a CSV file. A table that's printed with spaces, as by R or pandas, has three rules of its own. Both refusals advise you to use commas or tabs.
+
+- A row's extra first word is taken for a label only if the other words line up under the names, or if it's a whole number that rises from row to row.
+- A value can't have a space in it. The table is refused at the first row that has one, or at the very first row if labels can't be made out.
+- A name can't have a space either, and a field can't be empty on every row. The table is refused at its header if each row's first word is to the left of every name, and its other words line up under names. If the header has lost its indent, that also takes three values in a row, gaps of different widths, and that the words don't line up without labels.
+
+### Numbers
+
+- A field of amounts is a number if all its values, apart from missing ones, have the same `$`, `€` or `£` in front, or all have `%` behind. A minus may come before or after the currency sign. The sign is left off, so `12%` is 12, and the variable's card says so.
+- Nothing else is guessed at. `8 €`, `¥8`, `($8)`, `1 200`, and `$8` beside `9` or `€9` make a category, and the card says why. So does a word among a term's numbers, though the card may say nothing if at least half of the values are words.
+- The decimal mark is a comma if cells are separated by semicolons, and otherwise a point, unless the sample plainly uses just the other one. Only a field whose values are all numbers or amounts, apart from missing ones, has a say in that, so addresses and lists don't.
+- So `8,5` between tabs or spaces is 8.5, and `1,200` in that sample is then 1.2. That's a guess, so the card of each variable or fixed effect that uses such a value says how one of them was read. If the sample also has `9.5`, the mark is a point, and `8,5` is text. A sample of one field needs quotes around `"8,5"`.
+- `1.200` may mean 1200 where the decimal mark is a comma, and so may `1,200` between semicolons where it's a point. Either gets the whole sample refused, whichever field it's in.
+
+### What stops the check
+
+- Marks between thousands, as in `1,200` or `$1,200.50`, stop it if the formula uses that field and it would otherwise be a number. That includes the outcome, since a fit couldn't read it. The page names the line and the value. They stop nothing in a fixed effect, or in a field that's made a category by `factor()` or by choosing Category.
+- A row with a *hole* stops it, where R would drop the row, since it might be the one that breaks a combination. One click removes those rows. A hole is a blank, a mark for a missing value, or something like `log(0)`, in a fixed effect, a column or the outcome.
+- The marks for a missing value are `NA`, `<NA>`, `NaN`, `nan`, `N/A`, `n/a`, `#N/A`, `NULL`, `null` and `.`. Any other, such as `None` or `-`, is a level in a category, in a fixed effect, and in an outcome that's all text.
+- An outcome may be all text, but text among its numbers or amounts is a hole, such as `None`, `Inf` or `-`, and the page quotes it. `factor(trips) ~ …` gets past it, and so does a comparison by `==` or `!=`. An `8,5` that isn't read is a hole only once the words have gone, and only if some other outcome is read as a number.
+- The outcome isn't needed if the sample lacks one of its fields, or if it's blank or marked as missing on every row. Nor is any other value that no column or fixed effect uses.
+
+### Verdicts
+
+Fixed effects come before every column. Without rows, no column has a verdict.
+
+- A column is **Absorbed** if fixed effects reproduce it alone. A column of exact zeros is redundant instead, as after multiplying by 0.
+- It's **Redundant** if it takes earlier columns, with or without fixed effects, as in `fare = 2 × price + city effect`. A combination uses no column that's absorbed, redundant or short of rows.
+- It has **Too few rows** if the columns and fixed effects of its combination could reproduce any column at all on these rows, as when it takes as many columns as there are rows. That goes for rounded columns too, and twice a column with too few rows has too few as well. The baseline can change how many columns a combination takes, and so whether it's this or Redundant.
+- It's **Too close to call** if earlier columns and fixed effects match it to within `lm`'s tolerance, and a **Near miss** if they explain it with an R² of 0.9999. Both are worked out in floats, and their equations have no columns if fixed effects come that close alone.
+- An equation names the set of fixed effects that's enough and has the fewest groups in all. A tie goes to the set whose earliest member is written first, and then its next. So `a + d` comes before `b + c`, and before `b` alone.
+- **Check every row** is under each redundant or absorbed column, and shows the exact value of each row's groups. Where several sets of values would do, it shows one.
+- A repeated row counts as a row. So a fee that's the same on two Austin rows is redundant, and repeating one row of a short sample turns columns with too few rows into redundant ones, which can be [slow to find](#whats-still-slow).
+
+### Rounded columns
+
+A column with a logarithm, root or exponential in it is *rounded*, and no exact combination uses it.
+
+- It's absorbed if it never varies within a group of one fixed effect, which is chosen as above. So `log(a)` is absorbed where `a` is always 1, though it's all zeros. A group's value is written as in `city[Austin] = log(960000) ≈ 13.77`.
+- If it needs two fixed effects together, or earlier columns, it's at most too close to call.
+- A fixed effect whose groups all have one row can't absorb it, and doesn't change its verdict. That's usually "Too few rows", but a column that city and week come close to together is still too close to call beside `city^week`.
+- "Never varies" is about exact values, whatever the floats say. So `log(population)` isn't absorbed if one row's population differs in the twentieth digit, and `I(log(fare) - log(km))` is absorbed if the fare for a kilometer never varies.
+- The page knows the usual laws of logarithms, roots and powers, but no method can see every equality. Where rows have different numbers, it misses some, such as `log(36) / log(6)` and `log(100) / log(10)`, and it gives up on a product of over 200 terms. Such a column is left to the floats, and so is usually too close to call.
+- Floats decide a comparison of rounded numbers, as in `I(log(km) > 1)`, and the levels of a `factor()` of them. The result then counts as exact. So `I(sqrt(a)^2 == a)` is FALSE where `a` is 2, as in R, and a column can be called redundant or absorbed on the strength of that.
+
+## What can go wrong
+
+A printed table can be misread without a word in these ways. Commas or tabs cure them all.
+
+- Every row has a value with a space. If that value is in the first field, its first word is lost. The fields shift if a name has a space too, or if nothing is lined up and the first field rises like labels.
+- A name has a space or a field is empty, and the labels don't show: nothing is lined up, or the header has lost its indent and the table is too narrow or too even for the [rule above](#pasted-rows). The fields then shift.
+- It has labels and just one field. Each label is then read as part of its value, which makes a category.
+
+Other rows can be misread too.
+
+- Quotes work as in CSV, even in a field that isn't used, so two ditto marks (`"`) join their rows.
+- The decimal mark can be guessed wrongly from a field that only looks like numbers, such as versions like `4.12`, or addresses that all have three digits after each point. The outcome has no card to say that `1.200` was then read as 1.2.
+- One word keeps a field from settling the mark, so between tabs its `8,5` may be text, and `log()` of it a hole, until that word is mended.
+- If a word among a term's numbers takes the model past 200 columns, there's no card, and nothing names the word.
+
+The page has three more known limits.
+
+- `I(promo == TRUE)` on `T` and `F`, `I(p == 8)` on `8 €`, and `I(month == "3")` on `3.0` are false on every row, and so "Redundant".
+- The summary doesn't count "too close to call" when any column is redundant, though both are listed below it.
+- If `y ~ .` is typed before there are rows, a later typo brings back an older formula.
+
+## What's still slow
+
+A check's time goes by the size of the matrix and the length of its exact weights. These times are from Chromium, and vary by half from run to run.
+
+- On 500 rows, a model of up to 200 columns usually takes one to three seconds, even with a baseline that has few rows, or beside fixed effects for 250 drivers and 25 weeks. With 190 columns beside four fixed effects of 120 groups each, it takes up to five.
+- A combination of many numeric columns has weights of hundreds of digits, which are slow to find, and freeze the page as they're drawn. `y ~ .^2` on 19 prices and 100 rows, one of them repeated, took 76 seconds and froze for the last 21. Removing the repeated row cures it. A level with more slopes than rows is slow too: 99 slopes on 50 rows took 46 seconds and froze for 6.
+
+A check is done in a background worker unless the sample is small and its numbers are short, so typing goes on. These still hold it up:
+
+- Drawing 200 columns takes about half a second, and **Check every row** on that many takes up to two.
+- A small sample can have long weights all the same. The worst that was tried took 2.6 seconds, with 37 quotients on 20 rows, one of them repeated.
+- A variable such as `I(log(fare) - log(km))` needs algebra on every row, which adds about 0.15 seconds on 500 rows, even where the check is done on the spot.
+
+## The proofs in full
 
 The proofs cover what the page works out, and not what it draws, which tests in a browser read back. No proof says that the page never crashes, that it answers quickly, or that it accepts a formula or a sample.
 
@@ -49,7 +176,7 @@ Reading the formula, giving two spellings such as `log( a )` and `log(a)` one na
 
 ### A column is called redundant or absorbed only with an exact combination that reproduces it on every sample row
 
-A combination has a weight for each of its columns, and a value for each group of its fixed effects. A search proposes combinations, working modulo primes, and each is checked on every call, in exact fractions. A value such as `log(price)` is *rounded*, and has no such fraction, so a rounded column is absorbed by a rule of its own, which comes last here.
+A combination has a weight for each of its columns, and a value for each group of its fixed effects. A search proposes combinations, working modulo primes, and each is checked on every call, in exact fractions. A rounded value has no such fraction, so a rounded column is absorbed by a rule of its own, which comes last here.
 
 About the verdicts, it's proved that:
 
@@ -67,7 +194,7 @@ About the rows that are checked, it's proved that:
 - nothing is checked if a row is missing one of those values, or if some rows have every field of the outcome and others are missing one;
 - nothing is checked if the outcome is just a field's name, and the field has a number or an amount on one row, and a word on another. Telling the two apart is only tested.
 
-All of that is about the rows as the page read them. If it misreads a number, or takes a mark for a missing value to be a level, the verdict can be wrong for your data. [Those cases](#what-can-still-be-misread) are listed below.
+All of that is about the rows as the page read them. If it misreads a number, or takes a mark for a missing value to be a level, the verdict can be wrong for your data. Those cases are listed under [what can go wrong](#what-can-go-wrong).
 
 These are only tested:
 
@@ -90,103 +217,37 @@ For a rounded column, algebra compares the exact values that its entries stand f
 
 The algebra is only tested, and so is putting a row's numbers into it. It's tested against whole numbers on products of logarithms, roots and exponentials, against floats on generated expressions, and on values that differ though their floats don't.
 
-Floats do decide a comparison of rounded numbers, as in `I(log(km) > 1)`, and the levels of a `factor()` of them. The result then counts as exact, so a column can be called redundant or absorbed on the strength of it.
+No proof covers the floats that decide a [comparison of rounded numbers](#rounded-columns), or the levels of a `factor()` of them.
 
 ### Changing a baseline updates every explanation that depends on it
 
 The proofs cover the baseline and the columns. That the explanations follow them is only tested, though none is stored: each is written afresh from the current baseline. It's proved that:
 
 - a chosen level is its category's baseline, for as long as it's one of its levels;
-- each term has just the columns that R's rules call for, as model/column_rules.stet states them. So a category in a term has either a column for every level but its baseline, or one for every level. Beside fixed effects, the rules are those for a model with an intercept, and the intercept alone has no column. The rules haven't been compared with a run of R;
+- each term has just the columns that R's rules call for, as model/column_rules.stet states them. So a category in a term has either a column for every level but its baseline, or one for every level. Beside fixed effects, the rules are those for a model with an intercept, and the intercept alone has no column. That these are R's own rules is neither proved nor tested;
 - in a model with an intercept, a category that's a term by itself has a column for every level but the baseline. An interaction has none for the baseline either, if the rest of it is also a term, as in `price * city`.
 
-The order of the columns and levels is only tested, and with it which level is the baseline until one is chosen. So is that a click reaches the model, and that the sentences, sketches, equations, matrix and combinations on the page follow it. A large sample, or one with long numbers, is checked in a background worker. Before an answer is shown, the page checks that it's for the current formula, rows and baselines. Tests try that without a real worker, and test/speed.mjs times a few checks with one.
+The order of the columns and levels is only tested, and with it which level is the baseline until one is chosen. So is that a click reaches the model, and that the sentences, sketches, equations, matrix and combinations on the page follow it. Before an answer from the background worker is shown, the page checks that it's for the current formula, rows and baselines. Tests try that without a real worker, and test/speed.mjs times a few checks with one.
 
 On generated formulas, tests check that choosing a baseline gives the same words and equations as listing that level first. They also carry out the comparison that each sentence is written from, and check that it gives that coefficient and no other, and has no needless condition.
 
-## What it decides for you
-
-- **Columns follow R's `model.matrix`** with treatment contrasts, but are named `city[Boston]`. The rules that the proofs and tests use were written out by hand, and haven't been compared with a run of R. The baseline starts as the first level in the alphabet, ignoring case and accents, or the least if every level is a number.
-- **With no intercept, the first category keeps all its levels,** even in an interaction. So with three cities and two services, `0 + price:city + price:service` has four columns. That's still unchecked against R.
-- **`I(a * b)` and `I(b * a)` are two columns,** as in R. Only sample rows show that one is redundant.
-- **A minus sign stays inside its parentheses,** so `a + (b - a)` keeps `a`. A 0 or a 1 may only be added, or subtracted by itself, so `(1 + a):b` is refused.
-- **An assignment before a formula,** such as `f <-` or `f =`, is skipped.
-- **A field of amounts is a number** if all its values, apart from missing ones, have the same `$`, `€` or `£` in front, or all have `%` behind. A minus may come before or after the currency sign. The sign is left off, so `12%` is 12, and the variable's card says so. Nothing else is guessed: `8 €`, `¥8`, `($8)`, `1 200`, and `$8` beside `9` or `€9` make a category, and the card says why.
-- **The decimal mark** is taken to be a comma if cells are separated by semicolons, and otherwise a point, unless the sample plainly uses just the other one. Only a field whose values are all numbers or amounts, apart from missing ones, has a say in that, so addresses and lists don't. So `8,5` between tabs or spaces is 8.5, and `1,200` in that sample is then 1.2. That's a guess, so the card of each variable or fixed effect that uses such a value says how one of them was read. If the sample also has `9.5`, the mark is a point, and `8,5` is text. A sample of one field needs quotes around `"8,5"`.
-- **Marks between thousands stop the check,** as in `1,200` or `$1,200.50`, if the formula uses that field and it would otherwise be a number. The page names the line and the value. `factor()`, or choosing Category, makes it a category, and a field that isn't used stops nothing.
-- **`1,200` in the outcome stops the check too,** since a fit couldn't read it, though an outcome of text is fine. `factor(trips) ~ …` gets past it.
-- **A number such as `1.200` is refused if it may mean 1200,** which is where the decimal mark is a comma. So is `1,200` between semicolons, where the mark is a point. Both refuse the whole sample, whichever field they're in.
-- **A table that's printed with spaces can't have spaces in its values.** It's refused at the first row that has one, with the advice to use commas or tabs. A row's extra first word is taken for a label only if the other words line up under the names, or if it's a whole number that rises from row to row. Where labels can't be made out, the first row gets the blame.
-- **Nor can it have a space in a name, or a field that's empty on every row.** It's refused at its header, with the same advice, if each row's first word is to the left of every name and its other words line up under names. If the header has lost its indent, that also takes three values in a row, gaps of different widths, and that the words don't line up without labels. Some tables are [still misread](#what-can-still-be-misread).
-- **A column has "Too few rows" if its combination would take as many columns as there are rows,** since any column would have one. That goes for rounded columns too. A combination is made only of columns that are neither redundant nor short of rows, so twice a column with too few rows has too few as well. The baseline can change how many columns a combination takes, and so which of the two verdicts it gets.
-- **A repeated row counts as a row.** So a fee that's the same on two Austin rows is redundant, and repeating one row of a short sample turns columns with too few rows into redundant ones, which can be [slow to find](#whats-still-slow).
-- **Between sets of fixed effects with as many groups,** the one written first is the one whose earliest member comes first, and then its next. So `a + d` comes before `b + c`, and before `b` alone.
-- **A fixed effect's groups are read as `factor()` reads levels.** So `007` and `7` are one group in a field of numbers, and `1,200` there stops nothing. `C()` and `as.factor()` do as well as `factor()`. The outcome can't be a fixed effect, just as it can't be a term.
-- **Without rows, names before the bar are guessed at as usual,** so `treated` makes the column `treated[yes]`.
-- **Close isn't redundant.** Logarithms, roots and exponentials are rounded, so no exact combination uses them. A column that earlier ones match to within `lm`'s tolerance is "too close to call", and one that they explain with an R² of 0.9999 is a "near miss". Both are worked out in floats. Their equations name the fixed effects with the fewest groups that come that close, and no columns if fixed effects do so alone.
-- **"Never varies" is about exact values.** So `log(population)` isn't absorbed if one row's population differs in the twentieth digit, and `I(log(fare) - log(km))` is absorbed if the fare for a kilometer never varies, whatever the floats say. The algebra knows the usual laws of logarithms, roots and powers, but no method can see every equality. Where rows have different numbers, it misses some, such as `log(36) / log(6)` and `log(100) / log(10)`, and it gives up on a product of over 200 terms. Such a column is left to the floats, and so is usually "too close to call".
-- **A rounded column of zeros is absorbed,** such as `log(a)` where `a` is always 1, since it never varies. One that's exactly 0, as after multiplying by 0, stays redundant.
-- **A fixed effect whose groups all have one row changes no rounded column's verdict.** That's usually "Too few rows", but a column that city and week come close to together is still "too close to call" beside `city^week`.
-- **A comparison of rounded numbers counts as exact.** `I(log(km) > 1)` holds an exact 0 or 1. So `I(sqrt(a)^2 == a)` is FALSE where `a` is 2, as in R, and a column can be called redundant on the strength of that.
-- **A row with a hole stops the check,** where R would drop it, since it might be the row that breaks a combination. A hole is a blank, a mark for a missing value, or something like `log(0)`. The marks are `NA`, `<NA>`, `NaN`, `nan`, `N/A`, `n/a`, `#N/A`, `NULL`, `null` and `.`, while `None` is a level like any other. One click removes those rows. The outcome can have holes too, and may be all text. It isn't needed if the sample lacks one of its fields, or if it's blank or marked as missing on every row. Nor is any other value that no column uses.
-- **Text among an outcome's numbers or amounts is a hole,** such as `None`, `Inf` or `-`, and the page quotes it. `factor(trips) ~ …` gets past it, and so does a comparison by `==` or `!=`. An `8,5` that isn't read is a hole only once the words have gone, and only if some other outcome is read as a number.
-- **Limits** are 500 rows, 200 terms, 200 columns and four fixed effects. An intercept that fixed effects replace isn't counted. `poly`, splines, offsets, random effects and instruments aren't unpacked. The page says so in each case.
-
-## What can still be misread
-
-A printed table can be misread without a word in these ways. Commas or tabs cure them all.
-
-- Every row has a value with a space. If that value is in the first field, its first word is lost. The fields shift if a name has a space too, or if nothing is lined up and the first field rises like labels.
-- A name has a space or a field is empty, and the labels don't show: nothing is lined up, or the header has lost its indent and the table is too narrow or too even for the rule above. The fields then shift.
-- It has labels and just one field. Each label is then read as part of its value, which makes a category.
-
-The decimal mark can be guessed wrongly from a field that only looks like numbers, such as versions like `4.12`, or addresses that all have three digits after each point. A card then says that `1.200` is read as 1.2, except in the outcome, which has no card. And one word keeps a field from settling the mark, so between tabs its `8,5` may be text, and `log()` of it a hole, until that word is mended.
-
-Any other mark for a missing value, such as `None` or `-`, is a level in a category, in a fixed effect, and in an outcome that's all text. Among a term's numbers it makes a category, and the card says why. But if that takes the model past 200 columns, there's no card, and nothing names the value.
-
-## Other limits
-
-- The summary doesn't count "too close to call" when any column is redundant. The findings below it list both.
-- `I(promo == TRUE)` on `T` and `F`, `I(p == 8)` on `8 €`, and `I(month == "3")` on `3.0` are false on every row, and so "Redundant".
-- Quotes work as in CSV, even in a field that isn't used, so two ditto marks (`"`) join their rows.
-- If `y ~ .` is typed before there are rows, a later typo brings back an older formula.
-
-## What's still slow
-
-The times are from Chromium, on a machine where they vary by half from run to run.
-
-A check's time goes by the size of the matrix, and by how long the exact weights are. On 500 rows, these take one to three seconds:
-
-- `y ~ .^2` on 19 prices in cents, which makes 191 columns;
-- 200 columns such as those of `y ~ zone * price`, even if the baseline has only a row or a few;
-- `y ~ zone + lat`, with 190 zones that each have their own latitude;
-- 190 columns beside fixed effects for 250 drivers and 25 weeks, whether they're products, quotients or absorbed logarithms;
-- a few columns beside four fixed effects with 120 groups each, assigned at random. With 190 columns, that's up to five seconds.
-
-A combination of many numeric columns is still slow if it takes fewer columns than there are rows, since each weight runs to hundreds of digits. Drawing such weights freezes the page too.
-
-- That happens when a short sample repeats a row. With those 19 prices on 100 rows, and one repeated, 91 columns are redundant: the answer took 76 seconds, and the page was frozen for the last 21. With 15 prices and 50 rows, it took 9 seconds and froze for 4. Removing the repeated row cures it.
-- It also happens when a level has dozens of rows, but more slopes than that. With 99 slopes for each of two cities, one of which has 50 rows, it took 46 seconds and froze for 6.
-
-A check is done in a worker unless the sample is small and its numbers are short, so typing goes on. These still hold it up:
-
-- drawing 200 columns, for about half a second, and **Check every row** on a combination of that many, for up to two;
-- a small sample that has long weights all the same. The worst that was tried took 2.6 seconds, with 37 quotients of small numbers on 20 rows, one of them repeated;
-- a variable such as `I(log(fare) - log(km))`, which needs algebra on every row. Each adds about 0.15 seconds on 500 rows, and with few groups and columns that's done on the spot.
-
 ## The code
 
-It's all in site/src. The first five folders have no state or views. model/column_rules.stet, redundancy/matrix_rules.stet and redundancy/constancy_rules.stet only say what's to be proved, and never run. Commit proofs/, where `stet prove` keeps the proofs that were slow to find.
+    stet test           # needs Chromium
+    stet test --scripts # also times the largest checks in the built page
+    stet prove          # commit proofs/, where it keeps the proofs that were slow to find
 
-| | |
+The code is all in site/src, and the first six folders below have no state or views. The files named `*_rules.stet` only say what's to be proved, and never run. They and the tests' slow models are kept apart from the code that they check, so that one slip can't change both.
+
+| Where | What it does |
 |-|-|
-| formula/ | From text to terms and fixed effects |
-| numbers/ | Exact fractions, numbers that remember being rounded, the algebra that compares what they stand for, and how a spreadsheet writes them |
-| model/ | Variables, baselines, columns and groups |
-| meaning/ | The comparison that each coefficient equals, and its words |
-| redundancy/ | The search for combinations, and the check that decides |
-| sample.stet, alignment.stet | From pasted text to rows |
-| workspace.stet, checking.stet, sharing.stet | The page's state |
-| views/ | What's drawn |
+| formula/ | It turns text into terms and fixed effects. |
+| numbers/ | It has exact fractions, numbers that remember being rounded, the algebra that compares what they stand for, and how a spreadsheet writes them. |
+| sample/ | It turns pasted text into rows. sample.stet has printed.stet or separated.stet cut the text into a grid, decimal_mark.stet settle the mark, and notation.stet read the numbers. cells.stet says what counts as a number, and strays.stet finds text among numbers. |
+| model/ | It works out variables, baselines, columns and groups. |
+| meaning/ | It finds the comparison that each coefficient equals, the equation for each choice of levels, and the words on the cards. |
+| redundancy/ | It checks the rows, starting from audit.stet. entries.stet fills the matrix, and outcome.stet finds the outcome's holes. search.stet proposes combinations, and combination.stet decides on them. verdicts.stet gives each column its verdict, and findings.stet words it. |
+| workspace.stet, checking.stet, sharing.stet, draft.stet, examples.stet | They hold the page's state, and the examples that it can start from. |
+| app.stet, views/ | They draw the page. |
 
 The page uses Stet's look, data table, code field, uploads, icons, tabs, menus, dialog and toasts. The formula is in a plain text area and not a code field, because a long one has to wrap. Baselines are buttons, or the browser's own list if there are many, and not a combobox, so that changing one is usually a single click.

@@ -12,6 +12,32 @@ test "the page opens on a formula that's already unpacked" {
     == ["1 column", "1 column", "2 columns", "2 columns", "1 column"]
 }
 
+test "README.md's example runs as it's shown" {
+  rows = """
+    trips,price,city,fee
+    412,8,Austin,2
+    365,11,Austin,2
+    301,14,Austin,2
+    530,10,Boston,5
+    462,13,Boston,5
+    388,17,Boston,5
+    """
+
+  tab = open_with("trips ~ price * city + fee", rows)
+  for (baseline, other, equation) in [
+    ("Austin", "Boston", "fee = 2 × (Intercept) + 3 × city[Boston]"),
+    ("Boston", "Austin", "fee = 5 × (Intercept) − 3 × city[Austin]"),
+  ] {
+    if baseline == "Boston" { tab.click("Make Boston the baseline of city") }
+    expect tab.texts(css(".coefficient h3"))
+      == ["(Intercept)", "price", "city[{other}]", "fee", "price:city[{other}]"]
+    expect tab.texts(css(".meaning"))[1]
+      == "How much higher expected trips is for each extra unit of price, where city is {baseline}, holding fee fixed."
+    expect tab.texts(css(".outcome")) == ["1 is redundant in the 6 sample rows."]
+    expect tab.texts(css(".finding .equation")) == [equation]
+  }
+}
+
 test "work outlasts a reload, and each tab has its own" {
   tab = open_with("y ~ a", "a\nup\ndown")
   tab.click("Make up the baseline of a")
